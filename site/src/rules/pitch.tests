@@ -1,0 +1,17 @@
+test "a 9/12 slope is a 3-4-5 triangle, and a 5/12 slope is a 5-12-13" {
+  expect foreshorten(10_000, 9.0) == 8_000
+  expect foreshorten(13_000, 5.0) == 12_000
+  expect slope_factor(9.0) == 1.25
+}
+
+test "a flat roof isn't foreshortened" {
+  expect foreshorten(10_000, 0.0) == 10_000
+  expect slope_factor(0.0) == 1.0
+}
+
+test "foreshortening agrees with the cosine of the angle" (length: Length, pitch: Pitch) {
+  expect (F64(foreshorten(length, pitch)) - F64(length) * radians(pitch).cos()).abs() <= 1.0
+}
+
+expect pitch_text(6.0) == "6/12"
+expect pitch_text(7.5) == "7.5/12"

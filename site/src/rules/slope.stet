@@ -1,0 +1,79 @@
+// One flat face of a roof, and the test square that can be laid on it.
+import ./geometry { Patch, Point, foot, in_feet }
+import ./outline { Outline }
+import ./pitch { Pitch, foreshorten, is_truly_within, slope_factor }
+
+// The way that water runs off a slope.
+pub type Facing = north | east | south | west
+
+pub fn Facing.is_north_or_south(self) -> Bool { self is :north | :south }
+
+pub type FixtureKind = chimney | skylight
+
+// Something that stands in a slope, where there are no shingles to sample.
+pub data Fixture { kind: FixtureKind, patch: Patch }
+
+pub data Slope {
+  name: Text,
+  facing: Facing,
+  outline: Outline,
+  label_at: Point,
+  fixtures: List<Fixture> = [],
+}
+
+pub fn Slope.has(self, point: Point) -> Bool {
+  @outline.has(point) and not @fixtures.any(fixture => fixture.patch.has(point))
+}
+
+pub fn Slope.has_room_for(self, patch: Patch) -> Bool {
+  claim if result {
+    every point: Point {
+      if patch.has(point) { @has(point) }
+    }
+  }
+
+  @outline.encloses(patch) and not @fixtures.any(fixture => fixture.patch.touches(patch))
+}
+
+pub const square_side = 10 * foot
+
+// What it means to be in a test square: within five feet of its center along the eave, and within
+// five feet up or down the slope, measured on the shingles.
+pub spec fn is_in_square(point: Point, center: Point, facing: Facing, pitch: Pitch) -> Bool {
+  (east, south) = ((point.x - center.x).abs(), (point.y - center.y).abs())
+  (along, up) = if facing is :north | :south { (east, south) } else { (south, east) }
+  along <= 5 * foot and is_truly_within(up, 5 * foot, pitch)
+}
+
+// The test square as it's seen from above: full size along the eave, and shorter up the slope.
+pub fn Slope.square_at(self, center: Point, pitch: Pitch) -> Patch {
+  claim result.center == center
+  claim every point: Point {
+    result.has(point) == is_in_square(point, center, @facing, pitch)
+  }
+
+  along = square_side / 2
+  up = foreshorten(square_side / 2, pitch)
+  if @facing.is_north_or_south() {
+    Patch { center, half_width: along, half_height: up }
+  } else {
+    Patch { center, half_width: up, half_height: along }
+  }
+}
+
+// The feet of shingle that a foot of the drawing stands for, going east and going south.
+pub fn Slope.stretch(self, pitch: Pitch) -> (F64, F64) {
+  if @facing.is_north_or_south() { (1.0, slope_factor(pitch)) } else { (slope_factor(pitch), 1.0) }
+}
+
+// How many feet east and south of `origin` a point is, measured on the shingles.
+pub fn Slope.true_offset(self, origin: Point, point: Point, pitch: Pitch) -> (F64, F64) {
+  (east, south) = @stretch(pitch)
+  (in_feet(point.x - origin.x) * east, in_feet(point.y - origin.y) * south)
+}
+
+// The reverse of `true_offset`.
+pub fn Slope.point_at(self, origin: Point, offset: (F64, F64), pitch: Pitch) -> Point {
+  (east, south) = @stretch(pitch)
+  Point.from_feet(in_feet(origin.x) + offset.0 / east, in_feet(origin.y) + offset.1 / south)
+}

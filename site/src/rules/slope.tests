@@ -1,0 +1,41 @@
+// It's 40 by 20 feet, with a chimney from (29, 9) to (31, 11).
+pub fn plain_slope(facing: Facing) -> Slope {
+  corners = [(0, 0), (40, 0), (40, 20), (0, 20)]
+  chimney = Patch { center: at(30.0, 10.0), half_width: foot, half_height: foot }
+  Slope {
+    name: "Front",
+    facing,
+    outline: Outline { corners: corners.map(((x, y)) => Point { x: x * foot, y: y * foot }) },
+    label_at: at(20.0, 25.0),
+    fixtures: [Fixture { kind: :chimney, patch: chimney }],
+  }
+}
+
+pub fn at(x: F64, y: F64) -> Point { Point.from_feet(x, y) }
+
+test "a square is shortened up the slope, and not along the eave" {
+  on_south = plain_slope(:south).square_at(at(10.0, 10.0), 9.0)
+  on_east = plain_slope(:east).square_at(at(10.0, 10.0), 9.0)
+  expect (on_south.half_width, on_south.half_height) == (5000, 4000)
+  expect (on_east.half_width, on_east.half_height) == (4000, 5000)
+}
+
+test "a square's drawn area comes to 100 true square feet at every pitch" {
+  pitch = Pitch.units(each(0..=240))
+  square = plain_slope(:north).square_at(at(10.0, 10.0), pitch)
+  area = 4.0 * in_feet(square.half_width) * in_feet(square.half_height) * slope_factor(pitch)
+  expect area.to_fixed(1) == "100.0"
+}
+
+test "a square can't cover a chimney" {
+  slope = plain_slope(:south)
+  expect not slope.has_room_for(slope.square_at(at(30.0, 10.0), 6.0))
+  expect not slope.has_room_for(slope.square_at(at(24.0, 10.0), 6.0))
+  expect slope.has_room_for(slope.square_at(at(23.9, 10.0), 6.0))
+}
+
+test "offsets on the shingles are longer than they look from above" {
+  slope = plain_slope(:west)
+  expect slope.true_offset(at(10.0, 10.0), at(14.0, 7.0), 9.0) == (5.0, -3.0)
+  expect slope.point_at(at(10.0, 10.0), (5.0, -3.0), 9.0) == at(14.0, 7.0)
+}
