@@ -51,3 +51,14 @@ pub fn Outline.encloses(self, patch: Patch) -> Bool {
 pub fn Outline.area(self) -> Int {
   @edges().sum(edge => edge.from.x * edge.to.y - edge.to.x * edge.from.y) / 2
 }
+
+pub fn Outline.bounds(self) -> Patch {
+  (xs, ys) = (@corners.map(corner => corner.x), @corners.map(corner => corner.y))
+  (west, east) = (xs.min() else 0, xs.max() else 0)
+  (north, south) = (ys.min() else 0, ys.max() else 0)
+  Patch {
+    center: Point { x: (west + east) / 2, y: (north + south) / 2 },
+    half_width: (east - west) / 2,
+    half_height: (south - north) / 2,
+  }
+}

@@ -1,17 +1,4 @@
-// It's 40 by 20 feet, with a chimney from (29, 9) to (31, 11).
-pub fn plain_slope(facing: Facing) -> Slope {
-  corners = [(0, 0), (40, 0), (40, 20), (0, 20)]
-  chimney = Patch { center: at(30.0, 10.0), half_width: foot, half_height: foot }
-  Slope {
-    name: "Front",
-    facing,
-    outline: Outline { corners: corners.map(((x, y)) => Point { x: x * foot, y: y * foot }) },
-    label_at: at(20.0, 25.0),
-    fixtures: [Fixture { kind: :chimney, patch: chimney }],
-  }
-}
-
-pub fn at(x: F64, y: F64) -> Point { Point.from_feet(x, y) }
+import ./helpers { at, plain_slope }
 
 test "a square is shortened up the slope, and not along the eave" {
   on_south = plain_slope(:south).square_at(at(10.0, 10.0), 9.0)

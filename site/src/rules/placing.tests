@@ -1,0 +1,28 @@
+import ./plans { Plan }
+import ./helpers { at, plain_slope }
+
+test "a square that fits stays where it's put" {
+  expect nearest_place(plain_slope(:south), 9.0, at(12.3, 7.7)) == at(12.3, 7.7)
+}
+
+test "a square that's pushed past an edge stops against it" {
+  expect nearest_place(plain_slope(:south), 9.0, at(12.0, -30.0)) == at(12.0, 4.001)
+  expect nearest_place(plain_slope(:east), 9.0, at(0.0, 0.0)) == at(4.001, 5.001)
+}
+
+test "a slope that's nine feet deep has room only if it's steep" {
+  var narrow = plain_slope(:south)
+  narrow.outline.corners = [at(0.0, 0.0), at(20.0, 0.0), at(20.0, 9.0), at(0.0, 9.0)]
+  expect nearest_place(narrow, 3.0, at(10.0, 0.0)) is none
+  expect nearest_place(narrow, 9.0, at(10.0, 0.0)) is not none
+}
+
+test "every slope of every drawing has room at any pitch" (
+  plan: Plan,
+  pitch: Pitch,
+  wanted: Point,
+) {
+  for slope in plan.slopes() {
+    expect nearest_place(slope, pitch, wanted) is some(center) and fits(slope, pitch, center)
+  }
+}
