@@ -1,0 +1,128 @@
+// What an adjuster has recorded on one slope: its pitch, its test square and its pins.
+import ./geometry { Patch, Point }
+import ./pitch { Pitch }
+import ./placing { nearest_place }
+import ./slope { Slope, is_in_square }
+
+pub table Cause | label: Str {
+  hail          | "Hail"
+  wear          | "Wear"
+  foot          | "Foot damage"
+}
+
+// A pin marks a bruise on the roof, so it stays where it is when the square moves.
+pub data Pin { at: Point, cause: Cause }
+
+pub type Refusal = no_pitch | no_room | no_square | off_slope | pitch_in_use
+
+// `center` is the test square's. Only this file can change a Survey, so no handler can break these.
+pub type Survey {
+  pub readonly slope: Slope,
+  pub readonly pitch: Pitch? = none,
+  pub readonly center: Point? = none,
+  pub readonly pins: List<Pin> = [],
+}
+  claim if @center is some(center) {
+    @pitch is some(pitch) and lies_wholly_on(@slope, center, pitch)
+  }
+  claim every pin in @pins { @slope.has(pin.at) }
+
+pub spec fn lies_wholly_on(slope: Slope, center: Point, pitch: Pitch) -> Bool {
+  every point: Point {
+    if is_in_square(point, center, slope.facing, pitch) { slope.has(point) }
+  }
+}
+
+pub fn Survey.new(take slope: Slope) -> Survey { Survey { slope } }
+
+pub fn Survey.square(self) -> Patch? { @slope.square_at(try @center, try @pitch) }
+
+// The search only proposes a place. This check of its answer is what the proof rests on.
+fn checked_place(slope: Slope, pitch: Pitch, wanted: Point) -> Point {
+  claim if succeeds { lies_wholly_on(slope, result, pitch) }
+  claim if slope.has_room_for(slope.square_at(wanted, pitch)) { succeeds and result == wanted }
+
+  center = nearest_place(slope, pitch, wanted) else fail Refusal.no_room
+  if not slope.has_room_for(slope.square_at(center, pitch)) { fail Refusal.no_room }
+  center
+}
+
+pub fn Survey.place_square(edit self, wanted: Point) {
+  claim identical(self, Survey { ..old self, center: @center })
+
+  pitch = @pitch else fail Refusal.no_pitch
+  @center = checked_place(@slope, pitch, wanted)
+}
+
+pub fn Survey.remove_square(edit self) { @center = none }
+
+// At a lower pitch the square takes up more of the drawing, so it may have to move off an edge.
+pub fn Survey.set_pitch(edit self, pitch: Pitch?) {
+  claim if fails { identical(self, old self) } else { @pitch == pitch and @pins == old @pins }
+
+  if @center is some(center) {
+    @center = checked_place(@slope, pitch else fail Refusal.pitch_in_use, center)
+  }
+
+  @pitch = pitch
+}
+
+pub fn Survey.add_pin(edit self, pin: Pin) {
+  if not @slope.has(pin.at) { fail Refusal.off_slope }
+  @pins.push(pin)
+}
+
+// Two marks within this many feet of each other are taken to be the same bruise.
+const bruise_reach = 0.25
+const eraser_reach = 0.8
+
+// Marking a bruise again only changes its cause, so that a double click can't count it twice.
+pub fn Survey.mark(edit self, at: Point, cause: Cause) {
+  if @center is none { fail Refusal.no_square }
+
+  if @pin_near(at, bruise_reach) is some(index) {
+    @pins[index].cause = cause
+  } else {
+    @add_pin(Pin { at, cause })
+  }
+}
+
+pub fn Survey.erase(edit self, at: Point) {
+  if @pin_near(at, eraser_reach) is some(index) { _ = @pins.remove(index) }
+}
+
+pub fn Survey.clear_pins(edit self) { @pins.clear() }
+
+// Finds the nearest pin that's within `reach` feet, measured on the shingles.
+fn Survey.pin_near(self, at: Point, reach: F64) -> Int? {
+  pitch = try @pitch
+  var found: Int? = none, nearest = reach
+  for index, pin in @pins {
+    (east, south) = @slope.true_offset(at, pin.at, pitch)
+    distance = east.hypot(south)
+    if distance < nearest { (found, nearest) = (index, distance) }
+  }
+
+  found
+}
+
+pub fn Survey.is_inside(self, pin: Pin) -> Bool { @square() is some(square) and square.has(pin.at) }
+
+pub fn Survey.count_inside(self, cause: Cause) -> Int {
+  @pins.count(pin => pin.cause == cause and @is_inside(pin))
+}
+
+pub fn Survey.count_outside(self) -> Int { @pins.count(pin => not @is_inside(pin)) }
+
+// The count that's held against the thresholds. An unsampled slope has none, which isn't zero.
+pub fn Survey.hits(self) -> Int? {
+  claim (result is none) == (@center is none)
+  claim if @center is some(center) and @pitch is some(pitch) {
+    result == @pins.count(
+      pin => pin.cause is :hail and is_in_square(pin.at, center, @slope.facing, pitch)
+    )
+  }
+
+  if @center is none { return none }
+  @count_inside(:hail)
+}

@@ -1,0 +1,71 @@
+import ./helpers { at, plain_slope, sampled }
+
+test "a square needs a pitch, and a pin needs a square" {
+  var survey = Survey(plain_slope(:south))
+  expect survey.place_square(at(10.0, 10.0)) fails Refusal.no_pitch
+  survey.set_pitch(9.0)
+  expect survey.mark(at(10.0, 10.0), :hail) fails Refusal.no_square
+  expect survey.hits() is none
+  survey.place_square(at(10.0, 10.0))
+  expect survey.hits() == 0
+  expect survey.set_pitch(none) fails Refusal.pitch_in_use
+}
+
+test "only hail inside the square is a hit, and the chalk line is inside" {
+  var survey = sampled(0)
+  survey.mark(at(15.0, 14.0), :hail)
+  survey.mark(at(10.0, 14.001), :hail)
+  survey.mark(at(9.0, 9.0), :wear)
+  survey.mark(at(8.0, 8.0), :foot)
+  expect survey.hits() == 1
+  expect (survey.count_inside(:wear), survey.count_inside(:foot)) == (1, 1)
+  expect survey.count_outside() == 1
+}
+
+test "a pin can't go off the slope or on the chimney" {
+  var survey = sampled(0)
+  expect survey.mark(at(10.0, 21.0), :hail) fails Refusal.off_slope
+  expect survey.mark(at(30.0, 10.0), :hail) fails Refusal.off_slope
+}
+
+test "marking a bruise again changes its cause" {
+  var survey = sampled(0)
+  survey.mark(at(10.0, 10.0), :hail)
+  survey.mark(at(10.1, 10.1), :wear)
+  expect survey.pins == [Pin { at: at(10.0, 10.0), cause: :wear }]
+}
+
+test "the eraser takes only the nearest pin" {
+  var survey = sampled(0)
+  for x in [10.0, 10.5, 11.0] { survey.mark(at(x, 10.0), :hail) }
+  survey.erase(at(10.6, 10.0))
+  survey.erase(at(13.0, 10.0))
+  expect survey.pins.map(pin => pin.at.x) == [10_000, 11_000]
+}
+
+test "pins stay on the roof when the square moves or goes" {
+  var survey = sampled(3)
+  survey.place_square(at(20.0, 10.0))
+  expect survey.hits() == 0
+  survey.remove_square()
+  expect survey.hits() is none
+  survey.place_square(at(10.0, 10.0))
+  expect survey.hits() == 3
+}
+
+test "a lower pitch moves a square that would otherwise cross the ridge" {
+  var survey = sampled(0)
+  survey.place_square(at(10.0, 4.2))
+  survey.set_pitch(0.0)
+  expect survey.center == at(10.0, 5.001)
+}
+
+test "a pitch that leaves no room for the square is refused" {
+  var narrow = plain_slope(:south)
+  narrow.outline.corners = [at(0.0, 0.0), at(20.0, 0.0), at(20.0, 9.0), at(0.0, 9.0)]
+  var survey = Survey(narrow)
+  survey.set_pitch(9.0)
+  survey.place_square(at(10.0, 4.5))
+  expect survey.set_pitch(3.0) fails Refusal.no_room
+  expect survey.pitch == 9.0
+}
