@@ -1,5 +1,9 @@
+import time
+import ./finding { Thresholds }
 import ./geometry { Patch, Point, foot }
+import ./inspection { Details, Inspection, Terms }
 import ./outline { Outline }
+import ./plans { Plan }
 import ./slope { Facing, Fixture, Slope }
 import ./survey { Survey }
 
@@ -25,4 +29,24 @@ pub fn sampled(hits: Int) -> Survey {
   survey.place_square(at(10.0, 10.0))
   for hit in 0..hits { survey.mark(at(5.25 + F64(hit) / 2.0, 10.0), :hail) }
   survey
+}
+
+// A 9/12 roof with this many hits on each slope. It's repaired from 3 and replaced from 8.
+pub fn inspected(plan: Plan, hits: [Int]) -> Inspection {
+  thresholds = Thresholds { repair_from: 3, replace_from: 8 }
+  terms = Terms { insurer: "Plains Mutual", thresholds, waste: 10 }
+  inspected_on = time.Date.of(2027, 3, 1) else panic("that's a date")
+  var roof =
+    Inspection(Details { address: "9 Elm St", claim_number: "", inspected_on, terms }, plan)
+  for index, count in hits {
+    edit survey = roof.surveys[index]
+    survey.set_pitch(9.0)
+    survey.place_square(survey.slope.outline.bounds().center)
+    center = survey.center else panic("the square was just placed")
+    for hit in 0..count {
+      survey.mark(center.moved(hit % 4 * 500, hit / 4 * 500), :hail)
+    }
+  }
+
+  roof
 }

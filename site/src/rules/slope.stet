@@ -77,3 +77,10 @@ pub fn Slope.point_at(self, origin: Point, offset: (F64, F64), pitch: Pitch) -> 
   (east, south) = @stretch(pitch)
   Point.from_feet(in_feet(origin.x) + offset.0 / east, in_feet(origin.y) + offset.1 / south)
 }
+
+// In square feet. As is usual in an estimate, nothing is taken off for a chimney or a skylight.
+pub fn Slope.overhead_area(self) -> Int { @outline.area() / (foot * foot) }
+
+pub fn Slope.true_area(self, pitch: Pitch) -> Int {
+  (F64(@overhead_area()) * slope_factor(pitch)).round().to_int() else panic("an area is finite")
+}

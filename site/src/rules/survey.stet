@@ -37,6 +37,8 @@ pub fn Survey.new(take slope: Slope) -> Survey { Survey { slope } }
 
 pub fn Survey.square(self) -> Patch? { @slope.square_at(try @center, try @pitch) }
 
+pub fn Survey.true_area(self) -> Int? { @slope.true_area(try @pitch) }
+
 // The search only proposes a place. This check of its answer is what the proof rests on.
 fn checked_place(slope: Slope, pitch: Pitch, wanted: Point) -> Point {
   claim if succeeds { lies_wholly_on(slope, result, pitch) }

@@ -1,0 +1,26 @@
+// One roof: whose it is, the insurer's terms, and a survey for each of its slopes.
+import time
+import ./finding { Finding, Thresholds, finding_for }
+import ./plans { Plan }
+import ./survey { Survey }
+
+pub type Waste = Int where 0 <= it <= 100, "Enter a percentage from 0 to 100."
+
+// Each roof has its own copy, so that changing them on one never alters another's findings.
+pub data Terms { insurer: Text, thresholds: Thresholds, waste: Waste }
+
+pub data Details { address: Text, claim_number: Text, inspected_on: time.Date, terms: Terms }
+
+pub data Inspection { details: Details, plan: Plan, surveys: List<Survey> }
+
+pub fn Inspection.new(take details: Details, plan: Plan) -> Inspection {
+  Inspection { details, plan, surveys: plan.slopes().map(slope => Survey(slope)) }
+}
+
+pub fn Inspection.finding(self, survey: Survey) -> Finding {
+  finding_for(survey, @details.terms.thresholds)
+}
+
+pub fn Inspection.found(self, wanted: Finding) -> List<Survey> {
+  @surveys.filter(survey => @finding(survey) == wanted)
+}
