@@ -1,0 +1,69 @@
+// The annotated overhead drawing, which both the editor and the report show.
+import ../rules/finding { Finding }
+import ../rules/geometry { Patch, foot, in_feet }
+import ../rules/inspection { Inspection }
+import ../rules/pitch { pitch_text }
+import ../rules/plans { lot_height, lot_width }
+import ../rules/survey { Survey }
+import ./lot { Lot }
+import ./shapes { OutlineShape, PatchShape, PinShape }
+import ./shingles { Shingles }
+
+pub view RoofDrawing(roof: Inspection, children: view(), ...svg) {
+  <svg class="roof" viewBox="0 0 {lot_width} {lot_height}" ...>
+    <pattern
+      id="hatch"
+      width="1.6"
+      height="1.6"
+      patternUnits="userSpaceOnUse"
+      patternTransform="rotate(30)"
+    >
+      <rect width="0.45" height="1.6" fill="#ffffff38"/>
+    </pattern>
+    <Lot/>
+    <g class="shadow" transform="translate(1.1 -0.9)">
+      for index, survey in roof.surveys key index { <OutlineShape outline={survey.slope.outline}/> }
+    </g>
+    for index, survey in roof.surveys key index {
+      finding = roof.finding(survey)
+      <g class="slope" data-finding={finding.name}>
+        <Shingles survey={survey} pattern_number={index}/>
+        if finding is :unassessed {
+          <OutlineShape outline={survey.slope.outline} fill="url(#hatch)"/>
+        }
+        <Marks survey={survey}/>
+        <Callout survey={survey} finding={finding}/>
+      </g>
+    }
+    children()
+  </svg>
+}
+
+view Marks(survey: Survey) {
+  if survey.square() is some(square) { <PatchShape patch={square} class="chalk"/> }
+  for index, pin in survey.pins key index {
+    <PinShape
+      cause={pin.cause}
+      x={in_feet(pin.at.x)}
+      y={in_feet(pin.at.y)}
+      radius={0.42}
+      is_outside={not survey.is_inside(pin)}
+    />
+  }
+}
+
+view Callout(survey: Survey, finding: Finding) {
+  at = survey.slope.label_at
+  pitch = survey.pitch.map(it => " · {pitch_text(it)}") else ""
+  hits = survey.hits().map(it => " · {it.with_noun("hit")}") else ""
+
+  <g class="callout">
+    <PatchShape patch={callout_patch(survey)} class="plate" rx="0.8"/>
+    <text x={in_feet(at.x)} y={in_feet(at.y) - 0.5}>"{survey.slope.name}{pitch}"</text>
+    <text class="verdict" x={in_feet(at.x)} y={in_feet(at.y) + 1.5}>"{finding.label}{hits}"</text>
+  </g>
+}
+
+pub fn callout_patch(survey: Survey) -> Patch {
+  Patch { center: survey.slope.label_at, half_width: 7 * foot, half_height: 5 * foot / 2 }
+}
