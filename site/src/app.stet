@@ -1,9 +1,10 @@
-import locale
 import ./drawing/roof { RoofDrawing }
-import ./rules/example { example }
-
-var roof = example(locale.local_date(Clock.now()) else panic("today has a date"))
+import ./state/roofs
 
 view Page() {
-  <main><RoofDrawing roof={@roof} role="img" aria-label="Annotated roof"/></main>
+  <main>
+    if roofs.current is some(roof) {
+      <RoofDrawing roof={roof} role="img" aria-label="Annotated roof"/>
+    }
+  </main>
 }

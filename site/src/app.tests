@@ -22,3 +22,9 @@ test "squares are drawn foreshortened, and a pin outside one is hollow" {
   expect tab.count(css(".roof .pin.hail")) == 32
   expect tab.attribute(css(".roof .pin.outside"), "transform") == "translate(48.1 15) scale(0.42)"
 }
+
+test "the roof is still there after a reload" {
+  tab = open_tab("/")
+  tab.reload()
+  expect tab.is_visible("Replace · 11 hits")
+}

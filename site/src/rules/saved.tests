@@ -1,0 +1,37 @@
+import ./helpers { at, inspected }
+import ./survey { Cause }
+
+type Feet = Int where 10 <= it <= 80
+type Step = pitch(Pitch?) | place(Feet, Feet) | mark(i8, i8, Cause) | lift
+
+fn take_step(edit survey: Survey, step: Step) {
+  match step {
+    :pitch(pitch) => survey.set_pitch(pitch)
+    :place(x, y) => survey.place_square(at(F64(x), F64(y)))
+    :mark(east, south, cause) => if survey.center is some(center) {
+      survey.mark(center.moved(Int(east) * 50, Int(south) * 50), cause)
+    }
+    :lift => survey.remove_square()
+  }
+}
+
+test "whatever is entered reads back the same" (plan: Plan, steps: List<(u8, Step)>) {
+  var roof = inspected(plan, [4])
+  for (slope, step) in steps {
+    take_step(edit roof.surveys[Int(slope) % roof.surveys.size], step) catch _ { continue }
+  }
+
+  expect json.decode<SavedRoof>(json.encode(SavedRoof.of(roof))).restore() == roof
+}
+
+test "a record that breaks a rule isn't restored" {
+  var saved = SavedRoof.of(inspected(:gable, [4, 9]))
+  match each("on the ridge", "no pitch", "pin on the lawn", "slope missing") {
+    "on the ridge" => saved.slopes[0].center = at(40.0, 30.0)
+    "no pitch" => saved.slopes[0].pitch = none
+    "pin on the lawn" => saved.slopes[0].pins[0].at = at(1.0, 1.0)
+    else => saved.slopes.truncate(1)
+  }
+
+  expect saved.restore() is none
+}

@@ -1,0 +1,66 @@
+// The adjuster's roofs, the one that's open, and its history for Undo.
+import locale
+import page
+import storage
+import time
+import extra/undo { History }
+import ../rules/example { example }
+import ../rules/inspection { Inspection }
+import ../rules/saved { SavedRoof }
+
+// Undo would otherwise erase what another tab has done.
+live records = storage.records<SavedRoof>("roofs", on.outside_change: @history.clear())
+
+// Each tab has its own open roof. This only says which one a new tab starts with.
+live last_opened = storage.slot("last-opened", "")
+
+pub var open_id = ""
+pub var is_loading = true
+var history = History<Inspection>.new(max_steps: 200)
+
+pub live current = @records.all.get(@open_id)?.restore()
+pub live can_undo = @history.can_undo()
+pub live can_redo = @history.can_redo()
+
+task open_first_roof {
+  run while @is_loading and not @records.is_loading
+
+  @open_id = @last_opened.value
+  is_first_visit = @open_id.is_empty() and @records.all.is_empty()
+  if is_first_visit { add(example(today())) }
+  @is_loading = false
+}
+
+pub fn today() -> time.Date {
+  locale.local_date(Clock.now()) else panic("today has a date")
+}
+
+pub fn open(id: Str) {
+  if id != @open_id { @history.clear() }
+  @open_id = id
+  @last_opened.set(id)
+}
+
+pub fn add(roof: Inspection) {
+  open(page.uuid())
+  save(roof)
+}
+
+// Changes the open roof, as one step of Undo.
+pub fn change<E>(make_change: fn(edit Inspection) fails E) fails E {
+  var roof = copy @current else return
+  @history.change(edit roof, make_change)
+  save(roof)
+}
+
+pub fn undo() {
+  var roof = copy @current else return
+  if @history.undo(edit roof) { save(roof) }
+}
+
+pub fn redo() {
+  var roof = copy @current else return
+  if @history.redo(edit roof) { save(roof) }
+}
+
+fn save(roof: Inspection) { @records.set(@open_id, SavedRoof.of(roof)) }
