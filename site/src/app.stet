@@ -1,10 +1,40 @@
-import ./drawing/roof { RoofDrawing }
+import icons { Icon }
+import widgets/toasts
+import ./inspect/screen { InspectScreen }
 import ./state/roofs
 
 view Page() {
-  <main>
-    if roofs.current is some(roof) {
-      <RoofDrawing roof={roof} role="img" aria-label="Annotated roof"/>
-    }
-  </main>
+  <div class="app">
+    <TopBar/>
+    <main>
+      if roofs.current is some(roof) { <InspectScreen key={roofs.open_id} roof={roof}/> }
+    </main>
+    <toasts.ToastList/>
+  </div>
+}
+
+view TopBar() {
+  <header class="row">
+    <span class="name">
+      <Icon name={icons.cloud_hail}/><span class="wide-only">"Hail Marks"</span>
+    </span>
+    <div class="end history">
+      <button
+        class="ghost icon"
+        aria-label="Undo"
+        disabled={not roofs.can_undo}
+        on.click={roofs.undo()}
+      >
+        <Icon name={icons.undo_2}/>
+      </button>
+      <button
+        class="ghost icon"
+        aria-label="Redo"
+        disabled={not roofs.can_redo}
+        on.click={roofs.redo()}
+      >
+        <Icon name={icons.redo_2}/>
+      </button>
+    </div>
+  </header>
 }

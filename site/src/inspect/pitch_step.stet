@@ -1,0 +1,72 @@
+// The field for a slope's pitch, and what that pitch does to the drawing's measurements.
+import math
+import ../rules/pitch { Pitch, pitch_text, radians, slope_factor }
+import ../rules/survey { Survey }
+import ../state/editor
+
+const usual_pitches: List<Pitch> = [3.0, 4.0, 5.0, 6.0, 7.0, 8.0, 9.0, 10.0, 11.0, 12.0]
+
+// `missing` is how many of the roof's slopes have no pitch yet.
+pub view PitchStep(survey: Survey, missing: Int) {
+  <div class="pitch">
+    <div>
+      <label>
+        "Pitch"
+        <span class="input">
+          <input
+            id="pitch"
+            aria-label="Pitch"
+            inputmode="decimal"
+            autocomplete="off"
+            value={survey.pitch}
+            on.change={editor.set_pitch(value)}
+          />
+          <span class="muted">"in 12"</span>
+        </span>
+      </label>
+      <p class="areas muted">
+        <span>"{survey.slope.overhead_area().with_commas()} sq ft from above"</span>
+        if survey.true_area() is some(area) {
+          <strong>"{area.with_commas()} sq ft true area"</strong>
+        }
+      </p>
+    </div>
+    if survey.pitch is some(pitch) { <CrossSection pitch={pitch}/> }
+  </div>
+
+  match survey.pitch {
+    none => <UsualPitches/>
+    some(pitch) => if missing > 0 and survey.center is none {
+      <button class="small" on.click={editor.fill_missing_pitches(pitch)}>
+        "Use {pitch_text(pitch)} for the {missing.with_noun("slope")} with no pitch"
+      </button>
+    }
+  }
+}
+
+view UsualPitches() {
+  <div class="usual" role="group" aria-label="Usual pitches">
+    for pitch in usual_pitches key pitch.units {
+      <button class="small" on.click={editor.set_pitch(pitch)}>{pitch_text(pitch)}</button>
+    }
+  </div>
+}
+
+// A side view of the test square, in feet, above the shorter length that it covers on the drawing.
+view CrossSection(pitch: Pitch) {
+  angle = radians(pitch)
+  degrees = angle * 180.0 / math.pi
+  (seen, rise) = (10.0 / slope_factor(pitch), 10.0 * angle.sin())
+
+  <svg class="section" viewBox="-9 -7 18 14" role="group" aria-label="Side view of the test square">
+    <g transform="translate({-seen / 2.0} {rise / 2.0 - 0.8})">
+      <polygon points="0,0 {seen},0 {seen},{-rise}"/>
+      <line class="seen" x2={seen}/>
+      <g transform="rotate({-degrees})">
+        <line class="true" x2="10"/>
+        <text x="5" y="-0.9">"10 ft at {degrees.to_fixed(0)}°"</text>
+      </g>
+      <text x={seen / 2.0} y="2.1">"{seen.to_fixed(2)} ft from above"</text>
+    </g>
+  </svg>
+}
