@@ -1,13 +1,14 @@
 import icons { Icon }
 import widgets/toasts
 import ./inspect/screen { InspectScreen }
+import ./state/editor
 import ./state/roofs
 
 view Page() {
   <div class="app">
     <TopBar/>
     <main>
-      if roofs.current is some(roof) { <InspectScreen key={roofs.open_id} roof={roof}/> }
+      if editor.shown is some(roof) { <InspectScreen key={roofs.open_id} roof={roof}/> }
     </main>
     <toasts.ToastList/>
   </div>

@@ -1,19 +1,130 @@
 // The overhead drawing, as something to work on.
 import ../drawing/roof { RoofDrawing, callout_patch }
-import ../drawing/shapes { OutlineShape }
-import ../rules/geometry { Point }
+import ../drawing/shapes { OutlineShape, PatchShape }
+import ../rules/geometry { Patch, Point, in_feet }
 import ../rules/inspection { Inspection }
 import ../rules/plans { lot_width }
+import ../rules/survey { Survey }
 import ../state/editor
+import ./arrows { arrow_step }
+
+// A hand that wobbles by fewer pixels than this has clicked, and not dragged.
+const drag_threshold = 5.0
+
+// The press that took hold of the square, and where its center was then.
+data Grip { press: PointerEvent, center: Point }
 
 pub view Overhead(roof: Inspection) {
-  fn click(event: PointerEvent) { editor.select(slope_at(roof, point_of(event)) else return) }
+  var grip: Grip? = none
+  var hovered: Point? = none
 
-  <figure>
-    <RoofDrawing roof={roof} role="group" aria-label="Overhead drawing" on.click={click(event)}>
-      <OutlineShape outline={roof.surveys[editor.selected].slope.outline} class="selected"/>
+  // A browser follows a drag with a click, which has to be ignored.
+  var has_dragged = false
+
+  live survey = roof.surveys[editor.selected]
+  live ghost = if @hovered is some(point) { square_if_clicked(@survey, point) } else { none }
+
+  fn press(event: PointerEvent) {
+    let_go()
+    @has_dragged = false
+    if event.button == 0 and @survey.square() is some(square) and square.has(point_of(event)) {
+      @grip = Grip { press: event, center: square.center }
+    }
+  }
+
+  fn move(event: PointerEvent) {
+    @hovered = point_of(event)
+    held = @grip else return
+    if event.id != held.press.id { return }
+
+    if (event.x - held.press.x).hypot(event.y - held.press.y) > drag_threshold {
+      @has_dragged = true
+    }
+
+    (from, to) = (point_of(held.press), point_of(event))
+    if @has_dragged {
+      editor.drag_square(held.center.moved(to.x - from.x, to.y - from.y))
+    }
+  }
+
+  fn release() {
+    editor.drop_square()
+    let_go()
+  }
+
+  fn let_go() {
+    @grip = none
+    editor.cancel_drag()
+  }
+
+  fn click(event: PointerEvent) {
+    // The second half of a double click would take the next step, which wasn't meant.
+    if @has_dragged or event.click_count > 1 { return }
+
+    point = point_of(event)
+    slope = slope_at(roof, point) else return
+    if slope != editor.selected { return editor.select(slope) }
+    if not @survey.slope.outline.has(point) { return }
+    if @survey.center is none { editor.place_square(point) }
+  }
+
+  // Any key ends a drag, since Escape should, and Undo could take the square away.
+  <figure on.keydown={if event.key != "Shift" { let_go() }}>
+    <RoofDrawing
+      roof={roof}
+      role="group"
+      aria-label="Overhead drawing"
+      on.pointerdown={press(event)}
+      on.pointermove={move(event)}
+      on.pointerup={release()}
+      on.pointercancel={let_go()}
+      on.pointerleave={@hovered = none}
+      on.click={click(event)}
+    >
+      for index, other in roof.surveys key index {
+        <OutlineShape outline={other.slope.outline} class="target"/>
+        <PatchShape patch={callout_patch(other)} class="target"/>
+      }
+      <OutlineShape outline={@survey.slope.outline} class="selected"/>
+      if @ghost is some(ghost) { <PatchShape patch={ghost} class="preview"/> }
+      if @survey.square() is some(square) { <Handle square={square}/> }
     </RoofDrawing>
+    <figcaption>{next_step(@survey)}</figcaption>
   </figure>
+}
+
+view Handle(square: Patch) {
+  fn nudge(event: KeyEvent) {
+    (east, south) = arrow_step(event) else return
+    event.prevent_default()
+    center = square.center
+    editor.place_square(Point.from_feet(in_feet(center.x) + east, in_feet(center.y) + south))
+  }
+
+  <PatchShape
+    patch={square}
+    class="handle"
+    tabindex="0"
+    role="application"
+    aria-label="Test square. The arrow keys move it."
+    on.keydown={nudge(event)}
+  />
+}
+
+fn next_step(survey: Survey) -> Text {
+  name = survey.slope.name
+  if survey.pitch is none {
+    return "Enter the {name} slope's pitch, or click another slope."
+  }
+
+  if survey.center is none { return "Click the {name} slope to place its test square." }
+  "Drag the square to move it, or click another slope."
+}
+
+fn square_if_clicked(take survey: Survey, point: Point) -> Patch? {
+  if survey.center is not none or not survey.slope.outline.has(point) { return none }
+  survey.place_square(point) catch _ { return none }
+  survey.square()
 }
 
 fn point_of(event: PointerEvent) -> Point {

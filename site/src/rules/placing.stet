@@ -14,8 +14,8 @@ pub fn nearest_place(slope: Slope, pitch: Pitch, wanted: Point) -> Point? {
   var best = try candidates.first_where(center => fits(slope, pitch, center))
   var step = grid_step
   while step > 0 {
-    best = step_closer(slope, pitch, best, wanted, step)
-    step /= 2
+    next = step_closer(slope, pitch, best, wanted, step)
+    if next == best { step /= 2 } else { best = next }
   }
 
   best

@@ -1,5 +1,7 @@
 // The slope that's being worked on, and the changes that the adjuster makes to it.
 import widgets/toasts
+import ../rules/geometry { Point }
+import ../rules/inspection { Inspection }
 import ../rules/pitch { Pitch }
 import ../rules/survey { Refusal, Survey }
 import ./roofs
@@ -9,27 +11,63 @@ data Choice { roof_id: Text = "", slope: Int = 0 }
 
 var choice = Choice {}
 
+// Where the selected slope's square is being dragged to. Nothing is saved until it's dropped.
+var dragged_to: Point? = none
+
 pub live selected = if @choice.roof_id == roofs.open_id { @choice.slope } else { 0 }
 
-pub fn select(slope: Int) { @choice = Choice { roof_id: roofs.open_id, slope } }
+// The open roof as it would be if the square were dropped now.
+pub live shown = roofs.current.map(roof => with_square_at(roof, @selected, @dragged_to))
 
-pub fn set_pitch(pitch: Pitch?) { change_survey(survey => survey.set_pitch(pitch)) }
+fn with_square_at(take roof: Inspection, slope: Int, wanted: Point?) -> Inspection {
+  if wanted is some(center) {
+    roof.surveys[slope].place_square(center) catch _ { return roof }
+  }
+
+  roof
+}
+
+pub fn select(slope: Int) {
+  cancel_drag()
+  @choice = Choice { roof_id: roofs.open_id, slope }
+}
+
+pub fn set_pitch(pitch: Pitch?) {
+  change_survey(survey => {
+    (center, hits) = (survey.center, survey.hits())
+    survey.set_pitch(pitch)
+    if survey.center != center { toasts.show("The square has moved to stay on this slope.") }
+    if hits is some(before) and survey.hits() is some(after) and before != after {
+      toasts.show("At this pitch the square holds {after.with_noun("hit")}, and not {before}.")
+    }
+  })
+}
 
 pub fn fill_missing_pitches(pitch: Pitch) {
-  roofs.change(roof => {
+  change_roof(roof => {
     for edit survey in roof.surveys {
       if survey.pitch is none { survey.set_pitch(pitch) }
     }
-  }) catch refusal {
-    toasts.show(explain(refusal))
-  }
+  })
 }
+
+pub fn place_square(wanted: Point) { change_survey(survey => survey.place_square(wanted)) }
+
+pub fn remove_square() { change_survey(survey => survey.remove_square()) }
+
+pub fn drag_square(wanted: Point) { @dragged_to = wanted }
+
+pub fn drop_square() { place_square(@dragged_to.take() else return) }
+
+pub fn cancel_drag() { @dragged_to = none }
 
 fn change_survey(make_change: fn(edit Survey) fails Refusal) {
   slope = @selected
-  roofs.change(roof => make_change(edit roof.surveys[slope])) catch refusal {
-    toasts.show(explain(refusal))
-  }
+  change_roof(roof => make_change(edit roof.surveys[slope]))
+}
+
+fn change_roof(make_change: fn(edit Inspection) fails Refusal) {
+  roofs.change(make_change) catch refusal { toasts.show(explain(refusal)) }
 }
 
 table explain(refusal: Refusal) -> Str {

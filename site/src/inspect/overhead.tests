@@ -1,0 +1,99 @@
+import test_tabs { BrowserTab, css, open_tab }
+import ../helpers { callout, choose_slope, click_roof, enter_pitch }
+
+with test_tabs
+
+// The selected square's left, top, width and height, in feet.
+fn square(tab: BrowserTab, selector: Str = ".handle") -> Text {
+  ["x", "y", "width", "height"]
+    .map(name => {
+      number = tab.attribute(css(selector), name)?.to_float() else panic("a square has a {name}")
+      number.to_fixed(1)
+    })
+    .join(" ")
+}
+
+fn begin_drag(tab: BrowserTab, x: F64, y: F64) {
+  tab.point_at(css(".roof"), 42.0, 17.0)
+  tab.pointer_down()
+  tab.point_at(css(".roof"), x, y)
+}
+
+test "a square waits for a pitch, and then lands where its preview was" {
+  tab = open_tab("/")
+  choose_slope(tab, "Garage east")
+  click_roof(tab, 66.0, 48.0)
+  expect tab.is_visible("Enter this slope's pitch first. The square's shape depends on it.")
+  tab.click("9/12")
+  tab.point_at(css(".roof"), 71.0, 54.0)
+  expect square(tab, selector: ".preview") == "64.0 45.0 8.0 10.0"
+  click_roof(tab, 71.0, 54.0)
+  expect square(tab) == "64.0 45.0 8.0 10.0"
+  expect callout(tab, 5) == "Garage east · 9/12, No action · 0 hits"
+}
+
+test "a square that's dragged off its slope stops at the edge, and leaves its pins behind" {
+  tab = open_tab("/")
+  begin_drag(tab, 0.5, 0.5)
+  expect callout(tab, 0) == "North · 6/12, No action · 0 hits"
+  tab.pointer_up()
+
+  // It's in the corner between the eave at y = 9 and the hip that starts at x = 16.
+  expect square(tab) == "24.9 9.0 10.0 8.9"
+  tab.click("Undo")
+  expect square(tab) == "37.0 12.5 10.0 8.9"
+  expect tab.is_disabled("Undo")
+}
+
+test "a square that's dropped on another slope stays on its own" {
+  tab = open_tab("/")
+  begin_drag(tab, 42.0, 35.0)
+  tab.pointer_up()
+  expect square(tab) == "37.0 16.1 10.0 8.9"
+  expect tab.is_visible("North slope")
+}
+
+test "Escape puts a dragged square back" {
+  tab = open_tab("/")
+  begin_drag(tab, 32.0, 15.0)
+  tab.press("escape")
+  tab.point_at(css(".roof"), 33.0, 15.0)
+  tab.pointer_up()
+  expect square(tab) == "37.0 12.5 10.0 8.9"
+  expect tab.is_disabled("Undo")
+}
+
+test "an interrupted touch puts a dragged square back" {
+  tab = open_tab("/")
+  tab.finger_down(css(".roof"), 42.0, 17.0)
+  tab.finger_move(css(".roof"), 34.0, 17.0)
+  expect square(tab) == "29.0 12.5 10.0 8.9"
+  tab.cancel_touch()
+  expect square(tab) == "37.0 12.5 10.0 8.9"
+}
+
+test "the arrow keys move a square" {
+  tab = open_tab("/")
+  tab.press_in(css(".handle"), "right")
+  tab.press("shift+up")
+  expect square(tab) == "37.5 12.4 10.0 8.9"
+}
+
+test "the adjuster is told when a pitch moves the square or changes its count" {
+  tab = open_tab("/")
+
+  // At 24/12 the square reaches 2.24 ft each way on the drawing, where it had reached 4.47.
+  enter_pitch(tab, "24")
+  expect tab.is_visible("At this pitch the square holds 5 hits, and not 11.")
+  choose_slope(tab, "West")
+  enter_pitch(tab, "0")
+  expect tab.is_visible("The square has moved to stay on this slope.")
+}
+
+test "a slope whose square is removed is unassessed again" {
+  tab = open_tab("/")
+  tab.click("Remove square")
+  expect callout(tab, 0) == "North · 6/12, Unassessed"
+  tab.click("Place test square")
+  expect square(tab) == "43.0 12.5 10.0 8.9"
+}
