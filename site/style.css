@@ -20,3 +20,6 @@
 
 .pin-icon { width: 1.1em; height: 1.1em; flex: none }
 .pin-icon .outside { stroke: currentColor }
+
+/* On the right they'd cover the close-up and its count. */
+.toasts { --toasts-inset: auto auto 1rem 1rem }

@@ -1,16 +1,22 @@
 import icons { Icon }
+import widgets/shortcuts
 import widgets/toasts
+import widgets/tooltips
+import ./commands
 import ./inspect/screen { InspectScreen }
 import ./state/editor
 import ./state/roofs
 
 view Page() {
-  <div class="app">
+  var listener = shortcuts.Listener()
+
+  <div class="app" on.keydown={commands.run(@listener.press(event, commands.all) else return)}>
     <TopBar/>
     <main>
       if editor.shown is some(roof) { <InspectScreen key={roofs.open_id} roof={roof}/> }
     </main>
     <toasts.ToastList/>
+    <tooltips.Tooltips/>
   </div>
 }
 

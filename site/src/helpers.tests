@@ -1,8 +1,13 @@
 import test_tabs { BrowserTab, css }
 
 // Clicks the overhead drawing, at a point in feet.
-pub fn click_roof(tab: BrowserTab, x: F64, y: F64) {
-  tab.point_at(css(".roof"), x, y)
+pub fn click_roof(tab: BrowserTab, x: F64, y: F64) { click_at(tab, css(".roof"), x, y) }
+
+// Clicks the close-up, in true feet from the square's center.
+pub fn click_close_up(tab: BrowserTab, x: F64, y: F64) { click_at(tab, css("#close-up"), x, y) }
+
+fn click_at(tab: BrowserTab, target: Str, x: F64, y: F64) {
+  tab.point_at(target, x, y)
   tab.pointer_down()
   tab.pointer_up()
 }

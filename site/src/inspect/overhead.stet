@@ -65,15 +65,13 @@ pub view Overhead(roof: Inspection) {
     slope = slope_at(roof, point) else return
     if slope != editor.selected { return editor.select(slope) }
     if not @survey.slope.outline.has(point) { return }
-    if @survey.center is none { editor.place_square(point) }
+    if @survey.center is none { editor.place_square(point) } else { editor.use_tool(point) }
   }
 
   // Any key ends a drag, since Escape should, and Undo could take the square away.
   <figure on.keydown={if event.key != "Shift" { let_go() }}>
-    <RoofDrawing
-      roof={roof}
-      role="group"
-      aria-label="Overhead drawing"
+    <div
+      role="presentation"
       on.pointerdown={press(event)}
       on.pointermove={move(event)}
       on.pointerup={release()}
@@ -81,15 +79,17 @@ pub view Overhead(roof: Inspection) {
       on.pointerleave={@hovered = none}
       on.click={click(event)}
     >
-      for index, other in roof.surveys key index {
-        <OutlineShape outline={other.slope.outline} class="target"/>
-        <PatchShape patch={callout_patch(other)} class="target"/>
-      }
-      <OutlineShape outline={@survey.slope.outline} class="selected"/>
-      if @ghost is some(ghost) { <PatchShape patch={ghost} class="preview"/> }
-      if @survey.square() is some(square) { <Handle square={square}/> }
-    </RoofDrawing>
-    <figcaption>{next_step(@survey)}</figcaption>
+      <RoofDrawing roof={roof} role="group" aria-label="Overhead drawing">
+        for index, other in roof.surveys key index {
+          <OutlineShape outline={other.slope.outline} class="target"/>
+          <PatchShape patch={callout_patch(other)} class="target"/>
+        }
+        <OutlineShape outline={@survey.slope.outline} class="selected"/>
+        if @ghost is some(ghost) { <PatchShape patch={ghost} class="preview"/> }
+        if @survey.square() is some(square) { <Handle square={square}/> }
+      </RoofDrawing>
+    </div>
+    <figcaption>{next_step(@survey, editor.tool)}</figcaption>
   </figure>
 }
 
@@ -111,14 +111,15 @@ view Handle(square: Patch) {
   />
 }
 
-fn next_step(survey: Survey) -> Text {
+fn next_step(survey: Survey, tool: editor.Tool) -> Text {
   name = survey.slope.name
   if survey.pitch is none {
     return "Enter the {name} slope's pitch, or click another slope."
   }
 
   if survey.center is none { return "Click the {name} slope to place its test square." }
-  "Drag the square to move it, or click another slope."
+  task = if tool is :pin(cause) { "pin {cause.label.lower_ascii()}" } else { "erase a pin" }
+  "Click in the square or its close-up to {task}. Drag the square to move it, or click another slope."
 }
 
 fn square_if_clicked(take survey: Survey, point: Point) -> Patch? {

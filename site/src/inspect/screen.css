@@ -16,6 +16,7 @@ h1 { font-size: 1.3rem; overflow-wrap: anywhere }
 .slopes button {
   display: grid;
   gap: 0;
+  justify-content: start;
   padding: 0.4rem 0.65rem;
   text-align: start;
   background: var(--card);

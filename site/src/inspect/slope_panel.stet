@@ -3,6 +3,7 @@ import ../rules/inspection { Inspection }
 import ../rules/survey { Survey }
 import ../state/editor
 import ../verdict { Verdict }
+import ./pins_step { PinsStep }
 import ./pitch_step { PitchStep }
 
 pub view SlopePanel(roof: Inspection, survey: Survey) {
@@ -15,12 +16,17 @@ pub view SlopePanel(roof: Inspection, survey: Survey) {
     if survey.center is none {
       <NoSquare survey={survey}/>
     } else {
-      <button class="ghost small" on.click={editor.remove_square()}>"Remove square"</button>
+      <PinsStep roof={roof} survey={survey}/>
     }
   </aside>
 }
 
 view NoSquare(survey: Survey) {
+  fn place() {
+    editor.place_square(survey.slope.outline.bounds().center)
+    Window.focus(if survey.pitch is none { "pitch" } else { "close-up" })
+  }
+
   <div class="empty">
     <Icon name={icons.square_dashed}/>
     <h3>"No test square yet"</h3>
@@ -31,8 +37,9 @@ view NoSquare(survey: Survey) {
         "This slope stays unassessed until you sample it."
       }
     </p>
-    <button class="primary" on.click={editor.place_square(survey.slope.outline.bounds().center)}>
-      "Place test square"
-    </button>
+    <button class="primary" on.click={place()}>"Place test square"</button>
+    if not survey.pins.is_empty() {
+      <button class="small" on.click={editor.clear_pins()}>"Clear pins"</button>
+    }
   </div>
 }

@@ -3,13 +3,27 @@ import widgets/toasts
 import ../rules/geometry { Point }
 import ../rules/inspection { Inspection }
 import ../rules/pitch { Pitch }
-import ../rules/survey { Refusal, Survey }
+import ../rules/survey { Cause, Refusal, Survey }
 import ./roofs
 
 // It names its roof, so that another roof opens at its own first slope.
 data Choice { roof_id: Text = "", slope: Int = 0 }
 
+pub type Tool = pin(Cause) | eraser
+
+pub fn Tool.label(self) -> Text {
+  if self is :pin(cause) { cause.label } else { "Eraser" }
+}
+
+pub table tool_key(tool: Tool) -> Literal {
+  :pin(:hail) => "h"
+  :pin(:wear) => "w"
+  :pin(:foot) => "f"
+  :eraser     => "e"
+}
+
 var choice = Choice {}
+pub var tool = Tool.pin(:hail)
 
 // Where the selected slope's square is being dragged to. Nothing is saved until it's dropped.
 var dragged_to: Point? = none
@@ -54,6 +68,17 @@ pub fn fill_missing_pitches(pitch: Pitch) {
 pub fn place_square(wanted: Point) { change_survey(survey => survey.place_square(wanted)) }
 
 pub fn remove_square() { change_survey(survey => survey.remove_square()) }
+
+pub fn choose_tool(chosen: Tool) { @tool = chosen }
+
+pub fn use_tool(at: Point) {
+  match @tool {
+    :pin(cause) => change_survey(survey => survey.mark(at, cause))
+    :eraser => change_survey(survey => survey.erase(at))
+  }
+}
+
+pub fn clear_pins() { change_survey(survey => survey.clear_pins()) }
 
 pub fn drag_square(wanted: Point) { @dragged_to = wanted }
 

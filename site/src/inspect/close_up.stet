@@ -1,0 +1,77 @@
+// The test square seen face on, where it really is square. Its viewBox is in true feet from the
+// square's center, and north is still at the top.
+import ../drawing/shapes { PinShape }
+import ../drawing/shingles { Shingles }
+import ../rules/geometry { Point, in_feet }
+import ../rules/pitch { Pitch }
+import ../rules/slope { Facing, square_side }
+import ../rules/survey { Survey }
+import ../state/editor
+import ./arrows { arrow_step }
+
+const side = in_feet(square_side)
+
+// It shows a little of the roof around the square.
+const reach = side / 2.0 + 1.5
+
+pub view CloseUp(survey: Survey, center: Point, pitch: Pitch, pattern_number: Int) {
+  // Where the keyboard's crosshair is.
+  var aim = (0.0, 0.0)
+
+  fn use_tool_at(offset: (F64, F64)) {
+    editor.use_tool(survey.slope.point_at(center, offset, pitch))
+  }
+
+  fn click(event: PointerEvent) {
+    // A double click would otherwise erase two pins.
+    if event.click_count > 1 { return }
+
+    @aim =
+      ((event.x / event.width * 2.0 - 1.0) * reach, (event.y / event.height * 2.0 - 1.0) * reach)
+    use_tool_at(@aim)
+  }
+
+  fn press(event: KeyEvent) {
+    if arrow_step(event) is some((east, south)) {
+      event.prevent_default()
+      @aim = ((@aim.0 + east).clamp(-reach, reach), (@aim.1 + south).clamp(-reach, reach))
+    } else if event.key is "Enter" | " " {
+      event.prevent_default()
+      if not event.repeat { use_tool_at(@aim) }
+    }
+  }
+
+  stretch = survey.slope.stretch(pitch)
+
+  <svg
+    id="close-up"
+    viewBox="{-reach} {-reach} {2.0 * reach} {2.0 * reach}"
+    tabindex="0"
+    role="button"
+    aria-label="Close-up of the test square. The arrow keys aim, and Enter uses the tool."
+    on.click={click(event)}
+    on.keydown={press(event)}
+  >
+    <g
+      class="ground"
+      transform="scale({stretch.0} {stretch.1}) translate({-in_feet(center.x)} {-in_feet(center.y)})"
+    >
+      <Shingles survey={survey} pattern_number={pattern_number}/>
+    </g>
+    <rect class="line" x={-side / 2.0} y={-side / 2.0} width={side} height={side}/>
+    <text y="-5.55">"10 × 10 ft, seen face on"</text>
+    <text y="5.9">"{downhill(survey.slope.facing)} downhill"</text>
+    for index, pin in survey.pins key index {
+      (x, y) = survey.slope.true_offset(center, pin.at, pitch)
+      <PinShape cause={pin.cause} x={x} y={y} radius={0.25} is_outside={not survey.is_inside(pin)}/>
+    }
+    <path class="aim" transform="translate({@aim.0} {@aim.1})" d="M-0.6 0h1.2M0 -0.6v1.2"/>
+  </svg>
+}
+
+table downhill(facing: Facing) -> Str {
+  :north => "↑"
+  :east  => "→"
+  :south => "↓"
+  :west  => "←"
+}

@@ -1,0 +1,88 @@
+import test_tabs { BrowserTab, css, open_tab }
+import ../helpers { callout, choose_slope, click_close_up, click_roof }
+
+with test_tabs
+
+// The hail, wear and foot pins that are inside the square.
+fn tallies(tab: BrowserTab) -> Text { tab.texts(css(".tools b")).join(" ") }
+
+// Its square is on a 9/12 slope that faces east, and runs from (62, 40) to (70, 50).
+fn fresh_square() -> BrowserTab {
+  tab = open_tab("/")
+  choose_slope(tab, "Garage east")
+  tab.click("9/12")
+  click_roof(tab, 66.0, 45.0)
+  tab
+}
+
+test "hail pins take a slope from no action to repair, and then to replace" {
+  tab = fresh_square()
+  var findings = List<Text>()
+  for hit in 0..8 {
+    click_close_up(tab, F64(hit) - 4.0, 1.0)
+    findings.append(tab.texts(css("aside .finding")))
+  }
+
+  expect findings
+    == List<Text>.filled(2, "No action") + List<Text>.filled(5, "Repair") + ["Replace"]
+  expect tab.texts(css(".reason")) == ["8 hail hits: at least the 8 needed to replace."]
+  expect tab.texts(css(".gauge b")) == ["8"]
+}
+
+test "wear, foot damage and hail outside the line aren't hits" {
+  tab = fresh_square()
+  click_close_up(tab, 4.8, 0.0)
+  click_close_up(tab, 5.2, 2.0)
+  tab.click("Wear")
+  for x in [1.0, 2.0, 3.0] { click_close_up(tab, x, -2.0) }
+  tab.press("f")
+  for x in [1.0, 2.0] { click_close_up(tab, x, 3.0) }
+  expect tallies(tab) == "1 3 2"
+  expect tab.texts(css(".reason"))
+    == ["1 hail hit: under the 3 needed to repair. 1 pin is outside, and not counted."]
+}
+
+test "on the drawing, the square ends sooner up the slope than along the eave" {
+  tab = fresh_square()
+  click_roof(tab, 66.0, 49.5)
+  click_roof(tab, 70.5, 45.0)
+  expect callout(tab, 5) == "Garage east · 9/12, No action · 1 hit"
+  expect tab.count(css("#close-up .pin.outside")) == 1
+}
+
+test "a pin can be relabeled, erased and brought back" {
+  tab = fresh_square()
+  click_close_up(tab, 1.0, 1.0)
+  tab.click("Wear")
+  click_close_up(tab, 1.0, 1.0)
+  expect tallies(tab) == "0 1 0"
+  tab.click("Eraser")
+  click_close_up(tab, 1.2, 1.2)
+  expect tallies(tab) == "0 0 0"
+  tab.press("ctrl+z")
+  expect tallies(tab) == "0 1 0"
+  tab.click("Clear pins")
+  expect tallies(tab) == "0 0 0"
+}
+
+test "neither a double click that places a square nor a drag leaves a pin" {
+  tab = fresh_square()
+  tab.click("Remove square")
+  tab.point_at(css(".roof"), 66.0, 45.0)
+  tab.double_click(css(".roof"))
+  tab.point_at(css(".roof"), 66.0, 43.0)
+  tab.pointer_down()
+  tab.point_at(css(".roof"), 66.0, 46.0)
+  tab.pointer_up()
+  expect tab.count(css("#close-up .pin")) == 0 and tallies(tab) == "0 0 0"
+}
+
+test "a square can be pinned from the keyboard" {
+  tab = open_tab("/")
+  choose_slope(tab, "Garage east")
+  tab.click("9/12")
+  tab.press_in("Place test square", "enter")
+  for key in ["right", "right", "up", "enter", "enter"] { tab.press(key) }
+  expect tallies(tab) == "1 0 0"
+  expect tab.attribute(css("#close-up .pin"), "transform") == "translate(1 -0.5) scale(0.25)"
+}
