@@ -6,8 +6,7 @@ import ../state/editor
 
 const usual_pitches: List<Pitch> = [3.0, 4.0, 5.0, 6.0, 7.0, 8.0, 9.0, 10.0, 11.0, 12.0]
 
-// `missing` is how many of the roof's slopes have no pitch yet.
-pub view PitchStep(survey: Survey, missing: Int) {
+pub view PitchStep(survey: Survey) {
   <div class="pitch">
     <div>
       <label>
@@ -34,20 +33,17 @@ pub view PitchStep(survey: Survey, missing: Int) {
     if survey.pitch is some(pitch) { <CrossSection pitch={pitch}/> }
   </div>
 
-  match survey.pitch {
-    none => <UsualPitches/>
-    some(pitch) => if missing > 0 and survey.center is none {
-      <button class="small" on.click={editor.fill_missing_pitches(pitch)}>
-        "Use {pitch_text(pitch)} for the {missing.with_noun("slope")} with no pitch"
-      </button>
-    }
-  }
+  // These stay once there's a pitch, or leaving the field would move the button that's being
+  // clicked.
+  if survey.center is none { <UsualPitches chosen={survey.pitch}/> }
 }
 
-view UsualPitches() {
+view UsualPitches(chosen: Pitch?) {
   <div class="usual" role="group" aria-label="Usual pitches">
     for pitch in usual_pitches key pitch.units {
-      <button class="small" on.click={editor.set_pitch(pitch)}>{pitch_text(pitch)}</button>
+      <button class="small" aria-pressed={chosen == pitch} on.click={editor.set_pitch(pitch)}>
+        {pitch_text(pitch)}
+      </button>
     }
   </div>
 }

@@ -48,3 +48,18 @@ test "two tabs keep each other's work, and Undo can't erase it" {
   expect callout(second, 0) == "North · 4/12, Replace · 11 hits"
   expect first.is_disabled("Undo")
 }
+
+test "one click both leaves the pitch's field and places the square" {
+  tab = open_tab("/")
+  choose_slope(tab, "Garage east")
+  tab.type(css("#pitch"), "7")
+  button = tab.bounding_box("Place test square")
+  tab.hover("Place test square")
+  tab.pointer_down()
+
+  // A pressed button shrinks a little around its middle.
+  pressed = tab.bounding_box("Place test square")
+  expect (pressed.y + pressed.height / 2.0).round() == (button.y + button.height / 2.0).round()
+  tab.pointer_up()
+  expect callout(tab, 5) == "Garage east · 7/12, No action · 0 hits"
+}

@@ -1,5 +1,6 @@
 import icons { Icon }
 import ../rules/inspection { Inspection }
+import ../rules/pitch { Pitch, pitch_text }
 import ../rules/survey { Survey }
 import ../state/editor
 import ../verdict { Verdict }
@@ -12,9 +13,10 @@ pub view SlopePanel(roof: Inspection, survey: Survey) {
       <h2>"{survey.slope.name} slope"</h2>
       <Verdict finding={roof.finding(survey)}/>
     </header>
-    <PitchStep survey={survey} missing={roof.surveys.count(it => it.pitch is none)}/>
+    <PitchStep survey={survey}/>
     if survey.center is none {
       <NoSquare survey={survey}/>
+      if survey.pitch is some(pitch) { <SharePitch roof={roof} pitch={pitch}/> }
     } else {
       <PinsStep roof={roof} survey={survey}/>
     }
@@ -42,4 +44,15 @@ view NoSquare(survey: Survey) {
       <button class="small" on.click={editor.clear_pins()}>"Clear pins"</button>
     }
   </div>
+}
+
+// Most houses have one pitch throughout.
+view SharePitch(roof: Inspection, pitch: Pitch) {
+  missing = roof.surveys.count(it => it.pitch is none)
+
+  if missing > 0 {
+    <button on.click={editor.fill_missing_pitches(pitch)}>
+      "Use {pitch_text(pitch)} for the {missing.with_noun("slope")} with no pitch"
+    </button>
+  }
 }
