@@ -18,3 +18,7 @@ pub fn reason(roof: Inspection, survey: Survey) -> Text {
     :unassessed => "No test square was placed."
   }
 }
+
+pub fn thresholds_text(thresholds: Thresholds) -> Text {
+  "Repair from {thresholds.repair_from.with_noun("hit")}, replace from {thresholds.replace_from}"
+}
