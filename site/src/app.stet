@@ -1,23 +1,34 @@
 import icons { Icon }
 import widgets/shortcuts
+import widgets/tabs
 import widgets/toasts
 import widgets/tooltips
 import ./commands
 import ./inspect/screen { InspectScreen }
+import ./report/sheet { ReportScreen }
 import ./state/editor
 import ./state/roofs
+import ./state/screens { Screen }
 
 view Page() {
   var listener = shortcuts.Listener()
 
   <div class="app" on.keydown={commands.run(@listener.press(event, commands.all) else return)}>
     <TopBar/>
-    <main>
-      if editor.shown is some(roof) { <InspectScreen key={roofs.open_id} roof={roof}/> }
-    </main>
+    <main><tabs.Panel id="screens"><CurrentScreen/></tabs.Panel></main>
     <toasts.ToastList/>
     <tooltips.Tooltips/>
   </div>
+}
+
+view CurrentScreen() {
+  roof = editor.shown else return
+
+  <title>"{roof.details.address} · Hail Marks"</title>
+  match screens.current {
+    :inspect => <InspectScreen key={roofs.open_id} roof={roof}/>
+    :report => <ReportScreen roof={roof}/>
+  }
 }
 
 view TopBar() {
@@ -25,6 +36,15 @@ view TopBar() {
     <span class="name">
       <Icon name={icons.cloud_hail}/><span class="wide-only">"Hail Marks"</span>
     </span>
+    <tabs.Tabs
+      id="screens"
+      aria-label="Screens"
+      items={Screen.all}
+      selected={screens.current}
+      on.select={screens.show(value)}
+    >
+      view label(screen) { {screen.label} }
+    </tabs.Tabs>
     <div class="end history">
       <button
         class="ghost icon"

@@ -1,0 +1,65 @@
+import fields
+import extra/data_table { column }
+import ../rules/finding { Finding }
+import ../rules/inspection { Inspection }
+import ../rules/pitch { pitch_text }
+import ../rules/survey { Cause, Survey }
+import ../verdict { Verdict, reason }
+
+data SlopeRow {
+  slope: Text,
+  pitch: Text,
+  area: Text,
+  hail: Text,
+  wear: Text,
+  foot: Text,
+  finding: Finding,
+  basis: Text,
+}
+
+SlopeRow is fields.Fields
+
+// A dash, since a zero would say that someone had looked and found nothing.
+const unknown = "—"
+
+fn row_for(roof: Inspection, survey: Survey) -> SlopeRow {
+  SlopeRow {
+    slope: survey.slope.name,
+    pitch: survey.pitch.map(pitch_text) else unknown,
+    area: survey.true_area().map(area => "{area.with_commas()} sq ft") else unknown,
+    hail: tally(survey, :hail),
+    wear: tally(survey, :wear),
+    foot: tally(survey, :foot),
+    finding: roof.finding(survey),
+    basis: reason(roof, survey),
+  }
+}
+
+fn tally(survey: Survey, cause: Cause) -> Text {
+  if survey.center is none { unknown } else { "{survey.count_inside(cause)}" }
+}
+
+pub view FindingsTable(roof: Inspection) {
+  live columns = [
+    column("slope", "Slope", sortable: false),
+    column("pitch", "Pitch", sortable: false, numeric: true),
+    column("area", "True area", sortable: false, numeric: true),
+    column("hail", "Hail", sortable: false, numeric: true),
+    column("wear", "Wear", sortable: false, numeric: true),
+    column("foot", "Foot", sortable: false, numeric: true),
+    column("finding", "Finding", sortable: false, cell_class: "card-top"),
+    column("basis", "Basis", sortable: false, cell_class: "wrap"),
+  ]
+  live rows = roof.surveys.map(survey => row_for(roof, survey))
+  live table = data_table.table(@rows, row => row.slope, @columns)
+
+  <data_table.Table table={@table} label="Findings" id="findings">
+    view cell(row, field) {
+      if field == "finding" {
+        <Verdict finding={row.finding}/>
+      } else {
+        "{@table.cell_text(row, field)}"
+      }
+    }
+  </data_table.Table>
+}
