@@ -1,6 +1,6 @@
 header { --gap: 0 clamp(0.5rem, 3vw, 2rem); min-height: 3.125rem; padding-inline: 1rem; background: var(--card); border-bottom: 1px solid var(--border) }
 .name { display: flex; gap: 0.5rem; align-items: center; font-size: 1.1rem; font-weight: 700; color: var(--primary-text) }
-.history { display: flex }
+.actions { display: flex; gap: 0.25rem }
 
 /* Tables take this color, and each is on a card. */
 main { --background: var(--card) }

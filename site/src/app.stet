@@ -3,6 +3,7 @@ import widgets/shortcuts
 import widgets/tabs
 import widgets/toasts
 import widgets/tooltips
+import ./caseload/new_roof { NewRoofButton }
 import ./commands
 import ./inspect/screen { InspectScreen }
 import ./report/sheet { ReportScreen }
@@ -45,7 +46,7 @@ view TopBar() {
     >
       view label(screen) { {screen.label} }
     </tabs.Tabs>
-    <div class="end history">
+    <div class="end actions">
       <button
         class="ghost icon"
         aria-label="Undo"
@@ -62,6 +63,7 @@ view TopBar() {
       >
         <Icon name={icons.redo_2}/>
       </button>
+      <NewRoofButton/>
     </div>
   </header>
 }

@@ -1,3 +1,5 @@
 .details { width: min(36rem, 100vw - 1.5rem) }
 h2 { margin: 0 }
 .fields { display: grid; grid-auto-flow: column; grid-auto-columns: minmax(0, 1fr); gap: 0.75rem; align-items: end }
+.earlier { --gap: 0.375rem }
+.earlier button { max-width: 100%; white-space: normal }

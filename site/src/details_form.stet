@@ -3,6 +3,7 @@ import time
 import widgets/dialog
 import ./rules/finding { Threshold, Thresholds }
 import ./rules/inspection { Details, Terms, Waste }
+import ./state/roofs
 
 // The form's fields, any of which may be half filled.
 pub data Draft {
@@ -50,6 +51,11 @@ fn Draft.finish(self) -> Details {
   Details { address: @address.trim(), claim_number: @claim_number.trim(), inspected_on, terms }
 }
 
+fn Draft.problem(self) -> Problem? {
+  _ = @finish() catch found { return found }
+  none
+}
+
 // `children` are any more fields about the roof.
 pub view DetailsDialog(
   title: Str,
@@ -60,20 +66,17 @@ pub view DetailsDialog(
   on.close,
 ) {
   var draft = start
-  var problem: Problem? = none
+  var has_tried = false
 
   fn submit() {
-    details = @draft.finish() catch found {
-      @problem = found
-      return
-    }
-
+    @has_tried = true
+    details = @draft.finish() catch _ { return }
     on.save(details)
     on.close()
   }
 
   <dialog.AlertDialog class="details" aria-label={title} on.close={on.close()}>
-    <form autocomplete="off" on.submit={submit()} on.input={@problem = none}>
+    <form autocomplete="off" on.submit={submit()}>
       <h2>{title}</h2>
       <label>"Address" <input value={edit @draft.address}/></label>
       <div class="fields">
@@ -82,7 +85,9 @@ pub view DetailsDialog(
       </div>
       children()
       <TermsFields draft={edit @draft}/>
-      if @problem is some(problem) { <p class="alert danger" role="alert">{problem.message}</p> }
+      if @has_tried and @draft.problem() is some(problem) {
+        <p class="alert danger" role="alert">{problem.message}</p>
+      }
       <footer>
         <button type="button" on.click={on.close()}>"Cancel"</button>
         <button class="primary">{accept}</button>
@@ -98,8 +103,21 @@ view TermsFields(edit draft: Draft) {
     <label>"Hits to replace" <input inputmode="numeric" value={edit @draft.replace_from}/></label>
     <label>"Waste, %" <input inputmode="numeric" value={edit @draft.waste}/></label>
   </div>
+  <EarlierTerms on.pick={@draft.use_terms(value)}/>
   <small class="muted">
     "A threshold is the fewest hail hits, in one 10 × 10 ft square, that earn that finding. "
     "These apply to this roof only."
   </small>
+}
+
+// One click copies an earlier roof's terms, so that an insurer's roofs are all judged alike.
+view EarlierTerms(on.pick: Terms) {
+  <div class="row earlier" role="group" aria-label="Terms from your roofs">
+    for index, terms in roofs.terms_in_use key index {
+      name = if terms.insurer.is_empty() { "Unnamed insurer" } else { terms.insurer }
+      <button type="button" class="small" on.click={on.pick(terms)}>
+        "Use {name}: {terms.thresholds.repair_from} / {terms.thresholds.replace_from} / {terms.waste}%"
+      </button>
+    }
+  </div>
 }

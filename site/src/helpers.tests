@@ -23,3 +23,14 @@ pub fn enter_pitch(tab: BrowserTab, pitch: Str) {
 pub fn callout(tab: BrowserTab, slope: Int) -> Text {
   tab.texts(css(".callout text"))[2 * slope..2 * slope + 2].join(", ")
 }
+
+// Starts a gable roof that's repaired from 1 hit and replaced from 2.
+pub fn start_gable(tab: BrowserTab, address: Str) {
+  tab.click("New roof")
+  tab.type("Address", address)
+  tab.click("Gable")
+  tab.type("Insurer", "Plains Mutual")
+  tab.type("Hits to repair", "1")
+  tab.type("Hits to replace", "2")
+  tab.click("Start inspecting")
+}

@@ -5,7 +5,7 @@ import storage
 import time
 import extra/undo { History }
 import ../rules/example { example }
-import ../rules/inspection { Inspection }
+import ../rules/inspection { Inspection, Terms }
 import ../rules/saved { SavedRoof }
 
 // Undo would otherwise erase what another tab has done.
@@ -19,6 +19,7 @@ pub var is_loading = true
 var history = History<Inspection>.new(max_steps: 200)
 
 pub live current = @records.all.get(@open_id)?.restore()
+pub live terms_in_use = distinct_terms(@records.all)
 pub live can_undo = @history.can_undo()
 pub live can_redo = @history.can_redo()
 
@@ -29,6 +30,15 @@ task open_first_roof {
   is_first_visit = @open_id.is_empty() and @records.all.is_empty()
   if is_first_visit { add(example(today())) }
   @is_loading = false
+}
+
+fn distinct_terms(saved: Map<Text, SavedRoof>) -> List<Terms> {
+  var found = List<Terms>()
+  for _, roof in saved {
+    if not found.has(roof.details.terms) { found.push(roof.details.terms) }
+  }
+
+  found.sorted_by(terms => terms.insurer)
 }
 
 pub fn today() -> time.Date {

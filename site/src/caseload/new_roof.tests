@@ -1,0 +1,45 @@
+import test_tabs { css, open_tab }
+import ../helpers { callout, choose_slope, enter_pitch, start_gable }
+
+with test_tabs
+
+test "a new roof is unassessed throughout, and needs no materials" {
+  tab = open_tab("/")
+  choose_slope(tab, "Garage east")
+  start_gable(tab, "9 Elm St")
+  expect tab.is_visible("9 Elm St") and tab.is_visible("North slope")
+  expect tab.texts(css(".slopes small")) == ["Unassessed", "Unassessed"]
+  tab.click("Report")
+  expect tab.is_visible("No slope has been found to need repair or replacement.")
+  expect tab.is_visible("These quantities leave out what's unassessed: North, South.")
+}
+
+test "thresholds are never assumed, but an earlier roof's can be copied" {
+  tab = open_tab("/")
+  tab.click("New roof")
+  tab.click("Start inspecting")
+  expect tab.is_visible("Enter the roof's address.")
+  tab.type("Address", "9 Elm St")
+  expect tab.is_visible("Enter both of the insurer's thresholds.")
+  tab.click("Use Example Mutual: 3 / 8 / 12%")
+  tab.click("Cross gable")
+  tab.click("Start inspecting")
+  expect tab.is_visible("Repair from 3 hits, replace from 8")
+  expect tab.texts(css(".slopes strong")) == ["North", "South", "Wing west", "Wing east"]
+}
+
+test "a pitch is shared only with the slopes that have none" {
+  tab = open_tab("/")
+  tab.click("Remove square")
+  enter_pitch(tab, "4")
+  tab.click("Use 4/12 for the 1 slope with no pitch")
+  expect callout(tab, 5) == "Garage east · 4/12, Unassessed"
+  expect callout(tab, 4) == "Garage west · 6/12, Repair · 6 hits"
+}
+
+test "Undo doesn't reach from one roof into another" {
+  tab = open_tab("/")
+  tab.click("Clear pins")
+  start_gable(tab, "9 Elm St")
+  expect tab.is_disabled("Undo")
+}
