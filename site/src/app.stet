@@ -1,9 +1,11 @@
 import icons { Icon }
+import widgets/dialog
 import widgets/shortcuts
 import widgets/tabs
 import widgets/toasts
 import widgets/tooltips
 import ./caseload/new_roof { NewRoofButton }
+import ./caseload/roof_list { CaseloadScreen }
 import ./commands
 import ./inspect/screen { InspectScreen }
 import ./report/sheet { ReportScreen }
@@ -11,28 +13,49 @@ import ./state/editor
 import ./state/roofs
 import ./state/screens { Screen }
 
+// Undo mustn't change a roof that's out of sight.
+live is_on_a_roof = screens.current is not :caseload
+
 view Page() {
   var listener = shortcuts.Listener()
 
-  <div class="app" on.keydown={commands.run(@listener.press(event, commands.all) else return)}>
-    <TopBar/>
-    <main><tabs.Panel id="screens"><CurrentScreen/></tabs.Panel></main>
+  fn press(event: KeyEvent) {
+    if @is_on_a_roof {
+      commands.run(@listener.press(event, commands.all) else return)
+    }
+  }
+
+  <div class="app" on.keydown={press(event)}>
+    if not roofs.is_loading {
+      <TopBar/>
+      <main><tabs.Panel id="screens"><CurrentScreen/></tabs.Panel></main>
+    }
+    <dialog.ConfirmDialog/>
     <toasts.ToastList/>
     <tooltips.Tooltips/>
   </div>
 }
 
 view CurrentScreen() {
-  roof = editor.shown else return
-
-  <title>"{roof.details.address} · Hail Marks"</title>
-  match screens.current {
-    :inspect => <InspectScreen key={roofs.open_id} roof={roof}/>
-    :report => <ReportScreen roof={roof}/>
+  if @is_on_a_roof and editor.shown is some(roof) {
+    <title>"{roof.details.address} · Hail Marks"</title>
+    if screens.current is :report {
+      <ReportScreen roof={roof}/>
+    } else {
+      <InspectScreen key={roofs.open_id} roof={roof}/>
+    }
+  } else {
+    <CaseloadScreen/>
   }
 }
 
 view TopBar() {
+  live closed_tabs: List<Int> = if roofs.current is none {
+    [Int(Screen.inspect), Int(Screen.report)]
+  } else {
+    []
+  }
+
   <header class="row">
     <span class="name">
       <Icon name={icons.cloud_hail}/><span class="wide-only">"Hail Marks"</span>
@@ -41,29 +64,36 @@ view TopBar() {
       id="screens"
       aria-label="Screens"
       items={Screen.all}
+      disabled={@closed_tabs}
       selected={screens.current}
       on.select={screens.show(value)}
     >
       view label(screen) { {screen.label} }
     </tabs.Tabs>
     <div class="end actions">
-      <button
-        class="ghost icon"
-        aria-label="Undo"
-        disabled={not roofs.can_undo}
-        on.click={roofs.undo()}
-      >
-        <Icon name={icons.undo_2}/>
-      </button>
-      <button
-        class="ghost icon"
-        aria-label="Redo"
-        disabled={not roofs.can_redo}
-        on.click={roofs.redo()}
-      >
-        <Icon name={icons.redo_2}/>
-      </button>
+      if @is_on_a_roof { <UndoButtons/> }
       <NewRoofButton/>
     </div>
   </header>
+}
+
+view UndoButtons() {
+  <button
+    class="ghost icon"
+    aria-label="Undo"
+    data-tip="Undo"
+    disabled={not roofs.can_undo}
+    on.click={roofs.undo()}
+  >
+    <Icon name={icons.undo_2}/>
+  </button>
+  <button
+    class="ghost icon"
+    aria-label="Redo"
+    data-tip="Redo"
+    disabled={not roofs.can_redo}
+    on.click={roofs.redo()}
+  >
+    <Icon name={icons.redo_2}/>
+  </button>
 }

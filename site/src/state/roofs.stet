@@ -19,6 +19,8 @@ pub var is_loading = true
 var history = History<Inspection>.new(max_steps: 200)
 
 pub live current = @records.all.get(@open_id)?.restore()
+pub live all = restore_all(@records.all)
+pub live unreadable = @records.unreadable.size + @records.all.size - @all.size
 pub live terms_in_use = distinct_terms(@records.all)
 pub live can_undo = @history.can_undo()
 pub live can_redo = @history.can_redo()
@@ -28,8 +30,14 @@ task open_first_roof {
 
   @open_id = @last_opened.value
   is_first_visit = @open_id.is_empty() and @records.all.is_empty()
-  if is_first_visit { add(example(today())) }
+  if is_first_visit { add_example() }
   @is_loading = false
+}
+
+fn restore_all(saved: Map<Text, SavedRoof>) -> Map<Text, Inspection> {
+  var restored = Map<Text, Inspection>()
+  for id, record in saved { restored[id] = record.restore() else continue }
+  restored
 }
 
 fn distinct_terms(saved: Map<Text, SavedRoof>) -> List<Terms> {
@@ -55,6 +63,10 @@ pub fn add(roof: Inspection) {
   open(page.uuid())
   save(roof)
 }
+
+pub fn add_example() { add(example(today())) }
+
+pub fn remove(id: Str) { @records.remove(id) }
 
 // Changes the open roof, as one step of Undo.
 pub fn change<E>(make_change: fn(edit Inspection) fails E) fails E {

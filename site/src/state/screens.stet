@@ -1,11 +1,17 @@
+import ./roofs
+
 pub table Screen | label: Str {
   inspect        | "Inspect"
   report         | "Report"
+  caseload       | "All roofs"
 }
 
-pub var current = Screen.inspect
+var wanted = Screen.inspect
+
+// The open roof may have been deleted, here or in another tab.
+pub live current = if roofs.current is none { Screen.caseload } else { @wanted }
 
 pub fn show(screen: Screen) {
-  @current = screen
+  @wanted = screen
   Window.scroll("html", 0, 0)
 }

@@ -1,0 +1,60 @@
+import test_tabs { css, open_tab }
+import ../helpers { callout, start_gable }
+
+with test_tabs
+
+const example = "418 Larkspur Lane (example)"
+
+test "each roof is listed with its findings, and keeps its own thresholds" {
+  tab = open_tab("/")
+  tab.click("Clear pins")
+  start_gable(tab, "9 Elm St")
+  tab.reload()
+  tab.click("All roofs")
+  expect tab.texts(css("tbody tr")) == [
+    "{example} HX-20417 Example Mutual Mar 1, 2027 1 2 1",
+    "9 Elm St Plains Mutual Mar 1, 2027 0 0 2",
+  ]
+  tab.click(example)
+  expect callout(tab, 2) == "South · 6/12, Repair · 4 hits"
+}
+
+test "deleting asks first, and the example doesn't come back by itself" {
+  tab = open_tab("/")
+  tab.click("All roofs")
+  tab.click("Delete {example}")
+  tab.click("Cancel")
+  expect tab.is_visible("1 roof")
+  tab.click("Delete {example}")
+  tab.click("Delete")
+  tab.reload()
+  expect tab.is_visible("0 roofs") and tab.is_disabled("Report")
+  tab.click("Open the example")
+  expect callout(tab, 0) == "North · 6/12, Replace · 11 hits"
+}
+
+test "a tab whose roof is deleted elsewhere falls back to the list" {
+  first = open_tab("/")
+  second = open_tab("/")
+  second.click("All roofs")
+  second.click("Delete {example}")
+  second.click("Delete")
+  expect first.is_visible("0 roofs")
+}
+
+test "Undo's keys do nothing on the list" {
+  tab = open_tab("/")
+  tab.click("Clear pins")
+  tab.click("All roofs")
+  tab.press("ctrl+z")
+  tab.click("Inspect")
+  expect callout(tab, 0) == "North · 6/12, No action · 0 hits"
+}
+
+test "a damaged record is reported, and doesn't take the others with it" {
+  tab = open_tab("/")
+  tab.store_file("roofs/damaged", "not a roof".bytes)
+  tab.reload()
+  tab.click("All roofs")
+  expect tab.is_visible("1 roof") and tab.is_visible("1 saved roof couldn't be read.")
+}
