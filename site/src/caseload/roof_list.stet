@@ -9,6 +9,7 @@ import ../drawing/thumbnail { Thumbnail }
 import ../rules/inspection { Inspection }
 import ../state/roofs
 import ../state/screens
+import ./transfer { TransferButtons }
 
 data RoofRow {
   id: Text,
@@ -43,6 +44,7 @@ pub view CaseloadScreen() {
         <h1>{roofs.all.size.with_noun("roof")}</h1>
         <p>"Your work is saved as you go, in this browser only."</p>
       </hgroup>
+      <TransferButtons/>
     </header>
     if roofs.unreadable > 0 {
       <p class="alert warning">"{roofs.unreadable.with_noun("saved roof")} couldn't be read."</p>

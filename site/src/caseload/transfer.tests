@@ -1,0 +1,51 @@
+import test_tabs { BrowserTab, css, open_tab }
+import ../helpers { start_gable }
+
+with test_tabs
+
+fn open_backup(tab: BrowserTab, text: Str) {
+  tab.click("All roofs")
+  tab.add_file("backup.json", "application/json", text.bytes)
+  tab.type(css("input[type=file]"), "backup.json")
+}
+
+fn save_backup(tab: BrowserTab) -> Text {
+  tab.click("All roofs")
+  tab.click("Save a backup")
+  tab.downloads()[0].text()
+}
+
+test "the spreadsheet has a row for each slope, and no counts for an unassessed one" {
+  tab = open_tab("/")
+  tab.click("All roofs")
+  tab.click("Export findings")
+  roof = "418 Larkspur Lane (example),HX-20417,Example Mutual,2027-03-01,3,8"
+  lines = tab.downloads()[0].text().lines().map(line => copy line)
+  expect lines.size == 7
+  expect lines[0].ends_with(
+    "Hits to repair,Hits to replace,Slope,Pitch in 12,True sq ft,Hail,Wear,Foot,Finding"
+  )
+  expect lines[1] == "{roof},North,6.0,859,11,2,1,Replace"
+  expect lines[6] == "{roof},Garage east,,,,,,Unassessed"
+}
+
+test "a backup adds what's missing, and overwrites nothing" {
+  tab = open_tab("/")
+  start_gable(tab, "9 Elm St")
+  backup = save_backup(tab)
+  tab.click("418 Larkspur Lane (example)")
+  tab.click("Clear pins")
+  open_backup(tab, backup)
+  expect tab.is_visible("1 roof added, and 1 already here.")
+  expect tab.texts(css("tbody tr > :nth-child(5)")).sorted() == ["0", "1", "2"]
+}
+
+test "a file that isn't a backup, or that breaks a rule, is refused" {
+  tab = open_tab("/")
+  backup = save_backup(tab)
+  (good, bad) =
+    each(("roofs", "birds"), (`"y":17000`, `"y":25000`), (`"repair_from":3`, `"repair_from":9`))
+  open_backup(tab, backup.replace(good, bad))
+  expect tab.is_visible("That file isn't a Hail Marks backup, or it's damaged.")
+  expect tab.is_visible("1 roof")
+}

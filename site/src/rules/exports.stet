@@ -1,0 +1,61 @@
+// The files that carry the adjuster's work out of the browser.
+import csv
+import json { Json }
+import ./inspection { Inspection }
+import ./saved { SavedRoof }
+import ./survey { Cause, Survey }
+
+data Backup { roofs: List<SavedRoof> }
+
+Backup is Json { is_saved = true }
+
+pub fn write_backup(roofs: [Inspection]) -> Text {
+  json.encode(Backup { roofs: roofs.map(roof => SavedRoof.of(roof)) })
+}
+
+// Returns none unless every roof in the file keeps the rules.
+pub fn read_backup(text: Str) -> List<Inspection>? {
+  backup = try json.try_decode<Backup>(text)
+  var roofs = List<Inspection>()
+  for saved in backup.roofs { roofs.push(try saved.restore()) }
+  roofs
+}
+
+const headings: List<Text> = [
+  "Address", "Claim", "Insurer", "Inspected", "Hits to repair", "Hits to replace", "Slope",
+  "Pitch in 12", "True sq ft", "Hail", "Wear", "Foot", "Finding",
+]
+
+// A row for each slope. It starts with the mark that Excel needs to read UTF-8.
+pub fn write_spreadsheet(roofs: [Inspection]) -> Text {
+  var writer = csv.Writer.for_people(',', [:words, :words, :words])
+  writer.write_row(headings)
+  for roof in roofs.sorted_by(it => it.details.address) {
+    for survey in roof.surveys { writer.write_row(cells(roof, survey)) }
+  }
+
+  "\u{feff}{writer.take_text()}"
+}
+
+fn cells(roof: Inspection, survey: Survey) -> List<Text> {
+  details = roof.details
+  [
+    details.address,
+    details.claim_number,
+    details.terms.insurer,
+    "{details.inspected_on}",
+    "{details.terms.thresholds.repair_from}",
+    "{details.terms.thresholds.replace_from}",
+    survey.slope.name,
+    survey.pitch.map(pitch => "{pitch}") else "",
+    survey.true_area().map(area => "{area}") else "",
+    tally(survey, :hail),
+    tally(survey, :wear),
+    tally(survey, :foot),
+    roof.finding(survey).label,
+  ]
+}
+
+fn tally(survey: Survey, cause: Cause) -> Text {
+  if survey.center is none { "" } else { "{survey.count_inside(cause)}" }
+}
