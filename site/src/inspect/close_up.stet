@@ -23,8 +23,9 @@ pub view CloseUp(survey: Survey, center: Point, pitch: Pitch, pattern_number: In
   }
 
   fn click(event: PointerEvent) {
-    // A double click would otherwise erase two pins.
-    if event.click_count > 1 { return }
+    // A double click mustn't erase two pins. Quick taps on nearby bruises can look like one too,
+    // and those all have to be pinned.
+    if event.click_count > 1 and editor.tool is :eraser { return }
 
     @aim =
       ((event.x / event.width * 2.0 - 1.0) * reach, (event.y / event.height * 2.0 - 1.0) * reach)

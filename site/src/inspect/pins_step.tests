@@ -86,3 +86,13 @@ test "a square can be pinned from the keyboard" {
   expect tallies(tab) == "1 0 0"
   expect tab.attribute(css("#close-up .pin"), "transform") == "translate(1 -0.5) scale(0.25)"
 }
+
+test "a double click in the close-up pins one bruise, or erases one" {
+  tab = fresh_square()
+  tab.double_click(css("#close-up"))
+  click_close_up(tab, 0.5, 0.0)
+  expect tallies(tab) == "2 0 0"
+  tab.click("Eraser")
+  tab.double_click(css("#close-up"))
+  expect tallies(tab) == "1 0 0"
+}

@@ -72,10 +72,15 @@ pub fn Slope.true_offset(self, origin: Point, point: Point, pitch: Pitch) -> (F6
   (in_feet(point.x - origin.x) * east, in_feet(point.y - origin.y) * south)
 }
 
-// The reverse of `true_offset`.
+// The reverse of `true_offset`. It rounds toward `origin`, so that a pin on the chalk line is
+// inside.
 pub fn Slope.point_at(self, origin: Point, offset: (F64, F64), pitch: Pitch) -> Point {
   (east, south) = @stretch(pitch)
-  Point.from_feet(in_feet(origin.x) + offset.0 / east, in_feet(origin.y) + offset.1 / south)
+  origin.moved(truncated(offset.0 / east), truncated(offset.1 / south))
+}
+
+fn truncated(feet: F64) -> Int {
+  (feet * F64(foot)).trunc().to_int() else panic("an offset is finite")
 }
 
 // In square feet. As is usual in an estimate, nothing is taken off for a chimney or a skylight.

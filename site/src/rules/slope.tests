@@ -26,3 +26,10 @@ test "offsets on the shingles are longer than they look from above" {
   expect slope.true_offset(at(10.0, 10.0), at(14.0, 7.0), 9.0) == (5.0, -3.0)
   expect slope.point_at(at(10.0, 10.0), (5.0, -3.0), 9.0) == at(14.0, 7.0)
 }
+
+test "a point on the chalk line is inside the square at every pitch" {
+  pitch = Pitch.units(each(0..=240))
+  (slope, center) = (plain_slope(:north), at(10.0, 10.0))
+  expect slope.square_at(center, pitch).has(slope.point_at(center, (5.0, -5.0), pitch))
+  expect not slope.square_at(center, pitch).has(slope.point_at(center, (0.0, 5.01), pitch))
+}

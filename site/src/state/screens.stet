@@ -1,3 +1,4 @@
+import ./editor
 import ./roofs
 
 pub table Screen | label: Str {
@@ -12,6 +13,7 @@ var wanted = Screen.inspect
 pub live current = if roofs.current is none { Screen.caseload } else { @wanted }
 
 pub fn show(screen: Screen) {
+  editor.cancel_drag()
   @wanted = screen
   Window.scroll("html", 0, 0)
 }
