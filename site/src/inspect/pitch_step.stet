@@ -1,6 +1,6 @@
 // The field for a slope's pitch, and what that pitch does to the drawing's measurements.
 import math
-import ../rules/pitch { Pitch, pitch_text, radians, slope_factor }
+import ../rules/pitch { Pitch, pitch_text, radians, rise_text, slope_factor }
 import ../rules/survey { Survey }
 import ../state/editor
 
@@ -17,8 +17,8 @@ pub view PitchStep(survey: Survey) {
             aria-label="Pitch"
             inputmode="decimal"
             autocomplete="off"
-            value={survey.pitch}
-            on.change={editor.set_pitch(value)}
+            value={survey.pitch.map(rise_text) else ""}
+            on.change={editor.enter_pitch(value)}
           />
           <span class="muted">"in 12"</span>
         </span>

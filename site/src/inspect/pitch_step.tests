@@ -18,7 +18,7 @@ test "a pitch that's mistyped, or cleared under a square, changes nothing" {
   tab = open_tab("/")
   enter_pitch(tab, each("25", "-1", "steep", ""))
   expect callout(tab, 0) == "North · 6/12, Replace · 11 hits"
-  expect tab.is_disabled("Undo")
+  expect tab.is_disabled("Undo") and tab.value(css("#pitch")) == "6"
 }
 
 test "a pitch that's typed and left goes to its own slope, and not to the next one" {
@@ -31,7 +31,7 @@ test "a pitch that's typed and left goes to its own slope, and not to the next o
 
 test "a change can be undone and redone" {
   tab = open_tab("/")
-  enter_pitch(tab, "4")
+  enter_pitch(tab, "4/12")
   tab.click("Undo")
   expect callout(tab, 0) == "North · 6/12, Replace · 11 hits"
   tab.click("Redo")

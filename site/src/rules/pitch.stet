@@ -3,7 +3,7 @@ import ./geometry { Length }
 
 // Roofers give a pitch as the inches that a slope rises in a run of twelve.
 pub type Rise = Decimal(1)
-pub type Pitch = Rise where 0 <= it <= 24, "Enter a pitch from 0 to 24."
+pub type Pitch = Rise where 0 <= it <= 24
 
 // The run, in the tenths of an inch that a Pitch counts in.
 pub const run = 120
@@ -35,7 +35,17 @@ pub fn slope_factor(pitch: Pitch) -> F64 { F64(squared_rafter(pitch)).sqrt() / F
 
 pub fn radians(pitch: Pitch) -> F64 { (F64(pitch.units) / F64(run)).atan() }
 
-// Gives "6/12" or "7.5/12".
-pub fn pitch_text(pitch: Pitch) -> Text {
-  if pitch.units % 10 == 0 { "{pitch.units / 10}/12" } else { "{pitch}/12" }
+// Gives "6" or "7.5".
+pub fn rise_text(pitch: Pitch) -> Text {
+  if pitch.units % 10 == 0 { "{pitch.units / 10}" } else { "{pitch}" }
+}
+
+pub fn pitch_text(pitch: Pitch) -> Text { "{rise_text(pitch)}/12" }
+
+// Reads a pitch in the ways that roofers write one: "6", "6/12" or "6:12".
+pub fn parse_pitch(text: Str) -> Pitch? {
+  written = text.replace(":", "/").replace(",", ".")
+  (rise, over) = written.cut('/')
+  if over is some(inches) and inches.trim() != "12" { return none }
+  Pitch.of(try Rise.read(rise.trim()))
 }

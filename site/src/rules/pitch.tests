@@ -15,3 +15,10 @@ test "foreshortening agrees with the cosine of the angle" (length: Length, pitch
 
 expect pitch_text(6.0) == "6/12"
 expect pitch_text(7.5) == "7.5/12"
+
+test "a pitch reads back from how it's shown" (pitch: Pitch) {
+  expect parse_pitch(pitch_text(pitch)) == pitch and parse_pitch(rise_text(pitch)) == pitch
+}
+
+expect parse_pitch(" 7,5 : 12 ") == 7.5
+expect parse_pitch(each("6/10", "24.1", "-1", "/12", "6.25", "1 2", "6 1/2")) is none

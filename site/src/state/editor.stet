@@ -2,7 +2,7 @@
 import widgets/toasts
 import ../rules/geometry { Point }
 import ../rules/inspection { Inspection }
-import ../rules/pitch { Pitch }
+import ../rules/pitch { Pitch, parse_pitch }
 import ../rules/survey { Cause, Refusal, Survey }
 import ./roofs
 
@@ -44,6 +44,15 @@ fn with_square_at(take roof: Inspection, slope: Int, wanted: Point?) -> Inspecti
 pub fn select(slope: Int) {
   cancel_drag()
   @choice = Choice { roof_id: roofs.open_id, slope }
+}
+
+pub fn enter_pitch(text: Str) {
+  pitch = parse_pitch(text)
+  if pitch is none and not text.is_blank() {
+    return toasts.show("Enter a pitch from 0 to 24, such as 6 or 7.5.")
+  }
+
+  set_pitch(pitch)
 }
 
 pub fn set_pitch(pitch: Pitch?) {
