@@ -2,7 +2,12 @@
 
 @palette { color: #1f5f8b; gray: cool }
 
-:root { --font-sans: "Segoe UI", Roboto, "Helvetica Neue", Arial, sans-serif }
+:root {
+  --font-sans: "Segoe UI", Roboto, "Helvetica Neue", Arial, sans-serif;
+
+  /* Tables take this color, and each is on a card. */
+  --background: var(--card);
+}
 
 /* A finding has one color for its words, and another for its shingles. */
 [data-finding="replace"] { --finding: light-dark(#b3261e, #ff9a8f); --shingle: #a5483f }
@@ -21,5 +26,5 @@
 .pin-icon { width: 1.1em; height: 1.1em; flex: none }
 .pin-icon .outside { stroke: currentColor }
 
-/* On the right they'd cover the close-up and its count. */
-.toasts { --toasts-inset: auto auto 1rem 1rem }
+/* At the bottom they'd cover the slopes' buttons or the count of hits. */
+.toasts { --toasts-inset: 3.5rem auto auto 1rem }

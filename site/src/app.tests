@@ -1,4 +1,4 @@
-import test_tabs { css, open_tab }
+import test_tabs { css, open_blank_tab, open_tab }
 
 with test_tabs
 
@@ -27,4 +27,19 @@ test "the roof is still there after a reload" {
   tab = open_tab("/")
   tab.reload()
   expect tab.is_visible("Replace · 11 hits")
+}
+
+test "every screen fits a phone" {
+  tab = open_blank_tab()
+  tab.add_touch_screen()
+  tab.resize(360, 740)
+  tab.visit("/")
+  for screen in ["Report", "All roofs", "Inspect"] {
+    tab.tap(screen)
+    expect not tab.overflows_horizontally(css("html"))
+  }
+
+  expect tab.bounding_box(css(".app > header")).height < 60.0
+  tab.tap("New roof")
+  expect not tab.overflows_horizontally(css("dialog"))
 }

@@ -18,7 +18,7 @@ pub view RoofDrawing(roof: Inspection, children: view(), ...svg) {
       patternUnits="userSpaceOnUse"
       patternTransform="rotate(30)"
     >
-      <rect width="0.45" height="1.6" fill="#ffffff38"/>
+      <rect width="0.22" height="1.6" fill="#ffffff30"/>
     </pattern>
     <Lot/>
     <g class="shadow" transform="translate(1.1 -0.9)">
@@ -59,7 +59,7 @@ view Callout(survey: Survey, finding: Finding) {
 
   <g class="callout">
     <PatchShape patch={callout_patch(survey)} class="plate" rx="0.8"/>
-    <text x={in_feet(at.x)} y={in_feet(at.y) - 0.5}>"{survey.slope.name}{pitch}"</text>
+    <text x={in_feet(at.x)} y={in_feet(at.y) - 0.5}>{survey.slope.name}<tspan>{pitch}</tspan></text>
     <text class="verdict" x={in_feet(at.x)} y={in_feet(at.y) + 1.5}>"{finding.label}{hits}"</text>
   </g>
 }

@@ -18,3 +18,9 @@ figcaption { margin: 0; padding: 0.5rem 0.875rem; font-size: 0.875rem; color: va
 @media (hover: hover) {
   .target:hover { fill: #ffffff1f }
 }
+
+/* On a phone a label has room for just a name. The buttons below the drawing give the findings. */
+@media (max-width: 36rem) {
+  figure :global(.roof .callout text) { font-size: 2.35px; translate: 0 1.3px }
+  figure :global(.callout tspan), figure :global(.callout .verdict) { display: none }
+}

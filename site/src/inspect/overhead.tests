@@ -84,7 +84,7 @@ test "the adjuster is told when a pitch moves the square or changes its count" {
 
   // At 24/12 the square reaches 2.24 ft each way on the drawing, where it had reached 4.47.
   enter_pitch(tab, "24")
-  expect tab.is_visible("At this pitch the square holds 5 hits, and not 11.")
+  expect tab.is_visible("The square now holds 5 hits, and not 11.")
   choose_slope(tab, "West")
   enter_pitch(tab, "0")
   expect tab.is_visible("The square has moved to stay on this slope.")

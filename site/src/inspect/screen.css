@@ -1,7 +1,7 @@
 /* The drawing is as wide as it can be while the slopes' buttons stay in the window. */
 .workspace {
   display: grid;
-  grid-template-columns: minmax(0, max(36rem, (100dvh - 16.5rem) * 1.6)) clamp(22rem, 29vw, 30rem);
+  grid-template-columns: minmax(0, max(40rem, (100dvh - 16.5rem) * 1.6)) clamp(22rem, 29vw, 30rem);
   gap: 1.25rem;
   justify-content: center;
   align-items: start;
@@ -11,13 +11,14 @@ section { --gap: 0.625rem }
 header { justify-content: space-between }
 h1 { font-size: 1.3rem; overflow-wrap: anywhere }
 
-.slopes { display: grid; grid-template-columns: repeat(auto-fit, minmax(6.75rem, 1fr)); gap: 0.5rem }
+.slopes { display: grid; grid-template-columns: repeat(auto-fit, minmax(6.25rem, 1fr)); gap: 0.5rem }
 
 .slopes button {
   display: grid;
   gap: 0;
   justify-content: start;
-  padding: 0.4rem 0.65rem;
+  padding: 0.4rem 0.5rem;
+  font-size: 0.85rem;
   text-align: start;
   background: var(--card);
   border: 1px solid var(--border);

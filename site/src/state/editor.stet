@@ -61,7 +61,7 @@ pub fn set_pitch(pitch: Pitch?) {
     survey.set_pitch(pitch)
     if survey.center != center { toasts.show("The square has moved to stay on this slope.") }
     if hits is some(before) and survey.hits() is some(after) and before != after {
-      toasts.show("At this pitch the square holds {after.with_noun("hit")}, and not {before}.")
+      toasts.show("The square now holds {after.with_noun("hit")}, and not {before}.")
     }
   })
 }
