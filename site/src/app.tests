@@ -1,4 +1,5 @@
-import test_tabs { css, open_blank_tab, open_tab }
+import test_tabs { css, open_blank_tab, open_tab, wait }
+import ./helpers { choose_slope, click_close_up, start_gable }
 
 with test_tabs
 
@@ -42,4 +43,37 @@ test "every screen fits a phone" {
   expect tab.bounding_box(css(".app > header")).height < 60.0
   tab.tap("New roof")
   expect not tab.overflows_horizontally(css("dialog"))
+}
+
+// Each side is 56 by 18.75 ft at 9/12, so there are 10.5 squares to replace and 10.5 to repair.
+test "a roof goes from a blank drawing to a finished report" {
+  tab = open_tab("/")
+  start_gable(tab, "9 Elm St")
+  tab.click("9/12")
+  tab.click("Use 9/12 for the 1 slope with no pitch")
+  for (slope, hits) in [("North", 2), ("South", 1)] {
+    choose_slope(tab, slope)
+    tab.click("Place test square")
+    for hit in 0..hits { click_close_up(tab, F64(hit), 2.0) }
+  }
+
+  tab.reload()
+  tab.click("Report")
+  expect tab.texts(css("#findings .finding")) == ["Replace", "Repair"]
+  expect tab.texts(css("#materials tbody tr > :nth-child(2)"))
+    == ["1,050 sq ft", "35 bundles", "3 rolls", "56 ft", "94 ft", "56 ft", "11 shingles"]
+  expect tab.count(css(".alert")) == 0
+}
+
+test "the adjuster is told when her work can't be saved" {
+  tab = open_tab("/")
+  tab.set_storage_full(true)
+  tab.click("Clear pins")
+  wait(2s)
+  expect tab.has_text(css("body"), "Your changes couldn't be saved on this device.")
+}
+
+test "random use doesn't break the page" {
+  set_time_limit(120s)
+  open_tab("/").run_random_steps(80)
 }

@@ -1,5 +1,6 @@
-import test_tabs { BrowserTab, css, open_tab }
-import ../helpers { start_gable }
+import test_tabs { BrowserTab, css, open_tab, wait }
+import ../helpers { callout, start_gable }
+import ../rules/samples { inspected }
 
 with test_tabs
 
@@ -48,4 +49,20 @@ test "a file that isn't a backup, or that breaks a rule, is refused" {
   open_backup(tab, backup.replace(good, bad))
   expect tab.is_visible("That file isn't a Hail Marks backup, or it's damaged.")
   expect tab.is_visible("1 roof")
+}
+
+test "one roof can be found and opened among a storm's worth" {
+  storm = List.filled_by(60, number => {
+    var roof = inspected(:hip, [number % 12, 4])
+    roof.details.address = "{100 + number} Elm St"
+    roof
+  })
+
+  tab = open_tab("/")
+  open_backup(tab, write_backup(storm))
+  expect tab.is_visible("61 roofs")
+  tab.type("Search", "146")
+  wait(1s)
+  tab.click("146 Elm St")
+  expect callout(tab, 0) == "North · 9/12, Replace · 10 hits"
 }

@@ -1,5 +1,5 @@
 import test_tabs { BrowserTab, css, open_tab }
-import ../helpers { callout, choose_slope, click_close_up, click_roof }
+import ../helpers { callout, choose_slope, click_close_up, click_roof, enter_pitch }
 
 with test_tabs
 
@@ -95,4 +95,30 @@ test "a double click in the close-up pins one bruise, or erases one" {
   tab.click("Eraser")
   tab.double_click(css("#close-up"))
   expect tallies(tab) == "1 0 0"
+}
+
+test "the gauge puts the thresholds and the hits on one scale" {
+  tab = open_tab("/")
+  gauge = tab.bounding_box(css(".gauge"))
+  marker = tab.bounding_box(css(".gauge b"))
+  starts = tab.bounding_boxes(css(".gauge span")).map(band => band.x)
+  hits = (starts + [marker.x + marker.width / 2.0]).map(
+    x => (12.0 * (x - gauge.x) / gauge.width).round()
+  )
+  expect hits == [0.0, 3.0, 8.0, 11.0]
+}
+
+test "the close-up stretches the roof as it does the pins" {
+  tab = open_tab("/")
+  choose_slope(tab, "West")
+  enter_pitch(tab, "9")
+
+  // From above, the slope is 16 by 32 ft, and the square's center is 5 ft from its eave.
+  square = tab.bounding_box(css("#close-up .line"))
+  slope = tab.bounding_box(css("#close-up .surface"))
+  pixels_per_foot = tab.bounding_box(css("#close-up")).width / 13.0
+  to_center = square.x + square.width / 2.0 - slope.x
+  feet =
+    [slope.width, slope.height, to_center].map(pixels => (pixels / pixels_per_foot).to_fixed(2))
+  expect feet == ["20.00", "32.00", "6.25"]
 }

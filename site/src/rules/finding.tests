@@ -1,4 +1,4 @@
-import ./helpers { sampled }
+import ./samples { sampled }
 
 const usual = Thresholds { repair_from: 3, replace_from: 8 }
 

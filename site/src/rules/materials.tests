@@ -1,4 +1,4 @@
-import ./helpers { inspected }
+import ./samples { inspected }
 
 // At 9/12 the slope factor is exactly 1.25, so these answers were worked out by hand.
 

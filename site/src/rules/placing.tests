@@ -1,5 +1,5 @@
 import ./plans { Plan }
-import ./helpers { at, plain_slope }
+import ./samples { at, plain_slope }
 
 test "a square that fits stays where it's put" {
   expect nearest_place(plain_slope(:south), 9.0, at(12.3, 7.7)) == at(12.3, 7.7)

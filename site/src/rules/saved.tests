@@ -1,4 +1,4 @@
-import ./helpers { at, inspected }
+import ./samples { at, inspected }
 import ./survey { Cause }
 
 type Feet = Int where 10 <= it <= 80

@@ -1,4 +1,4 @@
-import ./helpers { at, plain_slope }
+import ./samples { at, plain_slope }
 
 test "a square is shortened up the slope, and not along the eave" {
   on_south = plain_slope(:south).square_at(at(10.0, 10.0), 9.0)

@@ -51,6 +51,9 @@ fn checked_place(slope: Slope, pitch: Pitch, wanted: Point) -> Point {
 
 pub fn Survey.place_square(edit self, wanted: Point) {
   claim identical(self, Survey { ..old self, center: @center })
+  claim if @pitch is some(known) and @slope.has_room_for(@slope.square_at(wanted, known)) {
+    succeeds and @center == wanted
+  }
 
   pitch = @pitch else fail Refusal.no_pitch
   @center = checked_place(@slope, pitch, wanted)

@@ -1,4 +1,4 @@
-import ./helpers { at, plain_slope, sampled }
+import ./samples { at, plain_slope, sampled }
 
 test "a square needs a pitch, and a pin needs a square" {
   var survey = Survey(plain_slope(:south))
