@@ -37,3 +37,10 @@ test "a form that's abandoned starts over" {
   tab.click(css("#terms"))
   expect tab.value("Hits to replace") == "8"
 }
+
+test "saving the form untouched changes nothing" {
+  tab = open_tab("/")
+  tab.click(css("#terms"))
+  tab.click("Save")
+  expect tab.count(css("dialog")) == 0 and tab.is_disabled("Undo")
+}

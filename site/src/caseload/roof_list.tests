@@ -1,5 +1,5 @@
 import test_tabs { css, open_tab }
-import ../helpers { callout, start_gable }
+import ../helpers { callout, choose_slope, start_gable }
 
 with test_tabs
 
@@ -7,14 +7,21 @@ const example = "418 Larkspur Lane (example)"
 
 test "each roof is listed with its findings, and keeps its own thresholds" {
   tab = open_tab("/")
-  tab.click("Clear pins")
+  for slope in ["East", "West"] {
+    choose_slope(tab, slope)
+    tab.click("Remove square")
+  }
+
   start_gable(tab, "9 Elm St")
   tab.reload()
   tab.click("All roofs")
   expect tab.texts(css("tbody tr")) == [
-    "{example} HX-20417 Example Mutual Mar 1, 2027 1 2 1",
+    "{example} HX-20417 Example Mutual Mar 1, 2027 1 2 3",
     "9 Elm St Plains Mutual Mar 1, 2027 0 0 2",
   ]
+  colored =
+    ["replace", "repair", "unassessed"].map(name => tab.count(css("g[data-finding={name}]")))
+  expect colored == [1, 2, 5]
   tab.click(example)
   expect callout(tab, 2) == "South · 6/12, Repair · 4 hits"
 }

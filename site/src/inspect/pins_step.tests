@@ -61,6 +61,9 @@ test "a pin can be relabeled, erased and brought back" {
   expect tallies(tab) == "0 0 0"
   tab.press("ctrl+z")
   expect tallies(tab) == "0 1 0"
+  tab.press("ctrl+shift+z")
+  expect tallies(tab) == "0 0 0"
+  tab.press("ctrl+z")
   tab.click("Clear pins")
   expect tallies(tab) == "0 0 0"
 }
@@ -121,4 +124,12 @@ test "the close-up stretches the roof as it does the pins" {
   feet =
     [slope.width, slope.height, to_center].map(pixels => (pixels / pixels_per_foot).to_fixed(2))
   expect feet == ["20.00", "32.00", "6.25"]
+}
+
+test "the close-up says which way is downhill" {
+  tab = open_tab("/")
+  for (slope, arrow) in [("North", "↑"), ("East", "→"), ("South", "↓"), ("West", "←")] {
+    choose_slope(tab, slope)
+    expect tab.is_visible("{arrow} downhill")
+  }
 }
