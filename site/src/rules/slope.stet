@@ -21,14 +21,29 @@ pub data Slope {
   fixtures: List<Fixture> = [],
 }
 
+// What it means to be on a slope: inside its outline, and off every fixture, whatever its kind.
+// Claims use this and not `Slope.has`, or they would change along with a slip in that.
+pub spec fn is_on_shingles(point: Point, slope: Slope) -> Bool {
+  slope.outline.has(point) and every fixture in slope.fixtures { is_off(point, fixture.patch) }
+}
+
+spec fn is_off(point: Point, patch: Patch) -> Bool {
+  point.x < patch.center.x - patch.half_width
+    or point.x > patch.center.x + patch.half_width
+    or point.y < patch.center.y - patch.half_height
+    or point.y > patch.center.y + patch.half_height
+}
+
 pub fn Slope.has(self, point: Point) -> Bool {
+  claim result == is_on_shingles(point, self)
+
   @outline.has(point) and not @fixtures.any(fixture => fixture.patch.has(point))
 }
 
 pub fn Slope.has_room_for(self, patch: Patch) -> Bool {
   claim if result {
     every point: Point {
-      if patch.has(point) { @has(point) }
+      if patch.has(point) { is_on_shingles(point, self) }
     }
   }
 

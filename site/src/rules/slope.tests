@@ -14,8 +14,9 @@ test "a square's drawn area comes to 100 true square feet at every pitch" {
   expect area.to_fixed(1) == "100.0"
 }
 
-test "a square can't cover a chimney" {
-  slope = plain_slope(:south)
+test "a square can't cover a chimney or a skylight" {
+  var slope = plain_slope(:south)
+  slope.fixtures[0].kind = each(FixtureKind.all)
   expect not slope.has_room_for(slope.square_at(at(30.0, 10.0), 6.0))
   expect not slope.has_room_for(slope.square_at(at(24.0, 10.0), 6.0))
   expect slope.has_room_for(slope.square_at(at(23.9, 10.0), 6.0))

@@ -2,7 +2,7 @@
 import ./geometry { Patch, Point }
 import ./pitch { Pitch }
 import ./placing { nearest_place }
-import ./slope { Slope, is_in_square }
+import ./slope { Slope, is_in_square, is_on_shingles }
 
 pub table Cause | label: Str {
   hail          | "Hail"
@@ -25,11 +25,11 @@ pub type Survey {
   claim if @center is some(center) {
     @pitch is some(pitch) and lies_wholly_on(@slope, center, pitch)
   }
-  claim every pin in @pins { @slope.has(pin.at) }
+  claim every pin in @pins { is_on_shingles(pin.at, @slope) }
 
 pub spec fn lies_wholly_on(slope: Slope, center: Point, pitch: Pitch) -> Bool {
   every point: Point {
-    if is_in_square(point, center, slope.facing, pitch) { slope.has(point) }
+    if is_in_square(point, center, slope.facing, pitch) { is_on_shingles(point, slope) }
   }
 }
 

@@ -1,4 +1,4 @@
-import ./samples { at, plain_slope, sampled }
+import ./samples { at, inspected, plain_slope, sampled }
 
 test "a square needs a pitch, and a pin needs a square" {
   var survey = Survey(plain_slope(:south))
@@ -26,6 +26,22 @@ test "a pin can't go off the slope or on the chimney" {
   var survey = sampled(0)
   expect survey.mark(at(10.0, 21.0), :hail) fails Refusal.off_slope
   expect survey.mark(at(30.0, 10.0), :hail) fails Refusal.off_slope
+}
+
+// The cross gable's skylights run from x = 54.5 to 57.5, and from 59.5 to 62.5.
+test "a pin can go between the skylights, but not on either" {
+  var north = copy inspected(:cross_gable, [0]).surveys[0]
+  expect north.mark(at(each(54.5, 57.5, 59.5, 62.5), 16.0), :hail) fails Refusal.off_slope
+  for x in [54.499, 57.501, 59.499, 62.501] { north.mark(at(x, 16.0), :hail) }
+  expect north.pins.size == 4
+}
+
+test "a square that's put on a skylight slides clear of both" {
+  var north = copy inspected(:cross_gable, [0]).surveys[0]
+  north.place_square(at(56.0, 16.0))
+  expect north.center == at(49.499, 16.0)
+  north.place_square(at(61.0, 16.0))
+  expect north.center == at(67.501, 16.0)
 }
 
 test "marking a bruise again changes its cause" {
