@@ -1,4 +1,5 @@
 import ./geometry { foot }
+import ./plans { Plan, lot_height, lot_width }
 
 // It's 40 by 20 feet, with a notch in its south side whose tip is at (20, 12).
 fn notched() -> Outline {
@@ -33,4 +34,68 @@ test "a patch whose corners are all inside is refused if a notch comes between t
 
 test "a patch that's wholly outside isn't enclosed" {
   expect not notched().encloses(ten_feet_around(60.0, 10.0))
+}
+
+// The proofs take `Outline.has` for what "inside" means, so it's held against a plain model here.
+// Every sample edge is level, upright or at 45 degrees, so the model walks it by half a foot.
+const half_foot = 500
+
+fn walk(outline: Outline) -> List<Point> {
+  var path = List<Point>(), here = outline.corners[outline.corners.size - 1]
+  for corner in outline.corners {
+    while here != corner {
+      path.push(here)
+      here.x += (corner.x - here.x).clamp(-half_foot, half_foot)
+      here.y += (corner.y - here.y).clamp(-half_foot, half_foot)
+    }
+  }
+
+  path
+}
+
+fn whole_lot() -> List<Point> {
+  var points = List<Point>()
+  for x in 0..=lot_width * foot by half_foot {
+    for y in 0..=lot_height * foot by half_foot { points.push(Point { x, y }) }
+  }
+
+  points
+}
+
+// Floods the lot from its corner. Returns the path and all that's outside it.
+fn flood(path: [Point]) -> Set<Point> {
+  var wet = Set.of(path), waiting: List<Point> = [Point { x: 0, y: 0 }]
+  while waiting.pop() is some(point) {
+    is_on_lot = 0 <= point.x <= lot_width * foot and 0 <= point.y <= lot_height * foot
+    if wet.has(point) or not is_on_lot { continue }
+
+    wet.add(point)
+    for step in [-half_foot, half_foot] {
+      waiting.extend([point.moved(step, 0), point.moved(0, step)])
+    }
+  }
+
+  wet
+}
+
+test "a point is inside a sample slope just when a flood from outside can't reach it" {
+  for slope in each(Plan.all).slopes() {
+    path = walk(slope.outline)
+    wet = flood(path)
+    wrong = whole_lot().filter(it => slope.outline.has(it) == wet.has(it) and not path.has(it))
+    expect wrong == []
+  }
+}
+
+test "a sample slope encloses a patch just when its center is dry and the walk stays out of it" {
+  for slope in each(Plan.all).slopes() {
+    path = walk(slope.outline)
+    wet = flood(path)
+    for center in whole_lot() {
+      is_clear = not wet.has(center)
+        and path.all(it => (it.x - center.x).abs() > 5000 or (it.y - center.y).abs() > 4000)
+      patch = Patch { center, half_width: 5000, half_height: 4000 }
+      expect slope.outline.encloses(patch) == is_clear
+    }
+  }
 }

@@ -26,3 +26,27 @@ test "every slope of every drawing has room at any pitch" (
     expect nearest_place(slope, pitch, wanted) is some(center) and fits(slope, pitch, center)
   }
 }
+
+type Across = Int where 0 <= it <= 96_000
+type Down = Int where 0 <= it <= 60_000
+
+fn feet_between(a: Point, b: Point) -> F64 { F64(a.x - b.x).hypot(F64(a.y - b.y)) / 1000.0 }
+
+test "a square slides at most a foot farther than to the best place on a plain grid" (
+  plan: Plan,
+  pitch: Pitch,
+  x: Across,
+  y: Down,
+) {
+  wanted = Point { x, y }
+  for slope in plan.slopes() {
+    found = nearest_place(slope, pitch, wanted) else panic("every sample slope has room")
+    for east in 0..=96 {
+      for south in 0..=60 {
+        other = at(F64(east), F64(south))
+        is_much_nearer = feet_between(other, wanted) < feet_between(found, wanted) - 1.0
+        expect not (is_much_nearer and fits(slope, pitch, other))
+      }
+    }
+  }
+}

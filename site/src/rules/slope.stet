@@ -41,13 +41,30 @@ pub fn Slope.has(self, point: Point) -> Bool {
 }
 
 pub fn Slope.has_room_for(self, patch: Patch) -> Bool {
-  claim if result {
-    every point: Point {
-      if patch.has(point) { is_on_shingles(point, self) }
+  spec is_clear = every point: Point {
+    if patch.has(point) { is_on_shingles(point, self) }
+  }
+
+  claim if result { is_clear }
+
+  // Nor is a patch refused for a fixture that it doesn't reach.
+  claim if is_clear and @outline.encloses(patch) { result }
+
+  prove every fixture in @fixtures {
+    if fixture.patch.touches(patch) {
+      patch.has(nearest_in(patch, fixture.patch.center))
+        and not is_on_shingles(nearest_in(patch, fixture.patch.center), self)
     }
   }
 
   @outline.encloses(patch) and not @fixtures.any(fixture => fixture.patch.touches(patch))
+}
+
+spec fn nearest_in(patch: Patch, point: Point) -> Point {
+  Point {
+    x: point.x.clamp(patch.center.x - patch.half_width, patch.center.x + patch.half_width),
+    y: point.y.clamp(patch.center.y - patch.half_height, patch.center.y + patch.half_height),
+  }
 }
 
 pub const square_side = 10 * foot
