@@ -1,7 +1,7 @@
 // One flat face of a roof, and the test square that can be laid on it.
 import ./geometry { Patch, Point, foot, in_feet }
 import ./outline { Outline }
-import ./pitch { Pitch, foreshorten, is_truly_within, slope_factor }
+import ./pitch { Pitch, foreshorten, is_truly_within, run, slope_factor }
 
 // The way that water runs off a slope.
 pub type Facing = north | east | south | west
@@ -91,6 +91,23 @@ pub fn Slope.square_at(self, center: Point, pitch: Pitch) -> Patch {
   } else {
     Patch { center, half_width: up, half_height: along }
   }
+}
+
+// The square of 120 times the distance between two points, measured on the shingles. That's a whole
+// number, so comparing it never depends on how a float was rounded.
+pub spec fn spacing_of(a: Point, b: Point, facing: Facing, pitch: Pitch) -> Int {
+  opaque
+  (east, south) = (a.x - b.x, a.y - b.y)
+  (along, up) = if facing is :north | :south { (east, south) } else { (south, east) }
+  along * along * 120 * 120 + up * up * (120 * 120 + pitch.units * pitch.units)
+}
+
+pub fn Slope.spacing(self, a: Point, b: Point, pitch: Pitch) -> Int {
+  claim result == spacing_of(a, b, @facing, pitch)
+
+  up = if @facing.is_north_or_south() { a.y - b.y } else { a.x - b.x }
+  climb = up * pitch.units
+  a.squared_distance(b) * run * run + climb * climb
 }
 
 // The feet of shingle that a foot of the drawing stands for, going east and going south.

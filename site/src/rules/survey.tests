@@ -51,6 +51,24 @@ test "marking a bruise again changes its cause" {
   expect survey.pins == [Pin { at: at(10.0, 10.0), cause: :wear }]
 }
 
+// At 9/12, 0.2 ft up the drawing is 0.25 ft on the shingles, and 0.16 is 0.2.
+test "bruises a quarter of a foot apart on the shingles are two hits, and nearer ones are one" {
+  (east, south, hits) =
+    each((250, 0, 2), (249, 0, 1), (0, 200, 2), (0, 199, 1), (-150, -160, 2), (-150, -159, 1))
+  var survey = sampled(0)
+  survey.mark(at(10.0, 10.0), :hail)
+  survey.mark(at(10.0, 10.0).moved(east, south), :hail)
+  expect survey.hits() == hits
+}
+
+test "the eraser reaches just under 0.8 ft on the shingles" {
+  (east, south, left) = each((800, 0, 1), (799, 0, 0), (0, 640, 1), (0, 639, 0))
+  var survey = sampled(0)
+  survey.mark(at(10.0, 10.0), :hail)
+  survey.erase(at(10.0, 10.0).moved(east, south))
+  expect survey.pins.size == left
+}
+
 test "the eraser takes only the nearest pin" {
   var survey = sampled(0)
   for x in [10.0, 10.5, 11.0] { survey.mark(at(x, 10.0), :hail) }
