@@ -5,6 +5,8 @@ import ./geometry { Length }
 pub type Rise = Decimal(1)
 pub type Pitch = Rise where 0 <= it <= 24
 
+pub const steepest: Pitch = 24.0
+
 // The run, in the tenths of an inch that a Pitch counts in.
 pub const run = 120
 

@@ -26,12 +26,27 @@ test "whatever is entered reads back the same" (plan: Plan, steps: List<(u8, Ste
 
 test "a record that breaks a rule isn't restored" {
   var saved = SavedRoof.of(inspected(:gable, [4, 9]))
-  match each("on the ridge", "no pitch", "pin on the lawn", "slope missing") {
+  match each("on the ridge", "no pitch", "pin on the lawn", "pin repeated", "slope missing") {
     "on the ridge" => saved.slopes[0].center = at(40.0, 30.0)
     "no pitch" => saved.slopes[0].pitch = none
     "pin on the lawn" => saved.slopes[0].pins[0].at = at(1.0, 1.0)
+    "pin repeated" => saved.slopes[0].pins[3] = saved.slopes[0].pins[0]
     else => saved.slopes.truncate(1)
   }
 
+  expect saved.restore() is none
+}
+
+// At 24/12, a quarter of a foot up the slope looks like 0.1118 ft.
+test "the nearest pins that can be marked survive a lower pitch, and nearer ones are refused" {
+  var roof = inspected(:gable, [0])
+  roof.surveys[0].set_pitch(24.0)
+  for y in [22.0, 22.112] { roof.surveys[0].mark(at(48.0, y), :hail) }
+  roof.surveys[0].set_pitch(0.0)
+  expect roof.surveys[0].hits() == 2
+
+  var saved = SavedRoof.of(roof)
+  expect saved.restore() == roof
+  saved.slopes[0].pins[1].at.y -= 1
   expect saved.restore() is none
 }

@@ -1,6 +1,6 @@
 // What an adjuster has recorded on one slope: its pitch, its test square and its pins.
 import ./geometry { Length, Patch, Point, foot }
-import ./pitch { Pitch, run }
+import ./pitch { Pitch, run, steepest }
 import ./placing { nearest_place }
 import ./slope { Slope, is_in_square, is_on_shingles, spacing_of }
 
@@ -13,7 +13,7 @@ pub table Cause | label: Str {
 // A pin marks a bruise on the roof, so it stays where it is when the square moves.
 pub data Pin { at: Point, cause: Cause }
 
-pub type Refusal = no_pitch | no_room | no_square | off_slope | pitch_in_use
+pub type Refusal = no_pitch | no_room | no_square | off_slope | same_bruise | pitch_in_use
 
 // `center` is the test square's. Only this file can change a Survey, so no handler can break these.
 pub type Survey {
@@ -26,11 +26,24 @@ pub type Survey {
     @pitch is some(pitch) and lies_wholly_on(@slope, center, pitch)
   }
   claim every pin in @pins { is_on_shingles(pin.at, @slope) }
+  claim are_separate(@pins, @slope)
 
 pub spec fn lies_wholly_on(slope: Slope, center: Point, pitch: Pitch) -> Bool {
   every point: Point {
     if is_in_square(point, center, slope.facing, pitch) { is_on_shingles(point, slope) }
   }
+}
+
+// No bruise is pinned twice. Two pins may have been made before the pitch was lowered, so they're
+// judged at the steepest, where they're farthest apart on the shingles.
+pub spec fn are_separate(pins: [Pin], slope: Slope) -> Bool {
+  every later in 0..pins.size {
+    every earlier in 0..later { are_apart(pins[earlier].at, pins[later].at, slope) }
+  }
+}
+
+pub spec fn are_apart(a: Point, b: Point, slope: Slope) -> Bool {
+  spacing_of(a, b, slope.facing, 24.0) >= 250 * 250 * 120 * 120
 }
 
 pub fn Survey.new(take slope: Slope) -> Survey { Survey { slope } }
@@ -72,14 +85,24 @@ pub fn Survey.set_pitch(edit self, pitch: Pitch?) {
   @pitch = pitch
 }
 
-pub fn Survey.add_pin(edit self, pin: Pin) {
-  if not @slope.has(pin.at) { fail Refusal.off_slope }
-  @pins.push(pin)
-}
-
 // Two marks that are nearer than this are taken to be the same bruise.
 const bruise_reach = foot / 4
 const eraser_reach = foot * 8 / 10
+
+pub fn Survey.add_pin(edit self, pin: Pin) {
+  spec is_new = every other in old @pins { are_apart(other.at, pin.at, old @slope) }
+  claim identical(self, Survey { ..old self, pins: @pins })
+  claim succeeds == (is_new and is_on_shingles(pin.at, @slope))
+  claim if fails { @pins == old @pins } else { @pins == old @pins + [pin] }
+
+  if not @slope.has(pin.at) { fail Refusal.off_slope }
+  least = bruise_reach * bruise_reach * run * run
+  if @pins.any(other => @slope.spacing(other.at, pin.at, steepest) < least) {
+    fail Refusal.same_bruise
+  }
+
+  @pins.push(pin)
+}
 
 // Marking a bruise again only changes its cause, so that a double click can't count it twice.
 pub fn Survey.mark(edit self, at: Point, cause: Cause) {

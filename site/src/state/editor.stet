@@ -109,5 +109,6 @@ table explain(refusal: Refusal) -> Str {
   :no_room      => "At that pitch, a test square doesn't fit on this slope."
   :no_square    => "Place a test square on this slope first."
   :off_slope    => "That spot isn't on this slope's shingles."
+  :same_bruise  => "That bruise is already pinned."
   :pitch_in_use => "A slope with a test square needs a pitch. Remove the square first."
 }
