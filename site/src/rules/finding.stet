@@ -42,6 +42,6 @@ pub proof fn other_pins_change_nothing(
     and after.pitch == before.pitch
     and after.center == before.center
   require after.pins == before.pins + [pin]
-  require pin.cause is not :hail or not before.is_inside(pin)
+  require pin.cause is not :hail or not before.is_in_sample(pin)
   claim finding_for(after, thresholds) == finding_for(before, thresholds)
 }

@@ -14,6 +14,11 @@ pub data Details { address: Text, claim_number: Text, inspected_on: time.Date, t
 pub data Inspection { details: Details, plan: Plan, surveys: List<Survey> }
 
 pub fn Inspection.new(take details: Details, plan: Plan) -> Inspection {
+  claim result.details == details and result.plan == plan
+  claim every survey in result.surveys {
+    survey.pitch is none and survey.center is none and survey.pins.is_empty()
+  }
+
   Inspection { details, plan, surveys: plan.slopes().map(slope => Survey(slope)) }
 }
 
@@ -22,5 +27,7 @@ pub fn Inspection.finding(self, survey: Survey) -> Finding {
 }
 
 pub fn Inspection.found(self, wanted: Finding) -> List<Survey> {
+  claim result == @surveys.filter(it => finding_for(it, @details.terms.thresholds) == wanted)
+
   @surveys.filter(survey => @finding(survey) == wanted)
 }

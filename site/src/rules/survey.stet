@@ -68,15 +68,28 @@ pub fn Survey.place_square(edit self, wanted: Point) {
     succeeds and @center == wanted
   }
 
+  claim if fails { @center == old @center } else { @center is not none }
+
   pitch = @pitch else fail Refusal.no_pitch
   @center = checked_place(@slope, pitch, wanted)
 }
 
-pub fn Survey.remove_square(edit self) { @center = none }
+pub fn Survey.remove_square(edit self) {
+  claim identical(self, Survey { ..old self, center: none })
+
+  @center = none
+}
 
 // At a lower pitch the square takes up more of the drawing, so it may have to move off an edge.
 pub fn Survey.set_pitch(edit self, pitch: Pitch?) {
   claim if fails { identical(self, old self) } else { @pitch == pitch and @pins == old @pins }
+  claim @slope == old @slope and (@center is none) == (old @center is none)
+  claim if old @center is none { succeeds }
+
+  // A square that still has room stays where it was.
+  claim if old @center is some(before) and pitch is some(known) {
+    if @slope.has_room_for(@slope.square_at(before, known)) { succeeds and @center == before }
+  }
 
   if @center is some(center) {
     @center = checked_place(@slope, pitch else fail Refusal.pitch_in_use, center)
@@ -140,7 +153,11 @@ pub fn Survey.erase(edit self, at: Point) {
   if @pin_near(at, eraser_reach) is some(index) { _ = @pins.remove(index) }
 }
 
-pub fn Survey.clear_pins(edit self) { @pins.clear() }
+pub fn Survey.clear_pins(edit self) {
+  claim identical(self, Survey { ..old self, pins: [] })
+
+  @pins.clear()
+}
 
 // These two measure on the shingles, so with no pitch, no pin is near.
 pub spec fn Survey.has_no_pin_within(self, reach: Int, at: Point) -> Bool {
@@ -183,13 +200,29 @@ fn Survey.pin_near(self, at: Point, reach: Length) -> Int? {
   found
 }
 
-pub fn Survey.is_inside(self, pin: Pin) -> Bool { @square() is some(square) and square.has(pin.at) }
+pub spec fn Survey.is_in_sample(self, pin: Pin) -> Bool {
+  @center is some(center)
+    and @pitch is some(pitch)
+    and is_in_square(pin.at, center, @slope.facing, pitch)
+}
+
+pub fn Survey.is_inside(self, pin: Pin) -> Bool {
+  claim result == @is_in_sample(pin)
+
+  @square() is some(square) and square.has(pin.at)
+}
 
 pub fn Survey.count_inside(self, cause: Cause) -> Int {
+  claim result == @pins.count(pin => pin.cause == cause and @is_in_sample(pin))
+
   @pins.count(pin => pin.cause == cause and @is_inside(pin))
 }
 
-pub fn Survey.count_outside(self) -> Int { @pins.count(pin => not @is_inside(pin)) }
+pub fn Survey.count_outside(self) -> Int {
+  claim result == @pins.count(pin => not @is_in_sample(pin))
+
+  @pins.count(pin => not @is_inside(pin))
+}
 
 // The count that's held against the thresholds. An unsampled slope has none, which isn't zero.
 pub fn Survey.hits(self) -> Int? {
