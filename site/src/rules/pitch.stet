@@ -32,7 +32,20 @@ pub fn foreshorten(true_length: Length, pitch: Pitch) -> Length {
   (true_length * true_length * run * run / squared_rafter(pitch)).isqrt()
 }
 
-// What an overhead area, or a length up the slope, is multiplied by to give the true one.
+// The area on the shingles that looks like `seen` from above, rounded to the nearest whole number.
+pub fn unforeshorten(seen: Int, pitch: Pitch) -> Int {
+  require seen >= 0
+
+  // It's within a half of what Pythagoras gives. Each side is doubled and squared, to stay whole.
+  spec exact = 4 * seen * seen * (120 * 120 + pitch.units * pitch.units)
+  claim result >= 0 and exact < (2 * result + 1) * (2 * result + 1) * 120 * 120
+  claim result == 0 or exact >= (2 * result - 1) * (2 * result - 1) * 120 * 120
+
+  halves = (4 * seen * seen * squared_rafter(pitch) / (run * run)).isqrt()
+  (halves + 1) / 2
+}
+
+// What a length up the slope, as it's seen from above, is multiplied by to give the true one.
 pub fn slope_factor(pitch: Pitch) -> F64 { F64(squared_rafter(pitch)).sqrt() / F64(run) }
 
 pub fn radians(pitch: Pitch) -> F64 { (F64(pitch.units) / F64(run)).atan() }

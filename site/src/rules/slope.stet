@@ -1,7 +1,7 @@
 // One flat face of a roof, and the test square that can be laid on it.
 import ./geometry { Patch, Point, foot, in_feet }
 import ./outline { Outline }
-import ./pitch { Pitch, foreshorten, is_truly_within, run, slope_factor }
+import ./pitch { Pitch, foreshorten, is_truly_within, run, slope_factor, unforeshorten }
 
 // The way that water runs off a slope.
 pub type Facing = north | east | south | west
@@ -135,6 +135,4 @@ fn truncated(feet: F64) -> Int {
 // In square feet. As is usual in an estimate, nothing is taken off for a chimney or a skylight.
 pub fn Slope.overhead_area(self) -> Int { @outline.area() / (foot * foot) }
 
-pub fn Slope.true_area(self, pitch: Pitch) -> Int {
-  (F64(@overhead_area()) * slope_factor(pitch)).round().to_int() else panic("an area is finite")
-}
+pub fn Slope.true_area(self, pitch: Pitch) -> Int { unforeshorten(@overhead_area(), pitch) }

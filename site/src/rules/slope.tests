@@ -1,3 +1,4 @@
+import ./plans { Plan }
 import ./samples { at, plain_slope }
 
 test "a square is shortened up the slope, and not along the eave" {
@@ -33,4 +34,16 @@ test "a point on the chalk line is inside the square at every pitch" {
   (slope, center) = (plain_slope(:north), at(10.0, 10.0))
   expect slope.square_at(center, pitch).has(slope.point_at(center, (5.0, -5.0), pitch))
   expect not slope.square_at(center, pitch).has(slope.point_at(center, (0.0, 5.01), pitch))
+}
+
+// The areas from above were worked out by hand, as rectangles, triangles and trapezoids.
+test "every sample slope has the true area that trigonometry gives, at every pitch" {
+  slopes = Plan.all.flat_map(plan => plan.slopes())
+  from_above = [840, 840, 697, 289, 697, 289, 840, 696, 288, 288, 768, 256, 624, 256, 240, 240]
+  expect slopes.map(slope => slope.overhead_area()) == from_above
+  for tenths in 0..=240 {
+    cosine = (F64(tenths) / 120.0).atan().cos()
+    expect slopes.map(slope => F64(slope.true_area(Pitch.units(tenths))))
+      == from_above.map(area => (F64(area) / cosine).round())
+  }
 }
