@@ -1,5 +1,6 @@
 // What has to be ordered for the slopes that are to be replaced or repaired.
 import ./inspection { Inspection, Waste }
+import ./pitch { unforeshorten }
 import ./seams { Seam, SeamKind, seams_around }
 import ./survey { Survey }
 
@@ -21,7 +22,40 @@ pub data Materials {
   repair_shingles: Int = 0,
 }
 
+// The claims here spell out README.md's numbers, so that they don't change along with a constant.
+
+pub spec fn area_of(survey: Survey) -> Int {
+  pitch = survey.pitch else return 0
+  unforeshorten(survey.slope.overhead_area(), pitch)
+}
+
+pub spec fn hail_in_square(survey: Survey) -> Int {
+  survey.pins.count(pin => pin.cause is :hail and survey.is_in_sample(pin))
+}
+
+// There are 66 shingles to 100 sq ft.
+pub spec fn repair_of(survey: Survey) -> Int {
+  (min(hail_in_square(survey), 66) * area_of(survey)).ceil_div(100)
+}
+
 pub fn materials_for(roof: Inspection) -> Materials {
+  claim result.tear_off_area == roof.found(:replace).sum(area_of)
+  claim result.repair_shingles == roof.found(:repair).sum(repair_of)
+
+  // The bundles and the rolls cover the area and its waste, and one fewer wouldn't.
+  spec percent = 100 + roof.details.terms.waste
+  claim (result.bundles - 1) * 100 * 100
+    < 3 * result.tear_off_area * percent
+    <= result.bundles * 100 * 100
+  claim (result.underlayment_rolls - 1) * 400 * 100
+    < result.tear_off_area * percent
+    <= result.underlayment_rolls * 400 * 100
+
+  // The insurer pays for no trim unless a slope is replaced.
+  claim if roof.found(:replace).is_empty() {
+    result == Materials { repair_shingles: result.repair_shingles }
+  }
+
   // Nothing is ordered for a roof on which nothing was found.
   claim if roof.found(:replace).is_empty() and roof.found(:repair).is_empty() {
     result == Materials {}
@@ -60,6 +94,12 @@ fn bundles_for(area: Int, waste: Waste) -> Int {
 // The test square stands for the whole slope, at one shingle to a hit. There can't be more to
 // repair than the slope has.
 pub fn shingles_to_repair(survey: Survey) -> Int {
+  claim result == repair_of(survey)
+
+  // No shingle is paid for without hail in the square, nor any beyond those that cover the slope.
+  claim if hail_in_square(survey) == 0 { result == 0 }
+  claim (result - 1) * 100 < 3 * 22 * area_of(survey)
+
   hits = survey.hits() else return 0
   (min(hits, bundles_per_square * shingles_per_bundle) * sampled_area(survey)).ceil_div(square_area)
 }

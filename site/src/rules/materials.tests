@@ -1,4 +1,4 @@
-import ./samples { inspected }
+import ./samples { at, inspected }
 
 // At 9/12 the slope factor is exactly 1.25, so these answers were worked out by hand.
 
@@ -48,4 +48,26 @@ test "nothing is ordered for an unassessed slope, or one that's under the thresh
   var roof = inspected(:gable, [12, 2])
   roof.surveys[0].remove_square()
   expect materials_for(roof) == Materials {}
+}
+
+test "a repair counts only the hail inside the square" {
+  var roof = inspected(:gable, [3, 0])
+  roof.surveys[0].mark(at(25.0, 20.0), :hail)
+  roof.surveys[0].mark(at(46.0, 20.0), :wear)
+  roof.surveys[0].mark(at(45.0, 20.0), :foot)
+  expect (roof.surveys[0].pins.size, roof.surveys[0].count_outside()) == (6, 1)
+  expect materials_for(roof) == Materials { repair_shingles: 32 }
+}
+
+// The slope is 10.5 squares, at 66 shingles each.
+test "a repair goes up to all of a slope's shingles, and no further" {
+  (hits, shingles) = each((22, 231), (23, 242), (65, 683), (66, 693), (67, 693), (90, 693))
+  var roof = inspected(:gable, [0, 0])
+  roof.details.terms.thresholds.replace_from = 100
+  for hit in 0..hits {
+    roof.surveys[0].mark(at(44.0, 19.0).moved(hit % 10 * 500, hit / 10 * 500), :hail)
+  }
+
+  expect roof.surveys[0].hits() == hits
+  expect materials_for(roof) == Materials { repair_shingles: shingles }
 }

@@ -133,6 +133,6 @@ fn truncated(feet: F64) -> Int {
 }
 
 // In square feet. As is usual in an estimate, nothing is taken off for a chimney or a skylight.
-pub fn Slope.overhead_area(self) -> Int { @outline.area() / (foot * foot) }
+pub fn Slope.overhead_area(self) -> Int { @outline.area().abs() / (foot * foot) }
 
 pub fn Slope.true_area(self, pitch: Pitch) -> Int { unforeshorten(@overhead_area(), pitch) }
