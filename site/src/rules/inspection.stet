@@ -13,8 +13,12 @@ pub data Details { address: Text, claim_number: Text, inspected_on: time.Date, t
 
 pub data Inspection { details: Details, plan: Plan, surveys: List<Survey> }
 
+pub spec fn Inspection.matches_drawing(self) -> Bool {
+  @surveys.map(survey => survey.slope) == @plan.slopes()
+}
+
 pub fn Inspection.new(take details: Details, plan: Plan) -> Inspection {
-  claim result.details == details and result.plan == plan
+  claim result.details == details and result.plan == plan and result.matches_drawing()
   claim every survey in result.surveys {
     survey.pitch is none and survey.center is none and survey.pins.is_empty()
   }

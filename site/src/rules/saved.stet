@@ -5,7 +5,8 @@ import ./geometry { Point }
 import ./inspection { Details, Inspection }
 import ./pitch { Pitch }
 import ./plans { Plan }
-import ./survey { Pin, Refusal, Survey }
+import ./slope { Slope, is_on_shingles }
+import ./survey { Pin, Refusal, Survey, are_separate, has_room_at }
 
 pub data SavedSlope { pitch: Pitch?, center: Point?, pins: List<Pin> }
 pub data SavedRoof { details: Details, plan: Plan, slopes: List<SavedSlope> }
@@ -17,8 +18,38 @@ pub fn SavedRoof.of(roof: Inspection) -> SavedRoof {
   SavedRoof { details: roof.details, plan: roof.plan, slopes }
 }
 
-// Returns none if the record breaks a rule.
+pub spec fn SavedRoof.keeps_rules(self) -> Bool {
+  drawn = @plan.slopes()
+  @slopes.size == drawn.size and every index, saved in @slopes { saved.keeps_rules(drawn[index]) }
+}
+
+spec fn SavedSlope.keeps_rules(self, slope: Slope) -> Bool {
+  has_room_at(slope, @center, @pitch)
+    and are_separate(@pins, slope)
+    and every pin in @pins { is_on_shingles(pin.at, slope) }
+}
+
+pub spec fn SavedRoof.is_record_of(self, roof: Inspection) -> Bool {
+  @details == roof.details
+    and @plan == roof.plan
+    and @slopes.size == roof.surveys.size
+    and every index, saved in @slopes { saved.is_record_of(roof.surveys[index]) }
+}
+
+spec fn SavedSlope.is_record_of(self, survey: Survey) -> Bool {
+  @pitch == survey.pitch and @center == survey.center and @pins == survey.pins
+}
+
+// None of the adjuster's work is lost or altered between saving a roof and reading it back.
+pub proof fn reads_back(roof: Inspection) {
+  require roof.matches_drawing()
+  claim SavedRoof.of(roof).restore() == roof
+}
+
 pub fn SavedRoof.restore(self) -> Inspection? {
+  claim (result is not none) == @keeps_rules()
+  claim if result is some(restored) { @is_record_of(restored) and restored.matches_drawing() }
+
   var roof = Inspection(@details, @plan)
   if @slopes.size != roof.surveys.size { return none }
 
@@ -30,6 +61,11 @@ pub fn SavedRoof.restore(self) -> Inspection? {
 }
 
 fn SavedSlope.enter(self, edit survey: Survey) {
+  proved require survey.center is none and survey.pins.is_empty()
+  claim survey.slope == old survey.slope
+  claim succeeds == @keeps_rules(survey.slope)
+  claim if succeeds { @is_record_of(survey) }
+
   survey.set_pitch(@pitch)
   if @center is some(center) { survey.place_square(center) }
 

@@ -27,10 +27,18 @@ pub type Survey {
   }
   claim every pin in @pins { is_on_shingles(pin.at, @slope) }
   claim are_separate(@pins, @slope)
+  claim has_room_at(@slope, @center, @pitch)
 
 pub spec fn lies_wholly_on(slope: Slope, center: Point, pitch: Pitch) -> Bool {
   every point: Point {
     if is_in_square(point, center, slope.facing, pitch) { is_on_shingles(point, slope) }
+  }
+}
+
+// Any square passes the check for room, so it's accepted again when its roof is read back.
+pub spec fn has_room_at(slope: Slope, center: Point?, pitch: Pitch?) -> Bool {
+  if center is some(at) {
+    pitch is some(known) and slope.has_room_for(slope.square_at(at, known))
   }
 }
 
