@@ -9,12 +9,25 @@ data Backup { roofs: List<SavedRoof> }
 
 Backup is Json { is_saved = true }
 
+spec fn Backup.is_record_of(self, roofs: [Inspection]) -> Bool {
+  @roofs.size == roofs.size and every index, saved in @roofs { saved.is_record_of(roofs[index]) }
+}
+
 pub fn write_backup(roofs: [Inspection]) -> Text {
+  claim json.try_decode<Backup>(result) is some(backup) and backup.is_record_of(roofs)
+
   json.encode(Backup { roofs: roofs.map(roof => SavedRoof.of(roof)) })
 }
 
 // Returns none unless every roof in the file keeps the rules.
 pub fn read_backup(text: Str) -> List<Inspection>? {
+  claim if json.try_decode<Backup>(text) is some(file)
+      and every saved in file.roofs { saved.keeps_rules() } {
+    result is some(found) and file.is_record_of(found)
+  } else {
+    result is none
+  }
+
   backup = try json.try_decode<Backup>(text)
   var roofs = List<Inspection>()
   for saved in backup.roofs { roofs.push(try saved.restore()) }

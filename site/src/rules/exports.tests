@@ -1,0 +1,38 @@
+import time
+import ./samples { at, inspected }
+
+fn three_roofs() -> List<Inspection> {
+  [inspected(:gable, [4, 9]), inspected(:cross_gable, [3]), inspected(:hip, [1, 2, 3, 4])]
+}
+
+test "a backup has every roof, in order" {
+  roofs = three_roofs()[..each(0..=3)]
+  expect read_backup(write_backup(roofs)) == roofs
+}
+
+test "one damaged roof among good ones has the whole backup refused" {
+  var roofs = three_roofs().map(roof => SavedRoof.of(roof))
+  roofs[each(0..3)].slopes[0].pins[0].at = at(1.0, 1.0)
+  expect read_backup(json.encode(Backup { roofs })) is none
+}
+
+test "a backup that's cut short, or has a value out of range in one roof, is refused" {
+  var roofs = three_roofs()
+  roofs[1].details.terms.waste = 100
+  roofs[1].details.terms.thresholds.repair_from = 1
+  text = write_backup(roofs)
+  expect read_backup(text) == roofs
+  expect read_backup(text.replace(`"waste":100`, `"waste":101`)) is none
+  expect read_backup(text.replace(`"repair_from":1`, `"repair_from":0`)) is none
+  expect read_backup(text.replace("cross_gable", "mansard")) is none
+  for size in 0..text.size { expect read_backup(text.first_bytes(size)) is none }
+}
+
+test "odd details survive a backup" (address: Text, claim_number: Text) {
+  var roof = inspected(:gable, [1])
+  roof.details.address = address
+  roof.details.claim_number = claim_number
+  roof.details.inspected_on = time.Date.of(9999, 12, 31) else panic("that's a date")
+  roof.details.terms.thresholds.replace_from = Int.max_value()
+  expect read_backup(write_backup([roof])) == [roof]
+}
