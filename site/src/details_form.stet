@@ -1,60 +1,8 @@
 // The dialog for a roof's address and its insurer's terms.
-import time
 import widgets/dialog
-import ./rules/finding { Threshold, Thresholds }
-import ./rules/inspection { Details, Terms, Waste }
+import ./rules/draft { Draft }
+import ./rules/inspection { Details, Terms }
 import ./state/roofs
-
-// The form's fields, any of which may be half filled.
-pub data Draft {
-  address: Text = "",
-  claim_number: Text = "",
-  inspected_on: time.Date? = none,
-  insurer: Text = "",
-  repair_from: Threshold? = none,
-  replace_from: Threshold? = none,
-  waste: Waste? = 10,
-}
-
-pub fn Draft.of(details: Details) -> Draft {
-  Details { address, claim_number, inspected_on, terms } = details
-  var draft = Draft { address, claim_number, inspected_on }
-  draft.use_terms(terms)
-  draft
-}
-
-pub fn Draft.use_terms(edit self, terms: Terms) {
-  @insurer = terms.insurer
-  @repair_from = terms.thresholds.repair_from
-  @replace_from = terms.thresholds.replace_from
-  @waste = terms.waste
-}
-
-table Problem  | message: Str {
-  no_address   | "Enter the roof's address."
-  no_date      | "Enter the date of the inspection."
-  no_threshold | "Enter both of the insurer's thresholds."
-  crossed      | "The threshold to repair can't be above the one to replace."
-  no_waste     | "Enter the waste, even if it's 0."
-}
-
-fn Draft.finish(self) -> Details {
-  if @address.is_blank() { fail Problem.no_address }
-  inspected_on = @inspected_on else fail Problem.no_date
-  repair_from = @repair_from else fail Problem.no_threshold
-  replace_from = @replace_from else fail Problem.no_threshold
-  if repair_from > replace_from { fail Problem.crossed }
-  waste = @waste else fail Problem.no_waste
-
-  thresholds = Thresholds { repair_from, replace_from }
-  terms = Terms { insurer: @insurer.trim(), thresholds, waste }
-  Details { address: @address.trim(), claim_number: @claim_number.trim(), inspected_on, terms }
-}
-
-fn Draft.problem(self) -> Problem? {
-  _ = @finish() catch found { return found }
-  none
-}
 
 // `children` are any more fields about the roof.
 pub view DetailsDialog(

@@ -44,3 +44,41 @@ test "saving the form untouched changes nothing" {
   tab.click("Save")
   expect tab.count(css("dialog")) == 0 and tab.is_disabled("Undo")
 }
+
+test "a blank date, threshold or waste is asked for" {
+  (field, message) = each(
+    ("Inspected on", "Enter the date of the inspection."),
+    ("Hits to replace", "Enter both of the insurer's thresholds."),
+    ("Waste, %", "Enter the waste, even if it's 0."),
+  )
+  tab = open_tab("/")
+  tab.click(css("#terms"))
+  tab.type(field, "")
+  tab.click("Save")
+  expect tab.texts(css("dialog .alert")) == [message]
+}
+
+test "the largest threshold, and the first and last dates, survive a reload" {
+  date = each("1000-01-01", "9999-12-31")
+  tab = open_tab("/")
+  tab.click(css("#terms"))
+  tab.type("Hits to replace", "{Int.max_value()}")
+  tab.type("Inspected on", date)
+  tab.click("Save")
+  tab.reload()
+  for screen in ["Report", "All roofs", "Inspect"] { tab.click(screen) }
+  expect tab.is_visible("Repair · 11 hits")
+  tab.click(css("#terms"))
+  expect tab.value("Hits to replace") == "{Int.max_value()}" and tab.value("Inspected on") == date
+}
+
+test "a half-typed year, half a hit or too much waste isn't saved" {
+  (field, text) =
+    each(("Inspected on", "0001-01-01"), ("Hits to replace", "8.5"), ("Waste, %", "101"))
+  tab = open_tab("/")
+  tab.click(css("#terms"))
+  tab.type(field, text)
+  tab.click("Save")
+  tab.click("Cancel")
+  expect tab.is_disabled("Undo")
+}

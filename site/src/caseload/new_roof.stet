@@ -1,5 +1,6 @@
 import icons { Icon }
-import ../details_form { DetailsDialog, Draft }
+import ../details_form { DetailsDialog }
+import ../rules/draft { Draft }
 import ../drawing/thumbnail { Thumbnail }
 import ../rules/inspection { Details, Inspection }
 import ../rules/plans { Plan }

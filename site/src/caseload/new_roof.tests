@@ -17,6 +17,8 @@ test "a new roof is unassessed throughout, and needs no materials" {
 test "thresholds are never assumed, but an earlier roof's can be copied" {
   tab = open_tab("/")
   tab.click("New roof")
+  expect ["Hits to repair", "Hits to replace", "Waste, %"].map(it => tab.value(it))
+    == ["", "", "10"]
   tab.click("Start inspecting")
   expect tab.is_visible("Enter the roof's address.")
   tab.type("Address", "9 Elm St")

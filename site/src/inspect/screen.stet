@@ -1,5 +1,6 @@
 import icons { Icon }
-import ../details_form { DetailsDialog, Draft }
+import ../details_form { DetailsDialog }
+import ../rules/draft { Draft }
 import ../rules/inspection { Details, Inspection }
 import ../state/editor
 import ../state/roofs

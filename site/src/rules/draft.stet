@@ -1,0 +1,72 @@
+// A roof's details and its insurer's terms, while they're being typed.
+import time
+import ./finding { Threshold, Thresholds }
+import ./inspection { Details, Terms, Waste }
+
+// The form's fields, any of which may be half filled.
+pub data Draft {
+  address: Text = "",
+  claim_number: Text = "",
+  inspected_on: time.Date? = none,
+  insurer: Text = "",
+  repair_from: Threshold? = none,
+  replace_from: Threshold? = none,
+  waste: Waste? = 10,
+}
+
+pub spec fn Draft.has_numbers_of(self, terms: Terms) -> Bool {
+  @repair_from == terms.thresholds.repair_from
+    and @replace_from == terms.thresholds.replace_from
+    and @waste == terms.waste
+}
+
+pub fn Draft.of(details: Details) -> Draft {
+  claim result.has_numbers_of(details.terms)
+
+  Details { address, claim_number, inspected_on, terms } = details
+  var draft = Draft { address, claim_number, inspected_on }
+  draft.use_terms(terms)
+  draft
+}
+
+pub fn Draft.use_terms(edit self, terms: Terms) {
+  @insurer = terms.insurer
+  @repair_from = terms.thresholds.repair_from
+  @replace_from = terms.thresholds.replace_from
+  @waste = terms.waste
+}
+
+pub table Problem | message: Str {
+  no_address      | "Enter the roof's address."
+  no_date         | "Enter the date of the inspection."
+  no_threshold    | "Enter both of the insurer's thresholds."
+  crossed         | "The threshold to repair can't be above the one to replace."
+  no_waste        | "Enter the waste, even if it's 0."
+}
+
+pub fn Draft.finish(self) -> Details {
+  // No number is assumed, swapped or put right. Each is the one that the adjuster entered.
+  claim if succeeds {
+    @has_numbers_of(result.terms) and @inspected_on == result.inspected_on
+  }
+
+  spec are_in_order = @repair_from is some(low) and @replace_from is some(high) and low <= high
+  spec has_the_rest = not @address.is_blank() and @inspected_on is not none and @waste is not none
+  claim succeeds == (are_in_order and has_the_rest)
+
+  if @address.is_blank() { fail Problem.no_address }
+  inspected_on = @inspected_on else fail Problem.no_date
+  repair_from = @repair_from else fail Problem.no_threshold
+  replace_from = @replace_from else fail Problem.no_threshold
+  if repair_from > replace_from { fail Problem.crossed }
+  waste = @waste else fail Problem.no_waste
+
+  thresholds = Thresholds { repair_from, replace_from }
+  terms = Terms { insurer: @insurer.trim(), thresholds, waste }
+  Details { address: @address.trim(), claim_number: @claim_number.trim(), inspected_on, terms }
+}
+
+pub fn Draft.problem(self) -> Problem? {
+  _ = @finish() catch found { return found }
+  none
+}
