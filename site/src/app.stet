@@ -13,6 +13,12 @@ import ./state/editor
 import ./state/roofs
 import ./state/screens { Screen }
 
+// Deleting can't be undone, so no handler does it without asking.
+claim before roofs.remove(_) { dialog.confirm returned true }
+
+// Addresses and claim numbers are never sent anywhere.
+claim never uses network
+
 // Undo mustn't change a roof that's out of sight.
 live is_on_a_roof = screens.current is not :caseload
 

@@ -1,5 +1,8 @@
+import json
 import test_tabs { css, open_tab }
 import ../helpers { callout, choose_slope, start_gable }
+import ../rules/samples { at, inspected }
+import ../rules/saved { SavedRoof }
 
 with test_tabs
 
@@ -40,6 +43,17 @@ test "deleting asks first, and the example doesn't come back by itself" {
   expect callout(tab, 0) == "North · 6/12, Replace · 11 hits"
 }
 
+test "deleting takes the roof that was named, and not the open one" {
+  tab = open_tab("/")
+  start_gable(tab, "9 Elm St")
+  tab.click("All roofs")
+  tab.click("Delete {example}")
+  tab.click("Delete")
+  tab.reload()
+  tab.click("All roofs")
+  expect tab.texts(css("tbody .open")) == ["9 Elm St"]
+}
+
 test "a tab whose roof is deleted elsewhere falls back to the list" {
   first = open_tab("/")
   second = open_tab("/")
@@ -64,4 +78,16 @@ test "a damaged record is reported, and doesn't take the others with it" {
   tab.reload()
   tab.click("All roofs")
   expect tab.is_visible("1 roof") and tab.is_visible("1 saved roof couldn't be read.")
+}
+
+test "a record that reads but breaks a rule is reported too, and is left as it was" {
+  var saved = SavedRoof.of(inspected(:cross_gable, [9]))
+  saved.slopes[0].center = at(56.0, 16.0)
+  tab = open_tab("/")
+  tab.store_file("roofs/on-a-skylight", json.encode(saved).bytes)
+  tab.reload()
+  tab.click("Clear pins")
+  tab.click("All roofs")
+  expect tab.is_visible("1 roof") and tab.is_visible("1 saved roof couldn't be read.")
+  expect tab.stored_file("roofs/on-a-skylight")?.text() == json.encode(saved)
 }

@@ -51,6 +51,18 @@ test "a file that isn't a backup, or that breaks a rule, is refused" {
   expect tab.is_visible("1 roof")
 }
 
+test "no roof is added from a backup that has a damaged one" {
+  tab = open_tab("/")
+  backup = write_backup([inspected(:hip, [4]), inspected(:gable, [9])])
+
+  // This puts the gable's square on its ridge.
+  open_backup(tab, backup.replace(`"y":22500`, `"y":30000`))
+  expect tab.is_visible("That file isn't a Hail Marks backup, or it's damaged.")
+  expect tab.is_visible("1 roof")
+  open_backup(tab, backup)
+  expect tab.is_visible("3 roofs")
+}
+
 test "one roof can be found and opened among a storm's worth" {
   storm = List.filled_by(60, number => {
     var roof = inspected(:hip, [number % 12, 4])
