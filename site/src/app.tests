@@ -24,6 +24,19 @@ test "squares are drawn foreshortened, and a pin outside one is hollow" {
   expect tab.attribute(css(".roof .pin.outside"), "transform") == "translate(48.1 15) scale(0.42)"
 }
 
+test "the chimney and the skylights are drawn" {
+  tab = open_tab("/")
+  chimney = css(".roof .chimney")
+  drawn = ["x", "y", "width", "height"].map(name => tab.attribute(chimney, name) else "")
+  expect drawn == ["58", "18.5", "4", "3"]
+  tab.click("New roof")
+  tab.type("Address", "9 Elm St")
+  tab.click("Use Example Mutual: 3 / 8 / 12%")
+  tab.click("Cross gable")
+  tab.click("Start inspecting")
+  expect tab.count(css(".roof .skylight")) == 2
+}
+
 test "the roof is still there after a reload" {
   tab = open_tab("/")
   tab.reload()

@@ -1,4 +1,5 @@
 import test_tabs { css, open_tab }
+import ../helpers { choose_slope, enter_pitch }
 
 with test_tabs
 
@@ -53,6 +54,35 @@ test "a lower threshold brings the south slope and the garage into the order" {
   tab.click("Report")
   expect tab.texts(css("#materials tbody tr > :nth-child(2)"))
     == ["2,111 sq ft", "64 bundles", "6 rolls", "150 ft", "164 ft", "154 ft", "36 ft"]
+}
+
+test "a slope that kept its pitch and pins, but lost its square, has no counts" {
+  tab = open_tab("/")
+  tab.click("Remove square")
+  tab.click("Report")
+  expect tab.texts(css("#findings tbody tr"))[0]
+    == "North 6/12 859 sq ft — — — Unassessed No test square was placed."
+
+  // The other unassessed slope has no pitch, so a total would be short.
+  expect tab.texts(css(".totals div"))[3] == "Unassessed 2 slopes Area not known"
+  expect tab.is_visible("These quantities leave out what's unassessed: North, Garage east.")
+}
+
+// At 5.5/12 the garage's 6 hits on 264 sq ft take 16 shingles, beside the south slope's 28.
+test "44 shingles for repairs are two bundles, where 45 were three" {
+  tab = open_tab("/")
+  choose_slope(tab, "Garage west")
+  enter_pitch(tab, "5.5")
+  tab.click("Report")
+  expect tab.texts(css("#materials tbody tr")).last()
+    == "Spot repairs 44 shingles Hits × squares on each slope to repair, which takes 2 bundles"
+}
+
+test "each cause has its own shape, so that a gray printout can be read" {
+  tab = open_tab("/")
+  tab.click("Report")
+  shapes = [".hail circle", ".wear polygon", ".foot rect"]
+  expect shapes.map(shape => tab.count(css(".roof {shape}"))) == [32, 6, 4]
 }
 
 test "a printout has the report and no controls" {

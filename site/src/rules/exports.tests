@@ -36,3 +36,26 @@ test "odd details survive a backup" (address: Text, claim_number: Text) {
   roof.details.terms.thresholds.replace_from = Int.max_value()
   expect read_backup(write_backup([roof])) == [roof]
 }
+
+test "the spreadsheet has every roof in order of address, each under its own thresholds" {
+  var elm = inspected(:gable, [4, 9]), ash = inspected(:gable, [4, 0])
+  elm.surveys[0].mark(at(25.0, 20.0), :hail)
+  elm.surveys[1].remove_square()
+  ash.details.address = "2 Ash Rd"
+  ash.details.terms.thresholds.replace_from = 4
+  text = write_spreadsheet([elm, ash])
+  expect text.starts_with("\u{feff}Address,Claim,Insurer,Inspected,")
+  expect text.lines()[1..] == [
+    "2 Ash Rd,,Plains Mutual,2027-03-01,3,4,North,9.0,1050,4,0,0,Replace",
+    "2 Ash Rd,,Plains Mutual,2027-03-01,3,4,South,9.0,1050,0,0,0,No action",
+    "9 Elm St,,Plains Mutual,2027-03-01,3,8,North,9.0,1050,4,0,0,Repair",
+    "9 Elm St,,Plains Mutual,2027-03-01,3,8,South,9.0,1050,,,,Unassessed",
+  ]
+}
+
+test "a spreadsheet won't run an address, or drop a claim number's zeros" {
+  var roof = inspected(:gable, [])
+  roof.details.address = "=1+1"
+  roof.details.claim_number = "00417"
+  expect write_spreadsheet([roof]).lines()[1].starts_with(`"'=1+1","'00417",`)
+}
