@@ -30,6 +30,32 @@ test "thresholds are never assumed, but an earlier roof's can be copied" {
   expect tab.texts(css(".slopes strong")) == ["North", "South", "Wing west", "Wing east"]
 }
 
+test "terms are copied whole, and changing the copy leaves the first roof's alone" {
+  tab = open_tab("/")
+  tab.click("New roof")
+  tab.type("Address", "9 Elm St")
+  tab.click("Use Example Mutual: 3 / 8 / 12%")
+  tab.click("Start inspecting")
+  tab.click(css("#terms"))
+  expect tab.value("Insurer") == "Example Mutual" and tab.value("Waste, %") == "12"
+  expect tab.count(css(".earlier button")) == 1
+  tab.type("Hits to replace", "20")
+  tab.click("Save")
+  tab.click("New roof")
+  expect tab.texts(css(".earlier button")).sorted()
+    == ["Use Example Mutual: 3 / 20 / 12%", "Use Example Mutual: 3 / 8 / 12%"]
+}
+
+test "two tabs on different roofs each change only their own" {
+  first = open_tab("/")
+  second = open_tab("/")
+  start_gable(second, "9 Elm St")
+  enter_pitch(first, "4")
+  enter_pitch(second, "5")
+  expect callout(first, 0) == "North · 4/12, Replace · 11 hits"
+  expect callout(second, 0) == "North · 5/12, Unassessed"
+}
+
 test "a pitch is shared only with the slopes that have none" {
   tab = open_tab("/")
   tab.click("Remove square")

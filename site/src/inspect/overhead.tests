@@ -63,6 +63,15 @@ test "Escape puts a dragged square back" {
   expect tab.is_disabled("Undo")
 }
 
+test "a square that's still being dragged doesn't reach the report" {
+  tab = open_tab("/")
+  begin_drag(tab, 0.5, 0.5)
+  expect callout(tab, 0) == "North · 6/12, No action · 0 hits"
+  tab.fire_event("Report", "click")
+  expect tab.is_visible("Hail damage report")
+  expect callout(tab, 0) == "North · 6/12, Replace · 11 hits"
+}
+
 test "an interrupted touch puts a dragged square back" {
   tab = open_tab("/")
   tab.finger_down(css(".roof"), 42.0, 17.0)
@@ -85,6 +94,7 @@ test "the adjuster is told when a pitch moves the square or changes its count" {
   // At 24/12 the square reaches 2.24 ft each way on the drawing, where it had reached 4.47.
   enter_pitch(tab, "24")
   expect tab.is_visible("The square now holds 5 hits, and not 11.")
+  expect not tab.is_visible("The square has moved to stay on this slope.")
   choose_slope(tab, "West")
   enter_pitch(tab, "0")
   expect tab.is_visible("The square has moved to stay on this slope.")

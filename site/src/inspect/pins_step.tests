@@ -1,5 +1,5 @@
 import test_tabs { BrowserTab, css, open_tab }
-import ../helpers { callout, choose_slope, click_close_up, click_roof, enter_pitch }
+import ../helpers { callout, choose_slope, click_close_up, click_roof, enter_pitch, start_gable }
 
 with test_tabs
 
@@ -48,6 +48,28 @@ test "on the drawing, the square ends sooner up the slope than along the eave" {
   click_roof(tab, 70.5, 45.0)
   expect callout(tab, 5) == "Garage east · 9/12, No action · 1 hit"
   expect tab.count(css("#close-up .pin.outside")) == 1
+}
+
+// The square's center is at (48, 22.5), and 4.5 ft down a 9/12 slope looks like 3.6.
+test "a click in the close-up pins the matching spot on the drawing" {
+  tab = open_tab("/")
+  start_gable(tab, "9 Elm St")
+  tab.click("9/12")
+  tab.click("Place test square")
+  click_close_up(tab, 3.0, -4.5)
+  transform = tab.attribute(css(".roof .pin"), "transform") else panic("a pin has a transform")
+  (place, _) = transform.cut(')')
+  feet =
+    place.replace("translate(", "").words().list().map(it => it.to_float()?.to_fixed(1) else "")
+  expect feet == ["51.0", "18.9"]
+}
+
+test "each tool has its key" {
+  tab = open_tab("/")
+  for (key, tool) in [("w", "Wear"), ("f", "Foot damage"), ("e", "Eraser"), ("h", "Hail")] {
+    tab.press_in(css("#close-up"), key)
+    expect tab.name_of(css(".tools [aria-pressed=true]")) == tool
+  }
 }
 
 test "a pin can be relabeled, erased and brought back" {

@@ -38,6 +38,32 @@ test "a change can be undone and redone" {
   expect callout(tab, 0) == "North · 4/12, Replace · 11 hits"
 }
 
+test "Undo and Redo retrace several changes, and a refused one isn't a step" {
+  tab = open_tab("/")
+  enter_pitch(tab, "4")
+  tab.click("Clear pins")
+  enter_pitch(tab, "")
+  tab.click("Remove square")
+  states = [
+    "North · 6/12, Replace · 11 hits",
+    "North · 4/12, Replace · 11 hits",
+    "North · 4/12, No action · 0 hits",
+    "North · 4/12, Unassessed",
+  ]
+  for state in reverse states[..3] {
+    tab.click("Undo")
+    expect callout(tab, 0) == state
+  }
+
+  expect tab.is_disabled("Undo")
+  for state in states[1..] {
+    tab.click("Redo")
+    expect callout(tab, 0) == state
+  }
+
+  expect tab.is_disabled("Redo")
+}
+
 test "two tabs keep each other's work, and Undo can't erase it" {
   first = open_tab("/")
   second = open_tab("/")
