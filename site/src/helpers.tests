@@ -12,6 +12,12 @@ fn click_at(tab: BrowserTab, target: Str, x: F64, y: F64) {
   tab.pointer_up()
 }
 
+// Touches the overhead drawing or the close-up with a finger, at a point in its feet.
+pub fn tap_at(tab: BrowserTab, target: Str, x: F64, y: F64) {
+  tab.finger_down(target, x, y)
+  tab.finger_up()
+}
+
 pub fn choose_slope(tab: BrowserTab, name: Str) { tab.click(css(".slopes strong", text: name)) }
 
 pub fn enter_pitch(tab: BrowserTab, pitch: Str) {
