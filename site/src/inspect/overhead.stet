@@ -21,6 +21,10 @@ pub view Overhead(roof: Inspection) {
   // A browser follows a drag with a click, which has to be ignored.
   var has_dragged = false
 
+  // A click's own position won't do. A browser moves a finger's click onto a control that's near
+  // it, and so into the square from several feet outside.
+  var released_at: Point? = none
+
   live survey = roof.surveys[editor.selected]
   live ghost = if @hovered is some(point) { square_if_clicked(@survey, point) } else { none }
 
@@ -47,7 +51,8 @@ pub view Overhead(roof: Inspection) {
     }
   }
 
-  fn release() {
+  fn release(event: PointerEvent) {
+    @released_at = point_of(event)
     editor.drop_square()
     let_go()
   }
@@ -61,7 +66,7 @@ pub view Overhead(roof: Inspection) {
     // The second half of a double click would take the next step, which wasn't meant.
     if @has_dragged or event.click_count > 1 { return }
 
-    point = point_of(event)
+    point = @released_at.take() else return
     slope = slope_at(roof, point) else return
     if slope != editor.selected { return editor.select(slope) }
     if not @survey.slope.outline.has(point) { return }
@@ -74,7 +79,7 @@ pub view Overhead(roof: Inspection) {
       role="presentation"
       on.pointerdown={press(event)}
       on.pointermove={move(event)}
-      on.pointerup={release()}
+      on.pointerup={release(event)}
       on.pointercancel={let_go()}
       on.pointerleave={@hovered = none}
       on.click={click(event)}
