@@ -7,6 +7,7 @@ import ../rules/plans { lot_width }
 import ../rules/survey { Survey }
 import ../state/editor
 import ./arrows { arrow_step }
+import ./clicks { Clicks }
 
 // A hand that wobbles by fewer pixels than this has clicked, and not dragged.
 const drag_threshold = 5.0
@@ -17,6 +18,7 @@ data Grip { press: PointerEvent, center: Point }
 pub view Overhead(roof: Inspection) {
   var grip: Grip? = none
   var hovered: Point? = none
+  var clicks = Clicks()
 
   // A browser follows a drag with a click, which has to be ignored.
   var has_dragged = false
@@ -63,10 +65,11 @@ pub view Overhead(roof: Inspection) {
   }
 
   fn click(event: PointerEvent) {
-    // The second half of a double click would take the next step, which wasn't meant.
-    if @has_dragged or event.click_count > 1 { return }
-
     point = @released_at.take() else return
+    is_on_sampled_slope = @survey.center is not none and @survey.slope.outline.has(point)
+    would_pin = is_on_sampled_slope and editor.tool is :pin(_)
+    if @has_dragged or not @clicks.accept(event, would_pin) { return }
+
     slope = slope_at(roof, point) else return
     if slope != editor.selected { return editor.select(slope) }
     if not @survey.slope.outline.has(point) { return }
