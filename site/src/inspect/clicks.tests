@@ -9,3 +9,18 @@ test "two bruises that are tapped quickly are both pinned" {
   expect clicks.accept(click(1, 0), true)
   expect clicks.accept(click(2, 150), true)
 }
+
+// Browsers allow up to about half a second between the halves of a double click.
+type Gap = Int where 0 <= it <= 500
+
+// `is_joined` is whether the browser counts it with the one before.
+data Tap { gap: Gap, is_joined: Bool }
+
+test "every tap is pinned, however the browser groups them" (taps: List<Tap>) {
+  var clicks = Clicks(), count = 0, ms = 0
+  for tap in taps {
+    count = if tap.is_joined { count + 1 } else { 1 }
+    ms += tap.gap
+    expect clicks.accept(click(count, ms), true)
+  }
+}
