@@ -1,10 +1,19 @@
 // Tells the clicks on the overhead drawing that were meant from the rest of a double click.
-pub type Clicks {}
+
+// A double click that began on something else, such as a dialog, comes later than this after a pin.
+const longest_gap_ms = 600.0
+
+// `pinned_at` is the time of the last click, if that one pinned a bruise.
+pub type Clicks { pinned_at: F64? = none }
 
 pub fn Clicks.new() -> Clicks { Clicks {} }
 
 // Returns whether to act on a click. `would_pin` is whether that would pin a bruise.
 pub fn Clicks.accept(edit self, event: PointerEvent, would_pin: Bool) -> Bool {
-  // The second half of a double click would take the next step, which wasn't meant.
-  event.click_count <= 1
+  // The second half of a double click would take the next step, which wasn't meant. But quick taps
+  // on nearby bruises look like one too, and those all have to be pinned.
+  follows_pin = @pinned_at is some(time) and event.time_stamp - time <= longest_gap_ms
+  is_meant = event.click_count <= 1 or (would_pin and follows_pin)
+  @pinned_at = if is_meant and would_pin { event.time_stamp } else { none }
+  is_meant
 }

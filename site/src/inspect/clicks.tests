@@ -24,3 +24,18 @@ test "every tap is pinned, however the browser groups them" (taps: List<Tap>) {
     expect clicks.accept(click(count, ms), true)
   }
 }
+
+test "the rest of a double or triple click neither starts pinning nor does anything else" {
+  (first_pins, rest_would_pin) = each((false, true), (true, false), (false, false))
+  var clicks = Clicks()
+  expect clicks.accept(click(1, 0), true)
+  expect clicks.accept(click(1, 100), first_pins)
+  expect not clicks.accept(click(2, 200), rest_would_pin)
+  expect not clicks.accept(click(3, 300), rest_would_pin)
+}
+
+test "a double click that began on a dialog leaves no pin under it" {
+  var clicks = Clicks()
+  expect clicks.accept(click(1, 0), true)
+  expect not clicks.accept(click(2, 1500), true)
+}

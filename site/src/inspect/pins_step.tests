@@ -122,6 +122,17 @@ test "a double click in the close-up pins one bruise, or erases one" {
   expect tallies(tab) == "1 0 0"
 }
 
+test "a double click on the drawing pins one bruise, or erases one" {
+  tab = fresh_square()
+  click_roof(tab, 66.0, 45.5)
+  for (tool, expected) in [("Hail", "2 0 0"), ("Eraser", "1 0 0")] {
+    tab.click(tool)
+    tab.point_at(css(".roof"), 66.0, 45.0)
+    tab.double_click(css(".roof"))
+    expect tallies(tab) == expected
+  }
+}
+
 test "the gauge puts the thresholds and the hits on one scale" {
   tab = open_tab("/")
   gauge = tab.bounding_box(css(".gauge"))
