@@ -1,5 +1,5 @@
 import test_tabs { BrowserTab, css, open_tab }
-import ../helpers { callout, choose_slope, click_roof, enter_pitch }
+import ../helpers { callout, choose_slope, click_roof, enter_pitch, start_gable }
 
 with test_tabs
 
@@ -98,6 +98,21 @@ test "the adjuster is told when a pitch moves the square or changes its count" {
   choose_slope(tab, "West")
   enter_pitch(tab, "0")
   expect tab.is_visible("The square has moved to stay on this slope.")
+}
+
+// The chimney is 8.5 ft from the eave. From above, a square is 8.32 ft deep at 8/12, and 8.48 at
+// 7.5/12.
+test "a square that only just fits behind the chimney stays there, with its pins" {
+  tab = open_tab("/")
+  start_gable(tab, "9 Elm St")
+  tab.click("8/12")
+  click_roof(tab, 70.0, 19.3)
+  for x in [69.0, 72.0] { click_roof(tab, x, 19.0) }
+  tab.press_in(css(".handle"), "down")
+  expect callout(tab, 0) == "North · 8/12, Replace · 2 hits"
+  expect square(tab) == "65.0 15.2 10.0 8.3"
+  enter_pitch(tab, "7.5")
+  expect square(tab) == "65.0 15.0 10.0 8.5"
 }
 
 test "a slope whose square is removed is unassessed again" {
