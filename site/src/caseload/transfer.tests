@@ -41,6 +41,20 @@ test "a backup adds what's missing, and overwrites nothing" {
   expect tab.texts(css("tbody tr > :nth-child(5)")).sorted() == ["0", "1", "2"]
 }
 
+test "an old backup doesn't take the place of the roof that's being worked on" {
+  tab = open_tab("/")
+  backup = save_backup(tab)
+  tab.click("Inspect")
+  tab.click("Clear pins")
+  open_backup(tab, backup)
+  expect tab.is_visible("2 roofs")
+  tab.click("Report")
+  expect callout(tab, 0) == "North · 6/12, No action · 0 hits"
+  expect tab.is_enabled("Undo")
+  tab.reload()
+  expect callout(tab, 0) == "North · 6/12, No action · 0 hits"
+}
+
 test "a file that isn't a backup, or that breaks a rule, is refused" {
   tab = open_tab("/")
   backup = save_backup(tab)
