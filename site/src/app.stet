@@ -16,6 +16,9 @@ import ./state/screens { Screen }
 // Deleting can't be undone, so no handler does it without asking.
 claim before roofs.remove(_) { dialog.confirm returned true }
 
+// No roof takes the open one's place unseen, since two may have the same address.
+claim never uses roofs.open except [screens.inspect, roofs.open_first]
+
 // Addresses and claim numbers are never sent anywhere.
 claim never uses network
 

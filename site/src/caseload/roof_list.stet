@@ -93,14 +93,9 @@ view RoofTable() {
 }
 
 view OpenButton(id: Text) {
-  fn open() {
-    roofs.open(id)
-    screens.show(:inspect)
-  }
-
   roof = roofs.all.get(id) else return
 
-  <button class="plain open" on.click={open()}>
+  <button class="plain open" on.click={screens.inspect(id)}>
     <Thumbnail plan={roof.plan} findings={roof.surveys.map(survey => roof.finding(survey))}/>
     {roof.details.address}
   </button>

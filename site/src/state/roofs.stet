@@ -25,13 +25,17 @@ pub live terms_in_use = distinct_terms(@records.all)
 pub live can_undo = @history.can_undo()
 pub live can_redo = @history.can_redo()
 
-task open_first_roof {
+task finish_loading {
   run while @is_loading and not @records.is_loading
 
+  open_first()
+  @is_loading = false
+}
+
+fn open_first() {
   @open_id = @last_opened.value
   is_first_visit = @open_id.is_empty() and @records.all.is_empty()
   if is_first_visit { add_example() }
-  @is_loading = false
 }
 
 fn restore_all(saved: Map<Text, SavedRoof>) -> Map<Text, Inspection> {

@@ -12,6 +12,11 @@ var wanted = Screen.inspect
 // The open roof may have been deleted, here or in another tab.
 pub live current = if roofs.current is none { Screen.caseload } else { @wanted }
 
+pub fn inspect(roof_id: Str) {
+  roofs.open(roof_id)
+  show(:inspect)
+}
+
 pub fn show(screen: Screen) {
   editor.cancel_drag()
   @wanted = screen
