@@ -11,10 +11,7 @@ pub view NewRoofButton() {
   var draft: Draft? = none
   var plan = Plan.gable
 
-  fn start(details: Details) {
-    roofs.add(Inspection(details, @plan))
-    screens.show(:inspect)
-  }
+  fn start(details: Details) { screens.inspect(roofs.add(Inspection(details, @plan))) }
 
   <button aria-label="New roof" on.click={@draft = Draft { inspected_on: roofs.today() }}>
     <Icon name={icons.plus}/>

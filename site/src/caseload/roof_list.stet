@@ -54,15 +54,10 @@ pub view CaseloadScreen() {
 }
 
 view NoRoofs() {
-  fn try_example() {
-    roofs.add_example()
-    screens.show(:inspect)
-  }
-
   <div class="empty">
     <Icon name={icons.house}/>
     <p>"Choose New roof to start an inspection."</p>
-    <button on.click={try_example()}>"Open the example"</button>
+    <button on.click={screens.inspect(roofs.add_example())}>"Open the example"</button>
   </div>
 }
 

@@ -5,7 +5,6 @@ import uploads
 import widgets/toasts
 import ../rules/exports { read_backup, write_backup, write_spreadsheet }
 import ../state/roofs
-import ../state/screens
 
 pub view TransferButtons() {
   <div class="row end">
@@ -47,8 +46,7 @@ action restore(file: File) {
 
   here = roofs.all.values()
   missing = found.filter(roof => not here.has(roof))
-  for roof in missing { roofs.add(roof) }
-  screens.show(:caseload)
+  for roof in missing { _ = roofs.add(roof) }
   toasts.show(
     "{missing.size.with_noun("roof")} added, and {found.size - missing.size} already here."
   )

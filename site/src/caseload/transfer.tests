@@ -55,6 +55,18 @@ test "an old backup doesn't take the place of the roof that's being worked on" {
   expect callout(tab, 0) == "North · 6/12, No action · 0 hits"
 }
 
+test "a backup that's opened with no roof in hand waits in the list" {
+  tab = open_tab("/")
+  backup = save_backup(tab)
+  tab.click("Delete 418 Larkspur Lane (example)")
+  tab.click("Delete")
+  tab.reload()
+  open_backup(tab, backup)
+  expect tab.is_visible("1 roof") and tab.is_disabled("Report")
+  tab.click("418 Larkspur Lane (example)")
+  expect callout(tab, 0) == "North · 6/12, Replace · 11 hits"
+}
+
 test "a file that isn't a backup, or that breaks a rule, is refused" {
   tab = open_tab("/")
   backup = save_backup(tab)

@@ -35,7 +35,7 @@ task finish_loading {
 fn open_first() {
   @open_id = @last_opened.value
   is_first_visit = @open_id.is_empty() and @records.all.is_empty()
-  if is_first_visit { add_example() }
+  if is_first_visit { open(add_example()) }
 }
 
 fn restore_all(saved: Map<Text, SavedRoof>) -> Map<Text, Inspection> {
@@ -63,12 +63,14 @@ pub fn open(id: Str) {
   @last_opened.set(id)
 }
 
-pub fn add(roof: Inspection) {
-  open(page.uuid())
-  save(roof)
+// Returns the new roof's id.
+pub fn add(roof: Inspection) -> Text {
+  id = page.uuid()
+  @records.set(id, SavedRoof.of(roof))
+  id
 }
 
-pub fn add_example() { add(example(today())) }
+pub fn add_example() -> Text { add(example(today())) }
 
 pub fn remove(id: Str) { @records.remove(id) }
 
