@@ -28,6 +28,15 @@ test "a backup that's cut short, or has a value out of range in one roof, is ref
   for size in 0..text.size { expect read_backup(text.first_bytes(size)) is none }
 }
 
+test "a backup with any one of its names garbled is refused" {
+  text = write_backup([inspected(:gable, [9, 1])])
+  for end in 0..text.size {
+    if text.bytes[end..].starts_with(`":`) {
+      expect read_backup("{text[..end]}_{text[end..]}") is none
+    }
+  }
+}
+
 test "odd details survive a backup" (address: Text, claim_number: Text) {
   var roof = inspected(:gable, [1])
   roof.details.address = address
