@@ -13,22 +13,28 @@ spec fn Backup.is_record_of(self, roofs: [Inspection]) -> Bool {
   @roofs.size == roofs.size and every index, saved in @roofs { saved.is_record_of(roofs[index]) }
 }
 
+// A lenient reader would skip a garbled name, and with it a slope's square or pitch.
+fn decode(text: Str) -> Backup? {
+  claim if result is some(backup) { json.means_strictly(json.unmarked(text), backup) }
+
+  json.decode_strict<Backup>(text) catch _ { return none }
+}
+
 pub fn write_backup(roofs: [Inspection]) -> Text {
-  claim json.try_decode<Backup>(result) is some(backup) and backup.is_record_of(roofs)
+  claim decode(result) is some(backup) and backup.is_record_of(roofs)
 
   json.encode(Backup { roofs: roofs.map(roof => SavedRoof.of(roof)) })
 }
 
 // Returns none unless every roof in the file keeps the rules.
 pub fn read_backup(text: Str) -> List<Inspection>? {
-  claim if json.try_decode<Backup>(text) is some(file)
-      and every saved in file.roofs { saved.keeps_rules() } {
+  claim if decode(text) is some(file) and every saved in file.roofs { saved.keeps_rules() } {
     result is some(found) and file.is_record_of(found)
   } else {
     result is none
   }
 
-  backup = try json.try_decode<Backup>(text)
+  backup = try decode(text)
   var roofs = List<Inspection>()
   for saved in backup.roofs { roofs.push(try saved.restore()) }
   roofs
