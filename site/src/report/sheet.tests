@@ -1,4 +1,4 @@
-import test_tabs { css, open_tab }
+import test_tabs { css, open_tab, wait }
 import ../helpers { choose_slope, enter_pitch }
 
 with test_tabs
@@ -92,4 +92,13 @@ test "a printout has the report and no controls" {
   tab.set_printing(true)
   expect not tab.is_visible("Print or save as PDF") and not tab.is_visible("Inspect")
   expect tab.is_visible("True area") and tab.is_visible("39 bundles")
+}
+
+test "a printout has the whole roof, even if the drawing was zoomed in" {
+  tab = open_tab("/")
+  tab.click("Report")
+  tab.click("Zoom in")
+  wait(1s)
+  tab.set_printing(true)
+  expect tab.bounding_box(css(".roof")).width <= tab.bounding_box(css("figure")).width
 }
