@@ -102,3 +102,23 @@ test "a printout has the whole roof, even if the drawing was zoomed in" {
   tab.set_printing(true)
   expect tab.bounding_box(css(".roof")).width <= tab.bounding_box(css("figure")).width
 }
+
+test "however the drawing was zoomed and panned, every label, square and pin is printed" {
+  set_time_limit(120s)
+  width = each(718, 1280)
+  tab = open_tab("/")
+  tab.resize(width, 1000)
+  tab.click("Report")
+  for key in ["0", "+", "left", "up", "+", "+", "right", "down", "-"] {
+    tab.press_in(css("[aria-label='Roof drawing']"), key)
+    wait(1s)
+    tab.set_printing(true)
+    frame = tab.bounding_box(css("[aria-label='Roof drawing']"))
+    for part in tab.bounding_boxes(css(".roof :is(.plate, .chalk, .pin)")) {
+      expect frame.x <= part.x and part.x + part.width <= frame.x + frame.width
+      expect frame.y <= part.y and part.y + part.height <= frame.y + frame.height
+    }
+
+    tab.set_printing(false)
+  }
+}
