@@ -21,4 +21,7 @@ figcaption span { display: flex; gap: 0.35rem; align-items: center }
 
 @media print {
   article :global(button) { display: none }
+
+  /* The sheet has the whole roof, however it's zoomed on the screen. */
+  figure :global(.zoomable-picture) { scale: none !important; translate: none !important; transition: none !important }
 }
