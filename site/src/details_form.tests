@@ -82,3 +82,15 @@ test "a half-typed year, half a hit or too much waste isn't saved" {
   tab.click("Cancel")
   expect tab.is_disabled("Undo")
 }
+
+test "a form that was left open doesn't put back thresholds that another tab has changed" {
+  first = open_tab("/")
+  second = open_tab("/")
+  first.click(css("#terms"))
+  second.click(css("#terms"))
+  second.type("Hits to replace", "12")
+  second.click("Save")
+  first.type("Claim number", "HX-1")
+  first.click("Save")
+  expect second.texts(css("#terms")) == ["Repair from 3 hits, replace from 12"]
+}
