@@ -94,3 +94,31 @@ test "a form that was left open doesn't put back thresholds that another tab has
   first.click("Save")
   expect second.texts(css("#terms")) == ["Repair from 3 hits, replace from 12"]
 }
+
+// Each field, with something for each of two tabs to type in it.
+const edits = [
+  ("Address", "1 Ash St", "2 Ash St"),
+  ("Claim number", "HX-1", "HX-2"),
+  ("Inspected on", "2027-02-01", "2027-02-02"),
+  ("Insurer", "First Mutual", "Second Mutual"),
+  ("Hits to repair", "1", "2"),
+  ("Hits to replace", "11", "12"),
+  ("Waste, %", "1", "2"),
+]
+
+test "with the form open in two tabs, each field ends up as it was last typed and saved" {
+  set_time_limit(120s)
+  (late_field, late_text, _) = edits[each(0..edits.size)]
+  (early_field, _, early_text) = edits[each(0..edits.size)]
+  first = open_tab("/")
+  second = open_tab("/")
+  first.click(css("#terms"))
+  first.type(late_field, late_text)
+  second.click(css("#terms"))
+  second.type(early_field, early_text)
+  second.click("Save")
+  first.click("Save")
+  second.click(css("#terms"))
+  expect second.value(late_field) == late_text
+  if early_field != late_field { expect second.value(early_field) == early_text }
+}
