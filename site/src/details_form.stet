@@ -14,7 +14,16 @@ pub view DetailsDialog(
   on.close,
 ) {
   var draft = start
+  var last_start = start
   var has_tried = false
+
+  // Otherwise, saving would put back what another tab has changed since the form was opened.
+  task follow_other_tabs {
+    restart on start
+
+    @draft.follow(@last_start, start)
+    @last_start = start
+  }
 
   fn submit() {
     @has_tried = true

@@ -103,22 +103,22 @@ const edits = [
   ("Insurer", "First Mutual", "Second Mutual"),
   ("Hits to repair", "1", "2"),
   ("Hits to replace", "11", "12"),
-  ("Waste, %", "1", "2"),
+  ("Waste, %", "21", "22"),
 ]
 
 test "with the form open in two tabs, each field ends up as it was last typed and saved" {
   set_time_limit(120s)
   (late_field, late_text, _) = edits[each(0..edits.size)]
-  (early_field, _, early_text) = edits[each(0..edits.size)]
   first = open_tab("/")
   second = open_tab("/")
   first.click(css("#terms"))
   first.type(late_field, late_text)
   second.click(css("#terms"))
-  second.type(early_field, early_text)
+  for (field, _, early_text) in edits { second.type(field, early_text) }
   second.click("Save")
   first.click("Save")
   second.click(css("#terms"))
-  expect second.value(late_field) == late_text
-  if early_field != late_field { expect second.value(early_field) == early_text }
+  for (field, _, early_text) in edits {
+    expect second.value(field) == if field == late_field { late_text } else { early_text }
+  }
 }

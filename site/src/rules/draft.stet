@@ -36,6 +36,21 @@ pub fn Draft.use_terms(edit self, terms: Terms) {
   @waste = terms.waste
 }
 
+// Takes in a change to the saved details, in each field that the adjuster hasn't changed here.
+pub fn Draft.follow(edit self, before: Draft, after: Draft) {
+  // An untouched form catches up in every field, and with nothing to take in, none is changed.
+  claim if old self == before { self == after }
+  claim if before == after { self == old self }
+
+  if @address == before.address { @address = after.address }
+  if @claim_number == before.claim_number { @claim_number = after.claim_number }
+  if @inspected_on == before.inspected_on { @inspected_on = after.inspected_on }
+  if @insurer == before.insurer { @insurer = after.insurer }
+  if @repair_from == before.repair_from { @repair_from = after.repair_from }
+  if @replace_from == before.replace_from { @replace_from = after.replace_from }
+  if @waste == before.waste { @waste = after.waste }
+}
+
 pub table Problem | message: Str {
   no_address      | "Enter the roof's address."
   no_date         | "Enter the date of the inspection."
