@@ -1,7 +1,7 @@
 // A test's tab never taps quickly enough for the browser to count two taps as a double click.
 
 fn click(count: Int, ms: Int) -> PointerEvent {
-  PointerEvent { click_count: count, time_stamp: F64(ms) }
+  PointerEvent { click_count: count, time_stamp: F64(ms), touch: true }
 }
 
 test "two bruises that are tapped quickly are both pinned" {
@@ -32,6 +32,13 @@ test "the rest of a double or triple click neither starts pinning nor does anyth
   expect clicks.accept(click(1, 100), first_pins)
   expect not clicks.accept(click(2, 200), rest_would_pin)
   expect not clicks.accept(click(3, 300), rest_would_pin)
+}
+
+// A slip of three pixels is enough to make it another bruise.
+test "a mouse's double click pins only once, however fast it is" (gap: Gap) {
+  var clicks = Clicks()
+  expect clicks.accept(PointerEvent { ..click(1, 0), touch: false }, true)
+  expect not clicks.accept(PointerEvent { ..click(2, gap), touch: false }, true)
 }
 
 test "a double click that began on a dialog leaves no pin under it" {
