@@ -12,8 +12,9 @@ pub fn Clicks.new() -> Clicks { Clicks {} }
 pub fn Clicks.accept(edit self, event: PointerEvent, would_pin: Bool) -> Bool {
   // The second half of a double click would take the next step, which wasn't meant. But quick taps
   // on nearby bruises look like one too, and those all have to be pinned.
+  is_tap = event.touch or event.pen
   follows_pin = @pinned_at is some(time) and event.time_stamp - time <= longest_gap_ms
-  is_meant = event.click_count <= 1 or (would_pin and follows_pin)
+  is_meant = event.click_count <= 1 or (is_tap and would_pin and follows_pin)
   @pinned_at = if is_meant and would_pin { event.time_stamp } else { none }
   is_meant
 }
