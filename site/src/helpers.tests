@@ -30,6 +30,36 @@ pub fn callout(tab: BrowserTab, slope: Int) -> Text {
   tab.texts(css(".callout text"))[2 * slope..2 * slope + 2].join(", ")
 }
 
+// The hail, wear and foot pins that are inside the square.
+pub fn tallies(tab: BrowserTab) -> Text { tab.texts(css(".tools b")).join(" ") }
+
+// Where a pin is in the close-up, in true feet from the square's center.
+pub fn pinned_at(tab: BrowserTab, index: Int) -> (F64, F64) {
+  // The first group in the close-up is its ground, and the rest are pins.
+  pin = css("#close-up > .pin:nth-of-type({index + 2})")
+  transform = tab.attribute(pin, "transform") else panic("a pin has a transform")
+  (place, _) = transform.replace("translate(", "").cut(')')
+  [east, south] = place.words().list().filter_map(it => it.to_float()) else panic("it has two")
+  (east, south)
+}
+
+// What each toast says, without its button.
+pub fn notices(tab: BrowserTab) -> List<Text> {
+  tab.texts(css(".toast")).map(text => text.replace(" ×", ""))
+}
+
+pub fn save_backup(tab: BrowserTab) -> Text {
+  tab.click("All roofs")
+  tab.click("Save a backup")
+  tab.downloads()[0].text()
+}
+
+pub fn open_backup(tab: BrowserTab, text: Str) {
+  tab.click("All roofs")
+  tab.add_file("backup.json", "application/json", text.bytes)
+  tab.type(css("input[type=file]"), "backup.json")
+}
+
 // Starts a gable roof that's repaired from 1 hit and replaced from 2.
 pub fn start_gable(tab: BrowserTab, address: Str) {
   tab.click("New roof")

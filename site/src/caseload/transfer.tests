@@ -1,20 +1,8 @@
-import test_tabs { BrowserTab, css, open_tab, wait }
-import ../helpers { callout, start_gable }
+import test_tabs { css, open_tab, wait }
+import ../helpers { callout, open_backup, save_backup, start_gable }
 import ../rules/samples { inspected }
 
 with test_tabs
-
-fn open_backup(tab: BrowserTab, text: Str) {
-  tab.click("All roofs")
-  tab.add_file("backup.json", "application/json", text.bytes)
-  tab.type(css("input[type=file]"), "backup.json")
-}
-
-fn save_backup(tab: BrowserTab) -> Text {
-  tab.click("All roofs")
-  tab.click("Save a backup")
-  tab.downloads()[0].text()
-}
 
 test "the spreadsheet has a row for each slope, and no counts for an unassessed one" {
   tab = open_tab("/")

@@ -1,10 +1,9 @@
 import test_tabs { BrowserTab, css, open_tab }
-import ../helpers { callout, choose_slope, click_close_up, click_roof, enter_pitch, start_gable }
+import ../helpers {
+  callout, choose_slope, click_close_up, click_roof, enter_pitch, start_gable, tallies,
+}
 
 with test_tabs
-
-// The hail, wear and foot pins that are inside the square.
-fn tallies(tab: BrowserTab) -> Text { tab.texts(css(".tools b")).join(" ") }
 
 // Its square is on a 9/12 slope that faces east, and runs from (62, 40) to (70, 50).
 fn fresh_square() -> BrowserTab {

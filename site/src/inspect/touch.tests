@@ -1,5 +1,5 @@
 import test_tabs { BrowserTab, css, open_blank_tab }
-import ../helpers { choose_slope, tap_at }
+import ../helpers { choose_slope, pinned_at, tap_at }
 
 with test_tabs
 
@@ -22,14 +22,6 @@ test "hail that's tapped just outside the square isn't a hit" {
   expect tab.texts(css(".tools b")) == ["0", "0", "0"]
 }
 
-// Where the only pin in the close-up is, in true feet from the square's center.
-fn pinned_at(tab: BrowserTab) -> (F64, F64) {
-  transform = tab.attribute(css("#close-up .pin"), "transform") else panic("a pin has a transform")
-  (place, _) = transform.replace("translate(", "").cut(')')
-  [east, south] = place.words().list().filter_map(it => it.to_float()) else panic("it has two")
-  (east, south)
-}
-
 // These are in the square, and just inside and just outside each of its sides.
 const spots = [
   (0.0, 0.0), (-4.5, 1.0), (-5.6, 1.0), (4.5, 2.0), (6.0, 2.0), (-4.0, -4.5), (-4.0, -6.0),
@@ -47,7 +39,8 @@ test "a pin goes where the finger was, on either picture and at any size" {
     taps = [(css(".roof"), 65.0 + east / 1.25, 43.0 + south), (css("#close-up"), east, south)]
     for (picture, x, y) in taps {
       tap_at(tab, picture, x, y)
-      pin = pinned_at(tab)
+      expect tab.count(css("#close-up .pin")) == 1
+      pin = pinned_at(tab, 0)
       expect (pin.0 - east).abs() <= pixel and (pin.1 - south).abs() <= pixel
       tab.tap("Clear pins")
     }

@@ -1,0 +1,124 @@
+// Correcting the pitch of a slope whose square has already been counted.
+import test_tabs { BrowserTab, css, open_tab }
+import ../helpers {
+  callout, choose_slope, click_close_up, click_roof, enter_pitch, notices, open_backup, pinned_at,
+  save_backup, start_gable, tallies,
+}
+
+with test_tabs
+
+// Where each pin is in the close-up.
+fn places(tab: BrowserTab) -> List<(F64, F64)> {
+  List.filled_by(tab.count(css("#close-up .pin")), index => pinned_at(tab, index))
+}
+
+fn expect_places(tab: BrowserTab, wanted: [(F64, F64)]) {
+  found = places(tab)
+  expect found.size == wanted.size
+  for index, (east, south) in wanted {
+    expect (found[index].0 - east).hypot(found[index].1 - south) <= 0.01
+  }
+}
+
+// The gable's South slope, whose eave is at y = 45, with a square near x = 48 and hail in it.
+fn counted_gable(pitch: Str, y: F64, hail: [(F64, F64)]) -> BrowserTab {
+  tab = open_tab("/")
+  start_gable(tab, "9 Elm St")
+  choose_slope(tab, "South")
+  enter_pitch(tab, pitch)
+  click_roof(tab, 48.0, y)
+  for (east, south) in hail { click_close_up(tab, east, south) }
+  tab
+}
+
+test "the example's West slope is still replaced when its pitch is corrected" {
+  tab = open_tab("/")
+  choose_slope(tab, "West")
+  enter_pitch(tab, "12")
+  expect callout(tab, 3) == "West · 12/12, Replace · 9 hits"
+}
+
+test "a steeper pitch keeps each pin at its place in the close-up" {
+  tab = open_tab("/")
+  choose_slope(tab, "Garage east")
+  tab.click("6/12")
+  tab.click("Place test square")
+  hail = [
+    (-4.7, 1.0), (4.6, -2.0), (0.0, 0.0), (1.0, 1.0), (2.0, 2.0), (-1.0, -1.0), (-2.0, -2.0),
+    (0.0, 3.0),
+  ]
+  for (east, south) in hail { click_close_up(tab, east, south) }
+  before = places(tab)
+  enter_pitch(tab, "9")
+  expect callout(tab, 5) == "Garage east · 9/12, Replace · 8 hits"
+  expect tab.is_visible("300 sq ft true area")
+  expect_places(tab, before)
+}
+
+fn expect_north_as_counted(tab: BrowserTab, pitch: Str) {
+  expect callout(tab, 0) == "North · {pitch}/12, Replace · 11 hits"
+  expect tallies(tab) == "11 2 1" and tab.count(css("#close-up .pin.outside")) == 1
+}
+
+test "the tallies last through the steepest pitch, the flattest, and back" {
+  tab = open_tab("/")
+  before = places(tab)
+  for pitch in ["24", "0", "6"] {
+    enter_pitch(tab, pitch)
+    expect_north_as_counted(tab, pitch)
+    expect_places(tab, before)
+  }
+}
+
+test "a corrected slope is the same after a reload, and from a backup" {
+  tab = open_tab("/")
+  enter_pitch(tab, "24")
+  corrected = places(tab)
+  if each("reload", "backup") == "reload" {
+    tab.reload()
+  } else {
+    backup = save_backup(tab)
+    tab.click("Delete 418 Larkspur Lane (example)")
+    tab.click("Delete")
+    open_backup(tab, backup)
+    tab.click("418 Larkspur Lane (example)")
+  }
+
+  expect_north_as_counted(tab, "24")
+  expect tab.is_visible("1,717 sq ft true area") and places(tab) == corrected
+}
+
+test "a square that has to slide takes its pins along, and pulls in none from outside" {
+  tab = counted_gable("12", 44.5, [(0.0, 4.9), (0.0, -5.5)])
+  before = places(tab)
+  enter_pitch(tab, "0")
+  expect notices(tab) == ["The square has moved to stay on this slope."]
+  expect tab.attribute(css(".handle"), "y") == "34.999"
+  expect callout(tab, 1) == "South · 0/12, Repair · 1 hit"
+  expect tab.count(css("#close-up .pin.outside")) == 1
+  expect_places(tab, before)
+}
+
+test "an outside pin that would be past the eave is removed, until one Undo" {
+  tab = counted_gable("12", 40.0, [(0.0, 0.0), (0.0, 6.0)])
+  before = places(tab)
+  enter_pitch(tab, "4")
+  expect notices(tab)
+    == ["1 pin was removed from outside the square, since it would be off this slope's shingles."]
+  expect callout(tab, 1) == "South · 4/12, Repair · 1 hit"
+  expect_places(tab, before[..1])
+  tab.click("Undo")
+  expect callout(tab, 1) == "South · 12/12, Repair · 1 hit" and places(tab) == before
+}
+
+test "two near hits are still two at the steepest pitch, and their roof opens again" {
+  tab = counted_gable("0", 37.5, [(0.0, 0.0), (0.0, 0.3)])
+  before = places(tab)
+  enter_pitch(tab, "24")
+  tab.reload()
+  choose_slope(tab, "South")
+  expect callout(tab, 1) == "South · 24/12, Replace · 2 hits"
+  expect_places(tab, before)
+  tab.click("All roofs")
+  expect tab.is_visible("2 roofs") and tab.count(css(".alert")) == 0
+}
