@@ -1,4 +1,5 @@
 // What an adjuster has recorded on one slope: its pitch, its test square and its pins.
+import ./finding { Thresholds, finding_for }
 import ./geometry { Length, Patch, Point, foot }
 import ./pitch { Pitch, run, steepest }
 import ./placing { nearest_place }
@@ -93,6 +94,12 @@ pub fn Survey.set_pitch(edit self, pitch: Pitch?) {
   claim if fails { identical(self, old self) } else { @pitch == pitch and @pins == old @pins }
   claim @slope == old @slope and (@center is none) == (old @center is none)
   claim if old @center is none { succeeds }
+
+  // She counted in a real chalk square, so no pitch can change her tallies or the finding.
+  claim every cause: Cause { @count_inside(cause) == (old self).count_inside(cause) }
+  claim every thresholds: Thresholds {
+    finding_for(self, thresholds) == finding_for(old self, thresholds)
+  }
 
   // A square that still has room stays where it was.
   claim if old @center is some(before) and pitch is some(known) {

@@ -1,3 +1,4 @@
+import ./plans { Plan }
 import ./samples { at, inspected, plain_slope, sampled }
 
 test "a square needs a pitch, and a pin needs a square" {
@@ -102,4 +103,69 @@ test "a pitch that leaves no room for the square is refused" {
   survey.place_square(at(10.0, 4.5))
   expect survey.set_pitch(3.0) fails Refusal.no_room
   expect survey.pitch == 9.0
+}
+
+// Where a pin is in the close-up, in true feet from the square's center, by trigonometry.
+fn place_of(survey: Survey, pin: Pin) -> (F64, F64) {
+  (some(center), some(pitch)) = (survey.center, survey.pitch) else panic("it has a square")
+  cosine = (F64(pitch.units) / 120.0).atan().cos()
+  (east, south) = (F64(pin.at.x - center.x) / 1000.0, F64(pin.at.y - center.y) / 1000.0)
+  if survey.slope.facing is :north | :south {
+    (east, south / cosine)
+  } else {
+    (east / cosine, south)
+  }
+}
+
+// Whether any point that's within 0.002 ft of a place in the close-up is off the shingles.
+fn is_by_an_edge(survey: Survey, place: (F64, F64)) -> Bool {
+  (some(center), some(pitch)) = (survey.center, survey.pitch) else panic("it has a square")
+  point = survey.slope.point_at(center, place, pitch)
+  [(0, 0), (-2, 0), (2, 0), (0, -2), (0, 2)].any(
+    it => not survey.slope.has(point.moved(it.0, it.1))
+  )
+}
+
+// A pin is drawn near a multiple of 2.5 ft, so that many are on the chalk line or a hair from it.
+type Steps = Int where -3 <= it <= 3
+type Hair = Int where -2 <= it <= 2
+data Bruise { east: Steps, south: Steps, hair: (Hair, Hair), cause: Cause }
+
+type Feet = Int where 10 <= it <= 80
+
+test "a correction keeps each pin's cause, place and side of the line, or it was off the shingles" (
+  plan: Plan,
+  slope: u8,
+  wanted: (Feet, Feet),
+  first: Pitch,
+  bruises: List<Bruise>,
+  corrections: (Pitch, Pitch),
+) {
+  var survey = Survey(plan.slopes()[Int(slope) % plan.slopes().size])
+  survey.set_pitch(first)
+  survey.place_square(at(F64(wanted.0), F64(wanted.1)))
+  center = survey.center else panic("the square was just placed")
+  for Bruise { east, south, hair, cause } in bruises {
+    point = survey.slope.point_at(center, (2.5 * F64(east), 2.5 * F64(south)), first)
+    survey.mark(point.moved(hair.0, hair.1), cause) catch :off_slope { continue }
+  }
+
+  for pitch in [corrections.0, corrections.1] {
+    before = copy survey
+    survey.set_pitch(pitch)
+    var kept = 0
+    for pin in before.pins {
+      (east, south) = place_of(before, pin)
+      if survey.pins.get(kept) is some(next)
+          and place_of(survey, next) is (x, y)
+          and (x - east).hypot(y - south) <= 0.01 {
+        expect next.cause == pin.cause and survey.is_inside(next) == before.is_inside(pin)
+        kept += 1
+      } else {
+        expect not before.is_inside(pin) and is_by_an_edge(survey, (east, south))
+      }
+    }
+
+    expect kept == survey.pins.size
+  }
 }
