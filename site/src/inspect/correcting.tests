@@ -104,7 +104,7 @@ test "an outside pin that would be past the eave is removed, until one Undo" {
   before = places(tab)
   enter_pitch(tab, "4")
   expect notices(tab)
-    == ["1 pin was removed from outside the square, since it would be off this slope's shingles."]
+    == ["1 pin was removed for landing off this slope's shingles, outside the square."]
   expect callout(tab, 1) == "South · 4/12, Repair · 1 hit"
   expect_places(tab, before[..1])
   tab.click("Undo")
@@ -121,4 +121,34 @@ test "two near hits are still two at the steepest pitch, and their roof opens ag
   expect_places(tab, before)
   tab.click("All roofs")
   expect tab.is_visible("2 roofs") and tab.count(css(".alert")) == 0
+}
+
+// With no square to hold them, pins that were 0.3 ft apart at 24/12 are 0.13 ft apart at 0/12.
+test "a correction that would bring two pins too close is refused, and isn't a step of Undo" {
+  tab = counted_gable("24", 37.5, [(0.0, 0.0), (0.0, 0.3)])
+  tab.click("Remove square")
+  enter_pitch(tab, "0")
+  tab.click("Place test square")
+  before = places(tab)
+  enter_pitch(tab, "12")
+  expect notices(tab)
+    == ["At that pitch, two pins would be too close to tell apart. Erase one first."]
+  expect callout(tab, 1) == "South · 0/12, Replace · 2 hits" and places(tab) == before
+  expect tab.value(css("#pitch")) == "0"
+  tab.click("Undo")
+  expect callout(tab, 1) == "South · 0/12, Unassessed"
+}
+
+test "Undo and Redo put back the record exactly, after a square has slid" {
+  tab = open_tab("/")
+  record = "roofs/{tab.stored(:local, "last-opened")?.replace(`"`, "") else ""}"
+  counted = tab.stored_file(record)?.text() else panic("the example is saved")
+  choose_slope(tab, "West")
+  enter_pitch(tab, "0")
+  expect notices(tab) == ["The square has moved to stay on this slope."]
+  corrected = tab.stored_file(record)?.text()
+  tab.click("Undo")
+  expect tab.stored_file(record)?.text() == counted and tab.is_disabled("Undo")
+  tab.click("Redo")
+  expect tab.stored_file(record)?.text() == corrected and corrected != counted
 }

@@ -1,5 +1,5 @@
 import test_tabs { BrowserTab, css, open_tab }
-import ../helpers { callout, choose_slope, click_roof, enter_pitch, start_gable }
+import ../helpers { callout, choose_slope, click_roof, enter_pitch, notices, start_gable }
 
 with test_tabs
 
@@ -88,13 +88,10 @@ test "the arrow keys move a square" {
   expect square(tab) == "37.5 12.4 10.0 8.9"
 }
 
-test "the adjuster is told when a pitch moves the square or changes its count" {
+test "the adjuster is told when a pitch moves the square, and not otherwise" {
   tab = open_tab("/")
-
-  // At 24/12 the square reaches 2.24 ft each way on the drawing, where it had reached 4.47.
   enter_pitch(tab, "24")
-  expect tab.is_visible("The square now holds 5 hits, and not 11.")
-  expect not tab.is_visible("The square has moved to stay on this slope.")
+  expect notices(tab).is_empty()
   choose_slope(tab, "West")
   enter_pitch(tab, "0")
   expect tab.is_visible("The square has moved to stay on this slope.")

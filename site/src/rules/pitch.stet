@@ -1,6 +1,8 @@
 // How steep a slope is, and how much that shortens it when it's seen from above.
 import ./geometry { Length }
 
+part proofs/pitch
+
 // Roofers give a pitch as the inches that a slope rises in a run of twelve.
 pub type Rise = Decimal(1)
 pub type Pitch = Rise where 0 <= it <= 24
@@ -21,6 +23,18 @@ pub spec fn is_truly_within(seen: Int, true_length: Int, pitch: Pitch) -> Bool {
   seen * seen * (120 * 120 + pitch.units * pitch.units) <= true_length * true_length * 120 * 120
 }
 
+// Whether two such lines, each seen at its own pitch, differ by under 0.01 ft on the shingles.
+// That's so if any length that holds one of them holds the other with 0.003 ft more.
+pub spec fn are_about_as_long(a: Int, a_pitch: Pitch, b: Int, b_pitch: Pitch) -> Bool {
+  opaque
+  every length: Int {
+    if length >= 0 {
+      (if is_truly_within(a, length, a_pitch) { is_truly_within(b, length + 3, b_pitch) })
+        and (if is_truly_within(b, length, b_pitch) { is_truly_within(a, length + 3, a_pitch) })
+    }
+  }
+}
+
 // How long a line that goes straight up the slope looks from above.
 pub fn foreshorten(true_length: Length, pitch: Pitch) -> Length {
   claim every seen: Int {
@@ -30,6 +44,34 @@ pub fn foreshorten(true_length: Length, pitch: Pitch) -> Length {
   }
 
   (true_length * true_length * run * run / squared_rafter(pitch)).isqrt()
+}
+
+// How long a line up the slope looks at pitch `to`, if it looks `seen` long at pitch `from`. It's
+// rounded to the nearest, so that one correction after another doesn't creep, unless that would
+// take it across a line that's `limit` long on the shingles.
+pub fn reproject(seen: Int, from: Pitch, to: Pitch, limit: Length) -> Int {
+  require seen >= 0
+  claim result >= 0 and are_about_as_long(seen, from, result, to)
+  claim is_truly_within(result, limit, to) == is_truly_within(seen, limit, from)
+
+  halves = (4 * seen * seen * squared_rafter(from) / squared_rafter(to)).isqrt()
+  below = halves / 2
+  prove halves * halves * squared_rafter(to) <= 4 * seen * seen * squared_rafter(from)
+  prove 4 * seen * seen * squared_rafter(from) < (halves + 1) * (halves + 1) * squared_rafter(to)
+  prove 4 * below * below <= halves * halves
+  prove (halves + 1) * (halves + 1) <= 4 * (below + 1) * (below + 1)
+  prove below * below * squared_rafter(to) <= seen * seen * squared_rafter(from)
+  prove seen * seen * squared_rafter(from) < (below + 1) * (below + 1) * squared_rafter(to)
+  proof either_step_is_near(seen, from, below, to)
+
+  was_within = seen <= foreshorten(limit, from)
+  prove if was_within { is_truly_within(below, limit, to) }
+  prove if not was_within { not is_truly_within(below + 1, limit, to) }
+  if below == foreshorten(limit, to) {
+    return if was_within { below } else { below + 1 }
+  }
+
+  (halves + 1) / 2
 }
 
 // The area on the shingles that looks like `seen` from above, rounded to the nearest whole number.

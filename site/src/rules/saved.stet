@@ -61,12 +61,11 @@ pub fn SavedRoof.restore(self) -> Inspection? {
 }
 
 fn SavedSlope.enter(self, edit survey: Survey) {
-  proved require survey.center is none and survey.pins.is_empty()
   claim survey.slope == old survey.slope
   claim succeeds == @keeps_rules(survey.slope)
   claim if succeeds { @is_record_of(survey) }
 
-  survey.set_pitch(@pitch)
+  survey = Survey(survey.slope, pitch: @pitch)
   if @center is some(center) { survey.place_square(center) }
 
   // A square that had to slide to fit isn't the one that was recorded.

@@ -42,7 +42,9 @@ test "the nearest pins that can be marked survive a lower pitch, and nearer ones
   var roof = inspected(:gable, [0])
   roof.surveys[0].set_pitch(24.0)
   for y in [22.0, 22.112] { roof.surveys[0].mark(at(48.0, y), :hail) }
+  roof.surveys[0].remove_square()
   roof.surveys[0].set_pitch(0.0)
+  roof.surveys[0].place_square(at(48.0, 22.5))
   expect roof.surveys[0].hits() == 2
 
   var saved = SavedRoof.of(roof)

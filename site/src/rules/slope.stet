@@ -1,7 +1,10 @@
 // One flat face of a roof, and the test square that can be laid on it.
 import ./geometry { Patch, Point, foot, in_feet }
 import ./outline { Outline }
-import ./pitch { Pitch, foreshorten, is_truly_within, run, slope_factor, unforeshorten }
+import ./pitch {
+  Pitch, foreshorten, is_truly_within, reproject, run, slope_factor, are_about_as_long,
+  unforeshorten,
+}
 
 // The way that water runs off a slope.
 pub type Facing = north | east | south | west
@@ -91,6 +94,40 @@ pub fn Slope.square_at(self, center: Point, pitch: Pitch) -> Patch {
   } else {
     Patch { center, half_width: up, half_height: along }
   }
+}
+
+// All that it takes to draw a slope's test square.
+pub data Placement { center: Point, pitch: Pitch }
+
+// What it means for `a` by one square and `b` by another to be at the same place in the close-up,
+// to within 0.01 ft: as far along the eave, and about as far up or down the slope.
+spec fn is_same_place(a: Point, from: Placement, b: Point, to: Placement, facing: Facing) -> Bool {
+  (a_east, a_south) = (a.x - from.center.x, a.y - from.center.y)
+  (b_east, b_south) = (b.x - to.center.x, b.y - to.center.y)
+  (a_along, a_up) = if facing is :north | :south { (a_east, a_south) } else { (a_south, a_east) }
+  (b_along, b_up) = if facing is :north | :south { (b_east, b_south) } else { (b_south, b_east) }
+  a_along == b_along
+    and (b_up == 0 or (a_up < 0) == (b_up < 0))
+    and are_about_as_long(a_up.abs(), from.pitch, b_up.abs(), to.pitch)
+}
+
+// Where a point is drawn once its square is drawn as `to`, if it keeps its place in the close-up.
+pub fn Slope.carry(self, point: Point, from: Placement, to: Placement) -> Point {
+  claim is_same_place(point, from, result, to, @facing)
+  claim is_in_square(result, to.center, @facing, to.pitch)
+    == is_in_square(point, from.center, @facing, from.pitch)
+
+  (east, south) = (point.x - from.center.x, point.y - from.center.y)
+  if @facing.is_north_or_south() {
+    Point { x: to.center.x + east, y: to.center.y + carry_up(south, from.pitch, to.pitch) }
+  } else {
+    Point { x: to.center.x + carry_up(east, from.pitch, to.pitch), y: to.center.y + south }
+  }
+}
+
+fn carry_up(offset: Int, from: Pitch, to: Pitch) -> Int {
+  seen = reproject(offset.abs(), from, to, square_side / 2)
+  if offset < 0 { -seen } else { seen }
 }
 
 // The square of 120 times the distance between two points, measured on the shingles. That's a whole

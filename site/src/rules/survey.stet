@@ -3,7 +3,7 @@ import ./finding { Thresholds, finding_for }
 import ./geometry { Length, Patch, Point, foot }
 import ./pitch { Pitch, run, steepest }
 import ./placing { nearest_place }
-import ./slope { Slope, is_in_square, is_on_shingles, spacing_of }
+import ./slope { Placement, Slope, is_in_square, is_on_shingles, spacing_of }
 
 pub table Cause | label: Str {
   hail          | "Hail"
@@ -11,10 +11,17 @@ pub table Cause | label: Str {
   foot          | "Foot damage"
 }
 
-// A pin marks a bruise on the roof, so it stays where it is when the square moves.
+// A pin marks a bruise on the roof, so it stays where it is when she moves the square.
 pub data Pin { at: Point, cause: Cause }
 
-pub type Refusal = no_pitch | no_room | no_square | off_slope | same_bruise | pitch_in_use
+pub type Refusal =
+  | no_pitch
+  | no_room
+  | no_square
+  | off_slope
+  | same_bruise
+  | pitch_in_use
+  | pins_too_close
 
 // `center` is the test square's. Only this file can change a Survey, so no handler can break these.
 pub type Survey {
@@ -43,8 +50,9 @@ pub spec fn has_room_at(slope: Slope, center: Point?, pitch: Pitch?) -> Bool {
   }
 }
 
-// No bruise is pinned twice. Two pins may have been made before the pitch was lowered, so they're
-// judged at the steepest, where they're farthest apart on the shingles.
+// No bruise is pinned twice. Two pins may have been made at another pitch, on a slope whose square
+// was then removed, so they're judged at the steepest, where they're farthest apart on the
+// shingles.
 pub spec fn are_separate(pins: [Pin], slope: Slope) -> Bool {
   every later in 0..pins.size {
     every earlier in 0..later { are_apart(pins[earlier].at, pins[later].at, slope) }
@@ -55,9 +63,11 @@ pub spec fn are_apart(a: Point, b: Point, slope: Slope) -> Bool {
   spacing_of(a, b, slope.facing, 24.0) >= 250 * 250 * 120 * 120
 }
 
-pub fn Survey.new(take slope: Slope) -> Survey { Survey { slope } }
+pub fn Survey.new(take slope: Slope, pitch: Pitch? = none) -> Survey { Survey { slope, pitch } }
 
 pub fn Survey.square(self) -> Patch? { @slope.square_at(try @center, try @pitch) }
+
+pub fn Survey.placement(self) -> Placement? { Placement { center: try @center, pitch: try @pitch } }
 
 pub fn Survey.true_area(self) -> Int? { @slope.true_area(try @pitch) }
 
@@ -89,11 +99,15 @@ pub fn Survey.remove_square(edit self) {
   @center = none
 }
 
-// At a lower pitch the square takes up more of the drawing, so it may have to move off an edge.
+// At a lower pitch the square takes up more of the drawing, so it may have to move off an edge. The
+// pins were placed by that square, so they go with it.
 pub fn Survey.set_pitch(edit self, pitch: Pitch?) {
-  claim if fails { identical(self, old self) } else { @pitch == pitch and @pins == old @pins }
+  claim if fails { identical(self, old self) } else { @pitch == pitch }
   claim @slope == old @slope and (@center is none) == (old @center is none)
-  claim if old @center is none { succeeds }
+  claim if old @center is none { succeeds and @pins == old @pins }
+  claim if succeeds and old @placement() is some(before) and @placement() is some(after) {
+    @pins == (old self).carried_pins(before, after)
+  }
 
   // She counted in a real chalk square, so no pitch can change her tallies or the finding.
   claim every cause: Cause { @count_inside(cause) == (old self).count_inside(cause) }
@@ -101,16 +115,51 @@ pub fn Survey.set_pitch(edit self, pitch: Pitch?) {
     finding_for(self, thresholds) == finding_for(old self, thresholds)
   }
 
-  // A square that still has room stays where it was.
-  claim if old @center is some(before) and pitch is some(known) {
-    if @slope.has_room_for(@slope.square_at(before, known)) { succeeds and @center == before }
+  // A square that still has room stays where it was, and only pins that would crowd are refused.
+  claim if old @placement() is some(before) and pitch is some(wanted) {
+    pins = (old self).carried_pins(before, Placement { ..before, pitch: wanted })
+    if @slope.has_room_for(@slope.square_at(before.center, wanted)) {
+      @center == before.center and succeeds == are_separate(pins, @slope)
+    }
   }
 
-  if @center is some(center) {
-    @center = checked_place(@slope, pitch else fail Refusal.pitch_in_use, center)
+  from = @placement() else {
+    @pitch = pitch
+    return
   }
 
-  @pitch = pitch
+  known = pitch else fail Refusal.pitch_in_use
+  center = checked_place(@slope, known, from.center)
+  var corrected = Survey { slope: @slope, pitch, center }
+  for pin in @carried_pins(from, Placement { center, pitch: known }) {
+    corrected.add_pin(pin) catch _ { fail Refusal.pins_too_close }
+  }
+
+  self = corrected
+}
+
+// Each pin at its old place in the close-up, but for those whose place is now off the shingles.
+fn Survey.carried_pins(self, from: Placement, to: Placement) -> List<Pin> {
+  claim result.size == @pins.count(pin => is_on_shingles(@slope.carry(pin.at, from, to), @slope))
+  claim every pin in @pins {
+    at = @slope.carry(pin.at, from, to)
+    if is_on_shingles(at, @slope) { result.has(Pin { at, cause: pin.cause }) }
+  }
+
+  claim if lies_wholly_on(@slope, to.center, to.pitch) {
+    every cause: Cause {
+      tally(result, cause, to, @slope) == tally(@pins, cause, from, @slope)
+    }
+  }
+
+  carried = @pins.map(pin => Pin { ..pin, at: @slope.carry(pin.at, from, to) })
+  carried.filter(pin => @slope.has(pin.at))
+}
+
+spec fn tally(pins: [Pin], cause: Cause, square: Placement, slope: Slope) -> Int {
+  pins.count(
+    pin => pin.cause == cause and is_in_square(pin.at, square.center, slope.facing, square.pitch)
+  )
 }
 
 // Two marks that are nearer than this are taken to be the same bruise.

@@ -105,6 +105,66 @@ test "a pitch that leaves no room for the square is refused" {
   expect survey.pitch == 9.0
 }
 
+test "with no square, a pitch leaves the pins where they are on the drawing" {
+  var survey = sampled(1)
+  survey.mark(at(12.0, 13.0), :wear)
+  survey.remove_square()
+  before = copy survey.pins
+  survey.set_pitch(each(some(Pitch.units(0)), some(Pitch.units(240)), none))
+  expect survey.pins == before
+}
+
+test "pins on the chalk line stay in, and those a hair past it stay out, between any two pitches" {
+  from = Pitch.units(each(0..=240))
+  var counted = sampled(0)
+  counted.set_pitch(from)
+  line = counted.square()?.half_height else panic("it has a square")
+  for (east, south) in [(-5000, line), (5000, -line), (0, line + 1), (0, -line - 1), (5001, 0)] {
+    counted.mark(at(10.0, 10.0).moved(east, south), :hail)
+  }
+
+  for tenths in 0..=240 {
+    var survey = copy counted
+    survey.set_pitch(Pitch.units(tenths))
+    expect survey.pins.map(pin => survey.is_inside(pin)) == [true, true, false, false, false]
+    if survey.pitch == from { expect survey == counted }
+  }
+}
+
+test "a pitch that's changed back and forth doesn't make a pin creep" {
+  var survey = sampled(0)
+  survey.mark(at(11.0, 13.217), :hail)
+  for _ in 0..50 {
+    for tenths in [240, 3, 125, 90] { survey.set_pitch(Pitch.units(tenths)) }
+  }
+
+  expect (survey.pins[0].at.y - 13_217).abs() <= 2
+}
+
+// The outside pins are 6.04 and 5.14 ft down the slope. At 9/12 that's y = 9.33, which is on the
+// chimney, and y = 8.61.
+test "an outside pin that would land on the chimney is removed" {
+  var survey = sampled(0)
+  survey.set_pitch(24.0)
+  survey.place_square(at(30.0, 4.5))
+  for y in [7.2, 4.5, 6.8] { survey.mark(at(30.0, y), :hail) }
+  survey.set_pitch(9.0)
+  expect survey.pins.map(pin => pin.at.y) == [4500, 8614] and survey.hits() == 1
+}
+
+// The pins are 0.112 ft apart on the drawing, which is the least that a saved roof allows.
+test "a steeper pitch is refused for two pins that it would crowd" {
+  var survey = sampled(0)
+  survey.set_pitch(24.0)
+  for y in [10.0, 10.112] { survey.mark(at(10.0, y), :hail) }
+  survey.remove_square()
+  survey.set_pitch(0.0)
+  survey.place_square(at(10.0, 10.0))
+  before = copy survey
+  expect survey.set_pitch(3.0) fails Refusal.pins_too_close
+  expect survey == before
+}
+
 // Where a pin is in the close-up, in true feet from the square's center, by trigonometry.
 fn place_of(survey: Survey, pin: Pin) -> (F64, F64) {
   (some(center), some(pitch)) = (survey.center, survey.pitch) else panic("it has a square")

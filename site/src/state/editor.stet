@@ -57,11 +57,12 @@ pub fn enter_pitch(text: Str) {
 
 pub fn set_pitch(pitch: Pitch?) {
   change_survey(survey => {
-    (center, hits) = (survey.center, survey.hits())
+    (center, pins) = (survey.center, survey.pins.size)
     survey.set_pitch(pitch)
     if survey.center != center { toasts.show("The square has moved to stay on this slope.") }
-    if hits is some(before) and survey.hits() is some(after) and before != after {
-      toasts.show("The square now holds {after.with_noun("hit")}, and not {before}.")
+    if survey.pins.size < pins {
+      removed = (pins - survey.pins.size).with_noun("pin was", "pins were")
+      toasts.show("{removed} removed for landing off this slope's shingles, outside the square.")
     }
   })
 }
@@ -105,10 +106,11 @@ fn change_roof(make_change: fn(edit Inspection) fails Refusal) {
 }
 
 table explain(refusal: Refusal) -> Str {
-  :no_pitch     => "Enter this slope's pitch first. The square's shape depends on it."
-  :no_room      => "At that pitch, a test square doesn't fit on this slope."
-  :no_square    => "Place a test square on this slope first."
-  :off_slope    => "That spot isn't on this slope's shingles."
-  :same_bruise  => "That bruise is already pinned."
-  :pitch_in_use => "A slope with a test square needs a pitch. Remove the square first."
+  :no_pitch       => "Enter this slope's pitch first. The square's shape depends on it."
+  :no_room        => "At that pitch, a test square doesn't fit on this slope."
+  :no_square      => "Place a test square on this slope first."
+  :off_slope      => "That spot isn't on this slope's shingles."
+  :same_bruise    => "That bruise is already pinned."
+  :pitch_in_use   => "A slope with a test square needs a pitch. Remove the square first."
+  :pins_too_close => "At that pitch, two pins would be too close to tell apart. Erase one first."
 }
