@@ -56,10 +56,7 @@ pub fn reproject(seen: Int, from: Pitch, to: Pitch, limit: Length) -> Int {
 
   halves = (4 * seen * seen * squared_rafter(from) / squared_rafter(to)).isqrt()
   below = halves / 2
-  prove halves * halves * squared_rafter(to) <= 4 * seen * seen * squared_rafter(from)
   prove 4 * seen * seen * squared_rafter(from) < (halves + 1) * (halves + 1) * squared_rafter(to)
-  prove 4 * below * below <= halves * halves
-  prove (halves + 1) * (halves + 1) <= 4 * (below + 1) * (below + 1)
   prove below * below * squared_rafter(to) <= seen * seen * squared_rafter(from)
   prove seen * seen * squared_rafter(from) < (below + 1) * (below + 1) * squared_rafter(to)
   proof either_step_is_near(seen, from, below, to)

@@ -8,13 +8,7 @@ proof fn one_step_is_short(seen: Int, length: Int, pitch: Pitch) {
   claim if is_truly_within(seen, length, pitch) { is_truly_within(seen + 1, length + 3, pitch) }
 
   rafter = squared_rafter(pitch)
-  prove 14400 <= rafter <= 72000
-  if is_truly_within(seen, length, pitch) {
-    prove seen * seen * rafter <= length * length * 14400
-    prove seen * seen * rafter * rafter <= length * length * 14400 * rafter
-    prove length * length * 14400 * rafter <= length * length * 14400 * 72000
-    smaller_square(seen * rafter, 43200 * length)
-  }
+  if is_truly_within(seen, length, pitch) { smaller_square(seen * rafter, 43200 * length) }
 }
 
 proof fn smaller_square(a: Int, b: Int) {
