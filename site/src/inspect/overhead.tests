@@ -1,5 +1,5 @@
-import test_tabs { BrowserTab, css, open_tab }
-import ../helpers { callout, choose_slope, click_roof, enter_pitch, notices, start_gable }
+import test_tabs { BrowserTab, css, open_tab, wait }
+import ../helpers { callout, choose_slope, click_roof, enter_pitch, notices, start_gable, tallies }
 
 with test_tabs
 
@@ -86,6 +86,25 @@ test "the arrow keys move a square" {
   tab.press_in(css(".handle"), "right")
   tab.press("shift+up")
   expect square(tab) == "37.5 12.4 10.0 8.9"
+}
+
+fn hail(tab: BrowserTab) -> Int { tallies(tab).cut(' ').0.to_int() else panic("it's a number") }
+
+type Arrow = left | right | up | down
+
+test "the page gives both counts just when an arrow key changes the hits" {
+  set_time_limit(120s)
+  tab = open_tab("/")
+  arrow = each(Arrow.all)
+  for _ in 0..6 {
+    before = hail(tab)
+    tab.press_in(css(".handle"), arrow.name)
+    said = "The square now holds {hail(tab)} hits, and not {before}."
+    expect notices(tab) == if hail(tab) == before { List<Text>() } else { [said] }
+    wait(10s)
+  }
+
+  expect hail(tab) < 11
 }
 
 test "the adjuster is told when a pitch moves the square, and not otherwise" {

@@ -1,6 +1,7 @@
 // Taps that slip, on the example's North square, which has 11 hits.
+import math
 import test_tabs { BrowserTab, css, open_blank_tab }
-import ../helpers { notices, tallies }
+import ../helpers { notices, pinned_at, tallies }
 
 with test_tabs
 
@@ -39,4 +40,40 @@ test "a finger that slides 20 pixels moves the square, and the page gives both c
   _ = slide(tab, ".roof", (42.0, 15.0), (20.0, 0.0))
   expect has_square_moved(tab) and tab.count(css("#close-up .pin")) == 15
   expect notices(tab) == ["The square now holds 7 hits, and not 11."]
+}
+
+fn toward(degrees: Int, pixels: F64) -> (F64, F64) {
+  angle = F64(degrees) * math.pi / 180.0
+  (pixels * angle.cos(), pixels * angle.sin())
+}
+
+// The last of these lands outside the square. At 6/12, a foot of the drawing is 1.118 going south.
+const landings = [(".roof", (42.0, 17.0)), ("#close-up", (1.0, 1.0)), (".roof", (52.0, 17.0))]
+
+test "a finger that stays under 15 pixels pins where it lifts, whichever way it slips" {
+  set_time_limit(120s)
+  tab = example_on_touch_screen(each(390, 1024))
+  tab.tap("Clear pins")
+  for turn, pixels in [3.0, 6.0, 10.0, 14.0, 14.9] {
+    for side, (picture, from) in landings {
+      (x, y) = slide(tab, picture, from, toward(72 * turn + 120 * side, pixels))
+      (east, south) = if picture == ".roof" { (x - 42.0, (y - 17.0) * 1.118) } else { (x, y) }
+      expect not has_square_moved(tab) and tab.count(css("#close-up .pin")) == 1
+      pin = pinned_at(tab, 0)
+      expect (pin.0 - east).hypot(pin.1 - south) <= 0.01
+      tab.tap("Clear pins")
+    }
+  }
+}
+
+test "a finger that goes farther pins nothing, and drags the square if it landed there" {
+  set_time_limit(120s)
+  tab = example_on_touch_screen(390)
+  for turn, pixels in [15.1, 16.0, 21.0, 40.0] {
+    _ = slide(tab, ".roof", (52.0, 17.0), toward(45 + 90 * turn, pixels))
+    expect tab.is_disabled("Undo")
+    _ = slide(tab, ".roof", (42.0, 17.0), toward(45 + 90 * turn, pixels))
+    expect has_square_moved(tab) and tab.count(css("#close-up .pin")) == 15
+    tab.tap("Undo")
+  }
 }
