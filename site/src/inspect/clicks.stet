@@ -1,4 +1,13 @@
-// Tells the clicks on the overhead drawing that were meant from the rest of a double click.
+// Tells the clicks on the overhead drawing that were meant from drags, and from the rest of a
+// double click.
+
+pub fn is_finger_or_pen(event: PointerEvent) -> Bool { event.touch or event.pen }
+
+// Whether a pointer has gone too many pixels from where it landed for that to be a click or a tap.
+pub fn has_strayed(landed: PointerEvent, now: PointerEvent) -> Bool {
+  pixels = (now.x - landed.x).hypot(now.y - landed.y)
+  if is_finger_or_pen(landed) { pixels >= 15.0 } else { pixels > 5.0 }
+}
 
 // A double click that began on something else, such as a dialog, comes later than this after a pin.
 const longest_gap_ms = 600.0
@@ -12,7 +21,7 @@ pub fn Clicks.new() -> Clicks { Clicks {} }
 pub fn Clicks.accept(edit self, event: PointerEvent, would_pin: Bool) -> Bool {
   // The second half of a double click would take the next step, which wasn't meant. But quick taps
   // on nearby bruises look like one too, and those all have to be pinned.
-  is_tap = event.touch or event.pen
+  is_tap = is_finger_or_pen(event)
   follows_pin = @pinned_at is some(time) and event.time_stamp - time <= longest_gap_ms
   is_meant = event.click_count <= 1 or (is_tap and would_pin and follows_pin)
   @pinned_at = if is_meant and would_pin { event.time_stamp } else { none }

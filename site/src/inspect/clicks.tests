@@ -4,6 +4,23 @@ fn click(count: Int, ms: Int) -> PointerEvent {
   PointerEvent { click_count: count, time_stamp: F64(ms), touch: true }
 }
 
+// Nor does it have a pen, or land on exact pixels.
+test "a finger or a pen strays at 15 pixels, and a mouse past 5" {
+  (touch, pen, last_still, first_strayed) = each(
+    (true, false, (9.0, 11.99), (9.0, 12.0)),
+    (false, true, (9.0, 11.99), (9.0, 12.0)),
+    (false, false, (3.0, 4.0), (3.0, 4.01)),
+  )
+  landed = PointerEvent { x: 100.0, y: 50.0, touch, pen }
+  strayed = [last_still, first_strayed].map(((east, south)) => has_strayed(landed, PointerEvent {
+    ..landed,
+    x: 100.0 - east,
+    y: 50.0 + south,
+  }))
+
+  expect strayed == [false, true]
+}
+
 test "two bruises that are tapped quickly are both pinned" {
   var clicks = Clicks()
   expect clicks.accept(click(1, 0), true)

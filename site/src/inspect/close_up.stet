@@ -8,6 +8,7 @@ import ../rules/slope { Facing, square_side }
 import ../rules/survey { Survey }
 import ../state/editor
 import ./arrows { arrow_step }
+import ./clicks { is_finger_or_pen }
 
 const side = in_feet(square_side)
 
@@ -18,6 +19,9 @@ pub view CloseUp(survey: Survey, center: Point, pitch: Pitch, pattern_number: In
   // Where the keyboard's crosshair is.
   var aim = (0.0, 0.0)
 
+  // A finger's click is where it landed, but its tap is where it lifts.
+  var lifted: PointerEvent? = none
+
   fn use_tool_at(offset: (F64, F64)) {
     editor.use_tool(survey.slope.point_at(center, offset, pitch))
   }
@@ -27,8 +31,8 @@ pub view CloseUp(survey: Survey, center: Point, pitch: Pitch, pattern_number: In
     // and those all have to be pinned.
     if event.click_count > 1 and editor.tool is :eraser { return }
 
-    @aim =
-      ((event.x / event.width * 2.0 - 1.0) * reach, (event.y / event.height * 2.0 - 1.0) * reach)
+    spot = @lifted.take() else event
+    @aim = ((spot.x / spot.width * 2.0 - 1.0) * reach, (spot.y / spot.height * 2.0 - 1.0) * reach)
     use_tool_at(@aim)
   }
 
@@ -50,6 +54,7 @@ pub view CloseUp(survey: Survey, center: Point, pitch: Pitch, pattern_number: In
     tabindex="0"
     role="button"
     aria-label="Close-up of the test square. The arrow keys aim, and Enter uses the tool."
+    on.pointerup={@lifted = if is_finger_or_pen(event) { event } else { none }}
     on.click={click(event)}
     on.keydown={press(event)}
   >

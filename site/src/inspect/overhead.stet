@@ -7,13 +7,11 @@ import ../rules/plans { lot_width }
 import ../rules/survey { Survey }
 import ../state/editor
 import ./arrows { arrow_step }
-import ./clicks { Clicks }
+import ./clicks { Clicks, has_strayed, is_finger_or_pen }
 
-// A hand that wobbles by fewer pixels than this has clicked, and not dragged.
-const drag_threshold = 5.0
-
-// The press that took hold of the square, and where its center was then.
-data Grip { press: PointerEvent, center: Point }
+// A press that may turn into a drag. If it's on the square, `center` is where that was then.
+// `is_alone` is false for the second finger of a pinch.
+data Grip { press: PointerEvent, center: Point?, is_alone: Bool }
 
 pub view Overhead(roof: Inspection) {
   var grip: Grip? = none
@@ -31,10 +29,16 @@ pub view Overhead(roof: Inspection) {
   live ghost = if @hovered is some(point) { square_if_clicked(@survey, point) } else { none }
 
   fn press(event: PointerEvent) {
+    is_alone = @grip is none
     let_go()
     @has_dragged = false
-    if event.button == 0 and @survey.square() is some(square) and square.has(point_of(event)) {
-      @grip = Grip { press: event, center: square.center }
+    is_on_square = @survey.square() is some(square) and square.has(point_of(event))
+    if event.button == 0 and (is_on_square or is_finger_or_pen(event)) {
+      @grip = Grip {
+        press: event,
+        center: if is_on_square { @survey.center } else { none },
+        is_alone,
+      }
     }
   }
 
@@ -43,20 +47,33 @@ pub view Overhead(roof: Inspection) {
     held = @grip else return
     if event.id != held.press.id { return }
 
-    if (event.x - held.press.x).hypot(event.y - held.press.y) > drag_threshold {
-      @has_dragged = true
-    }
+    if has_strayed(held.press, event) { @has_dragged = true }
 
     (from, to) = (point_of(held.press), point_of(event))
-    if @has_dragged {
-      editor.drag_square(held.center.moved(to.x - from.x, to.y - from.y))
+    if @has_dragged and held.center is some(center) {
+      editor.drag_square(center.moved(to.x - from.x, to.y - from.y))
     }
   }
 
   fn release(event: PointerEvent) {
+    move(event)
     @released_at = point_of(event)
+    is_only_pointer = @grip is some(held) and held.is_alone and held.press.id == event.id
+    if is_only_pointer and is_finger_or_pen(event) and not @has_dragged {
+      tap_unless_clicked(event)
+    }
+
     editor.drop_square()
     let_go()
+  }
+
+  // A phone sends no click for a tap that lingers, or that slips by more than about 8 pixels. If it
+  // does send one, that goes first, since only a click says whether it's half of a double.
+  action tap_unless_clicked(lift: PointerEvent) {
+    restart if running
+
+    await sleep(100ms)
+    click(lift)
   }
 
   fn let_go() {

@@ -1,6 +1,6 @@
 // Taps that slip, on the example's North square, which has 11 hits.
 import math
-import test_tabs { BrowserTab, css, open_blank_tab }
+import test_tabs { BrowserTab, css, open_blank_tab, wait }
 import ../helpers { notices, pinned_at, tallies }
 
 with test_tabs
@@ -22,6 +22,9 @@ fn slide(tab: BrowserTab, picture: Str, from: (F64, F64), pixels: (F64, F64)) ->
   tab.finger_down(css(picture), from.0, from.1)
   tab.finger_move(css(picture), to.0, to.1)
   tab.finger_up()
+
+  // That's time enough for a tap that the browser sent no click for, or for one to count twice.
+  wait(1s)
   to
 }
 
@@ -76,4 +79,53 @@ test "a finger that goes farther pins nothing, and drags the square if it landed
     expect has_square_moved(tab) and tab.count(css("#close-up .pin")) == 15
     tab.tap("Undo")
   }
+}
+
+test "a finger that strays and comes back hasn't tapped" {
+  tab = example_on_touch_screen(390)
+  x = each(42.0, 52.0)
+  tab.finger_down(css(".roof"), x, 15.0)
+  for east in [6.0, 0.0] { tab.finger_move(css(".roof"), x + east, 15.0) }
+  tab.finger_up()
+  wait(1s)
+  expect tab.is_disabled("Undo")
+}
+
+// A phone may send no click after a slip of 12 pixels. A test's tab does, unless a thumb is resting
+// somewhere else.
+test "a tap that the browser sends no click for is pinned all the same" {
+  tab = example_on_touch_screen(390)
+  tab.finger_down(css("h1"), 5.0, 5.0, finger: 2)
+  _ = slide(tab, ".roof", (42.0, 15.0), (2.0, 0.0))
+  expect tallies(tab) == "12 2 1"
+}
+
+test "two fingers at once on the drawing pin nothing" {
+  tab = example_on_touch_screen(390)
+  tab.finger_down(css(".roof"), 42.0, 15.0, finger: 1)
+  tab.finger_down(css(".roof"), 52.0, 15.0, finger: 2)
+  for finger in each([1, 2], [2, 1]) {
+    tab.finger_up(finger: finger)
+    wait(1s)
+  }
+
+  expect tab.is_disabled("Undo")
+}
+
+test "one tap of the eraser takes one pin" {
+  tab = example_on_touch_screen(390)
+  _ = slide(tab, ".roof", (42.0, 15.0), (0.0, 0.0))
+  _ = slide(tab, ".roof", (42.5, 15.0), (0.0, 0.0))
+  tab.tap("Eraser")
+  _ = slide(tab, ".roof", (40.0, 15.0), (8.0, 0.0))
+  expect tallies(tab) == "12 2 1"
+}
+
+test "a mouse that moves 8 pixels still drags the square" {
+  tab = example_on_touch_screen(390)
+  tab.point_at(css(".roof"), 42.0, 15.0)
+  tab.pointer_down()
+  tab.point_at(css(".roof"), 42.0 + 8.0 * 96.0 / tab.bounding_box(css(".roof")).width, 15.0)
+  tab.pointer_up()
+  expect has_square_moved(tab) and notices(tab) == ["The square now holds 10 hits, and not 11."]
 }

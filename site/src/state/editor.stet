@@ -75,7 +75,15 @@ pub fn fill_missing_pitches(pitch: Pitch) {
   })
 }
 
-pub fn place_square(wanted: Point) { change_survey(survey => survey.place_square(wanted)) }
+pub fn place_square(wanted: Point) {
+  change_survey(survey => {
+    hits = survey.hits()
+    survey.place_square(wanted)
+    if hits is some(before) and survey.hits() is some(after) and before != after {
+      toasts.show("The square now holds {after.with_noun("hit")}, and not {before}.")
+    }
+  })
+}
 
 pub fn remove_square() { change_survey(survey => survey.remove_square()) }
 
