@@ -4,6 +4,7 @@ import icons { Icon }
 import uploads
 import widgets/toasts
 import ../rules/exports { read_backup, write_backup, write_spreadsheet }
+import ../rules/merging { additions, mark }
 import ../state/roofs
 
 pub view TransferButtons() {
@@ -44,10 +45,12 @@ action restore(file: File) {
     return
   }
 
-  here = roofs.all.values()
-  missing = found.filter(roof => not here.has(roof))
-  for roof in missing { _ = roofs.add(roof) }
-  toasts.show(
-    "{missing.size.with_noun("roof")} added, and {found.size - missing.size} already here."
-  )
+  added = additions(roofs.all.values(), found)
+  for roof in added.roofs { _ = roofs.add(roof) }
+  count = added.roofs.size
+  toasts.show("{count.with_noun("roof")} added, and {found.size - count} already here.")
+  if added.marked > 0 {
+    marked = added.marked.with_noun("roof was", "roofs were")
+    toasts.show("{marked} marked “{mark.trim()}”, for having another's address and claim number.")
+  }
 }

@@ -1,5 +1,5 @@
 import test_tabs { css, open_tab, wait }
-import ../helpers { callout, open_backup, save_backup, start_gable }
+import ../helpers { callout, notices, open_backup, save_backup, start_gable }
 import ../rules/samples { inspected }
 
 with test_tabs
@@ -27,6 +27,60 @@ test "a backup adds what's missing, and overwrites nothing" {
   open_backup(tab, backup)
   expect tab.is_visible("1 roof added, and 1 already here.")
   expect tab.texts(css("tbody tr > :nth-child(5)")).sorted() == ["0", "1", "2"]
+}
+
+const example = "418 Larkspur Lane (example)"
+const marked = "418 Larkspur Lane (example) (from backup)"
+
+test "an older version is marked in the list, the report and the CSV, and is added only once" {
+  tab = open_tab("/")
+  backup = save_backup(tab)
+  tab.click("Inspect")
+  tab.click("Clear pins")
+  open_backup(tab, backup)
+  expect notices(tab).sorted() == [
+    "1 roof added, and 0 already here.",
+    "1 roof was marked “(from backup)”, for having another's address and claim number.",
+  ]
+  expect tab.texts(css("tbody tr")) == [
+    "{example} HX-20417 Example Mutual Mar 1, 2027 1 2 1",
+    "{marked} HX-20417 Example Mutual Mar 1, 2027 2 2 1",
+  ]
+
+  tab.click("Export findings")
+  terms = "HX-20417,Example Mutual,2027-03-01,3,8"
+  spreadsheet = tab.downloads()[1].text()
+  expect spreadsheet.lines().filter(line => line.contains(",North,")) == [
+    "{example},{terms},North,6.0,859,0,0,0,No action",
+    "{marked},{terms},North,6.0,859,11,2,1,Replace",
+  ]
+
+  for (address, finding) in [(example, "No action"), (marked, "Replace")] {
+    tab.click(address)
+    tab.click("Report")
+    expect tab.texts(css("h1")) == [address] and tab.texts(css("#findings .finding"))[0] == finding
+    tab.click("All roofs")
+  }
+
+  tab.reload()
+  open_backup(tab, backup)
+  expect tab.is_visible("2 roofs") and notices(tab) == ["0 roofs added, and 1 already here."]
+}
+
+test "a marked address is edited like any other" {
+  tab = open_tab("/")
+  backup = save_backup(tab)
+  tab.click("Inspect")
+  tab.click("Clear pins")
+  open_backup(tab, backup)
+  tab.click(marked)
+  tab.click(css("#terms"))
+  expect tab.value("Address") == marked
+  tab.type("Address", "418 Larkspur Lane, first visit")
+  tab.click("Save")
+  tab.reload()
+  tab.click("All roofs")
+  expect tab.texts(css("tbody .open")) == [example, "418 Larkspur Lane, first visit"]
 }
 
 test "an old backup doesn't take the place of the roof that's being worked on" {
