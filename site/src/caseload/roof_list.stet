@@ -9,6 +9,7 @@ import ../drawing/thumbnail { Thumbnail }
 import ../rules/inspection { Inspection }
 import ../state/roofs
 import ../state/screens
+import ./damaged { DamagedWarning }
 import ./transfer { TransferButtons }
 
 data RoofRow {
@@ -46,9 +47,7 @@ pub view CaseloadScreen() {
       </hgroup>
       <TransferButtons/>
     </header>
-    if roofs.unreadable > 0 {
-      <p class="alert warning">"{roofs.unreadable.with_noun("saved roof")} couldn't be read."</p>
-    }
+    if not roofs.damaged.is_empty() { <DamagedWarning/> }
     if roofs.all.is_empty() { <NoRoofs/> } else { <RoofTable/> }
   </article>
 }

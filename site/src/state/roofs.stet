@@ -20,10 +20,12 @@ var history = History<Inspection>.new(max_steps: 200)
 
 pub live current = @records.all.get(@open_id)?.restore()
 pub live all = restore_all(@records.all)
-pub live unreadable = @records.unreadable.size + @records.all.size - @all.size
 pub live terms_in_use = distinct_terms(@records.all)
 pub live can_undo = @history.can_undo()
 pub live can_redo = @history.can_redo()
+
+// The ids of the records that can't be read, or that break a rule.
+pub live damaged = @records.unreadable + @records.all.keys().filter(id => not @all.has(id))
 
 task finish_loading {
   run while @is_loading and not @records.is_loading
@@ -73,6 +75,12 @@ pub fn add(roof: Inspection) -> Text {
 pub fn add_example() -> Text { add(example(today())) }
 
 pub fn remove(id: Str) { @records.remove(id) }
+
+// A record just as the browser has it, since reading it as a roof would drop what isn't understood.
+pub fn stored_bytes(id: Str) -> List<u8>? {
+  :found(file) = await Storage.get_file("roofs/{id}") else return none
+  await Files.read_bytes(file)
+}
 
 // Changes the open roof, as one step of Undo.
 pub fn change<E>(make_change: fn(edit Inspection) fails E) fails E {

@@ -1,0 +1,1 @@
+.alert { flex: 1 1 16rem }
