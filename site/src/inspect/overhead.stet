@@ -1,4 +1,5 @@
 // The overhead drawing, as something to work on.
+import browser
 import ../drawing/roof { RoofDrawing, callout_patch }
 import ../drawing/shapes { OutlineShape, PatchShape }
 import ../rules/geometry { Patch, Point, in_feet }
@@ -73,6 +74,11 @@ pub view Overhead(roof: Inspection) {
     restart if running
 
     await sleep(100ms)
+    if @released_at is none { return }
+
+    // As a click would, this enters a pitch that's still being typed.
+    if document.active_element is some(focused) { focused.blur() }
+    await next_draw()
     click(lift)
   }
 

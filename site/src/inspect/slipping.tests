@@ -1,7 +1,7 @@
 // Taps that slip, on the example's North square, which has 11 hits.
 import math
 import test_tabs { BrowserTab, css, open_blank_tab, wait }
-import ../helpers { notices, pinned_at, tallies }
+import ../helpers { choose_slope, notices, pinned_at, tallies }
 
 with test_tabs
 
@@ -98,6 +98,17 @@ test "a tap that the browser sends no click for is pinned all the same" {
   tab.finger_down(css("h1"), 5.0, 5.0, finger: 2)
   _ = slide(tab, ".roof", (42.0, 15.0), (2.0, 0.0))
   expect tallies(tab) == "12 2 1"
+}
+
+test "such a tap first enters a pitch that's been typed, on its own slope" {
+  tab = example_on_touch_screen(390)
+  tab.type(css("#pitch"), "4.5")
+  tab.finger_down(css("h1"), 5.0, 5.0, finger: 2)
+  _ = slide(tab, ".roof", (78.0, 15.0), (2.0, 0.0))
+  expect tab.texts(css("aside h2")) == ["East slope"] and tab.value(css("#pitch")) == "6"
+  tab.finger_up(finger: 2)
+  choose_slope(tab, "North")
+  expect tab.value(css("#pitch")) == "4.5"
 }
 
 test "two fingers at once on the drawing pin nothing" {
