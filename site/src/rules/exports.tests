@@ -10,6 +10,25 @@ test "a backup has every roof, in order" {
   expect read_backup(write_backup(roofs)) == roofs
 }
 
+// An earlier version wrote this, after a change of pitch had left one of its four hits outside.
+test "a backup from before pins followed a pitch opens as it was saved" {
+  terms = `{"insurer":"Plains Mutual","thresholds":{"repair_from":3,"replace_from":8},"waste":10}`
+  details = `{"address":"9 Elm St","claim_number":"","inspected_on":"2027-03-01","terms":` + terms
+  pins = [
+    `{"at":{"x":48000,"y":22500},"cause":"hail"}`,
+    `{"at":{"x":48500,"y":22500},"cause":"hail"}`,
+    `{"at":{"x":49000,"y":22500},"cause":"hail"}`,
+    `{"at":{"x":48000,"y":26000},"cause":"hail"}`,
+    `{"at":{"x":44000,"y":22000},"cause":"wear"}`,
+  ]
+  north = `{"pitch":24.0,"center":{"x":48000,"y":22500},"pins":[` + pins.join(",") + "]}"
+  text =
+    `{"roofs":[{"details":` + details + `},"plan":"gable","slopes":[` + north + `,{"pins":[]}]}]}`
+  roofs = read_backup(text) else panic("it keeps the rules")
+  expect write_backup(roofs) == text
+  expect write_spreadsheet(roofs).lines()[1].ends_with(",North,24.0,1878,3,1,0,Repair")
+}
+
 test "one damaged roof among good ones has the whole backup refused" {
   var roofs = three_roofs().map(roof => SavedRoof.of(roof))
   roofs[each(0..3)].slopes[0].pins[0].at = at(1.0, 1.0)
