@@ -165,6 +165,16 @@ test "a steeper pitch is refused for two pins that it would crowd" {
   expect survey == before
 }
 
+// At 24/12 they'd be drawn 0.2236 and 0.3354 ft from the center, which round to 0.111 apart.
+test "rounding never leaves two pins closer than a saved roof allows" {
+  var survey = sampled(0)
+  survey.set_pitch(0.0)
+  for y in [10.5, 10.75] { survey.mark(at(10.0, y), :hail) }
+  expect survey.set_pitch(24.0) fails Refusal.pins_too_close
+  survey.set_pitch(23.0)
+  expect survey.hits() == 2
+}
+
 // Where a pin is in the close-up, in true feet from the square's center, by trigonometry.
 fn place_of(survey: Survey, pin: Pin) -> (F64, F64) {
   (some(center), some(pitch)) = (survey.center, survey.pitch) else panic("it has a square")

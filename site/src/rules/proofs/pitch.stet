@@ -17,7 +17,7 @@ proof fn smaller_square(a: Int, b: Int) {
 }
 
 // `seen` at pitch `from` is somewhere between `below` and one step more at pitch `to`.
-pub spec fn is_between_steps(seen: Int, from: Pitch, below: Int, to: Pitch) -> Bool {
+spec fn is_between_steps(seen: Int, from: Pitch, below: Int, to: Pitch) -> Bool {
   below >= 0
     and below * below * squared_rafter(to)
       <= seen * seen * squared_rafter(from)
