@@ -17,7 +17,8 @@ pub view PatchShape(patch: Patch, ...rect) {
   />
 }
 
-// Each cause has its own shape as well as its own color, so that a gray printout can be read.
+// Each cause has its own shape as well as its own color, so that a gray printout can be read. A
+// pale pin looks hollow on white paper, so one that's outside is struck through too.
 pub view PinShape(cause: Cause, x: F64, y: F64, radius: F64, is_outside: Bool = false) {
   <g
     class="pin {cause.name}"
@@ -29,6 +30,7 @@ pub view PinShape(cause: Cause, x: F64, y: F64, radius: F64, is_outside: Bool = 
       :wear => <polygon points="0,-1.2 1.15,0.85 -1.15,0.85"/>
       :foot => <rect x="-0.85" y="-0.85" width="1.7" height="1.7"/>
     }
+    if is_outside { <line x1="-1.25" y1="1.25" x2="1.25" y2="-1.25"/> }
   </g>
 }
 

@@ -85,6 +85,13 @@ test "each cause has its own shape, so that a gray printout can be read" {
   expect shapes.map(shape => tab.count(css(".roof {shape}"))) == [32, 6, 4]
 }
 
+test "a pin that's outside is struck through, in the legend as on the drawing, and no other is" {
+  tab = open_tab("/")
+  tab.click("Report")
+  expect tab.texts(css("figcaption span:has(.pin line)")) == ["Outside a square, and not counted"]
+  expect tab.count(css(".roof .pin line")) == 1 and tab.count(css(".roof .outside line")) == 1
+}
+
 test "a printout has the report and no controls" {
   tab = open_tab("/")
   tab.click("Report")
