@@ -1,10 +1,11 @@
 import ../rules/plans { lot_height, lot_width }
+import ../rules/slope { Facing }
 
 // Each is an x, a y and a radius.
 const trees = [(4, 5, 6), (12, 0, 4), (94, 58, 6), (97, 48, 3), (-1, 42, 4)]
 
 // The ground around the house, with a north arrow and a scale.
-pub view Lot() {
+pub view Lot(front: Facing) {
   <g aria-hidden="true">
     <rect class="lawn" width={lot_width} height={lot_height}/>
     for x in 0..lot_width by 12 { <rect class="mown" x={x} width="6" height={lot_height}/> }
@@ -17,7 +18,7 @@ pub view Lot() {
       </g>
     }
     <g class="key" transform="translate(91 6)">
-      <path d="M0 -3l1.3 4l-1.3 -0.9l-1.3 0.9z"/>
+      <path class="arrow" transform="rotate({north_angle(front)} 0 -1)" d="M0 -3l1.3 4l-1.3 -0.9l-1.3 0.9z"/>
       <text y="3">"N"</text>
     </g>
     <g class="key" transform="translate(3 57)">
@@ -25,4 +26,12 @@ pub view Lot() {
       <text x="5" y="-0.9">"10 ft"</text>
     </g>
   </g>
+}
+
+// How many degrees clockwise from the top of the drawing north is.
+table north_angle(front: Facing) -> Int {
+  :south => 0
+  :east  => 90
+  :north => 180
+  :west  => 270
 }

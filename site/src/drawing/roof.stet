@@ -20,7 +20,7 @@ pub view RoofDrawing(roof: Inspection, children: view(), ...svg) {
     >
       <rect width="0.22" height="1.6" fill="#ffffff30"/>
     </pattern>
-    <Lot/>
+    <Lot front={roof.front}/>
     <g class="shadow" transform="translate(1.1 -0.9)">
       for index, survey in roof.surveys key index { <OutlineShape outline={survey.slope.outline}/> }
     </g>
@@ -32,7 +32,7 @@ pub view RoofDrawing(roof: Inspection, children: view(), ...svg) {
           <OutlineShape outline={survey.slope.outline} fill="url(#hatch)"/>
         }
         <Marks survey={survey}/>
-        <Callout survey={survey} finding={finding}/>
+        <Callout name={roof.name_of(survey)} survey={survey} finding={finding}/>
       </g>
     }
     children()
@@ -52,14 +52,14 @@ view Marks(survey: Survey) {
   }
 }
 
-view Callout(survey: Survey, finding: Finding) {
+view Callout(name: Str, survey: Survey, finding: Finding) {
   at = survey.slope.label_at
   pitch = survey.pitch.map(it => " · {pitch_text(it)}") else ""
   hits = survey.hits().map(it => " · {it.with_noun("hit")}") else ""
 
-  <g class="callout">
+  <g class="callout" class.long={name.size > "Garage west".size}>
     <PatchShape patch={callout_patch(survey)} class="plate" rx="0.8"/>
-    <text x={in_feet(at.x)} y={in_feet(at.y) - 0.5}>{survey.slope.name}<tspan>{pitch}</tspan></text>
+    <text x={in_feet(at.x)} y={in_feet(at.y) - 0.5}>{name}<tspan>{pitch}</tspan></text>
     <text class="verdict" x={in_feet(at.x)} y={in_feet(at.y) + 1.5}>"{finding.label}{hits}"</text>
   </g>
 }

@@ -3,7 +3,7 @@
 .courses { fill: none; stroke: #000; stroke-width: 0.07; opacity: 0.25 }
 .seams { stroke: #1d242c; stroke-width: 0.22; stroke-linejoin: round }
 
-/* The sun is in the southwest. */
+/* The light comes from the bottom left. */
 .shade.north { fill: #0000002b }
 .shade.east { fill: #00000040 }
 .shade.south { fill: #ffffff14 }

@@ -1,5 +1,5 @@
 // The test square seen face on, where it really is square. Its viewBox is in true feet from the
-// square's center, and north is still at the top.
+// square's center, and it's the same way up as the drawing.
 import ../drawing/shapes { PinShape }
 import ../drawing/shingles { Shingles }
 import ../rules/geometry { Point, in_feet }

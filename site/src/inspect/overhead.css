@@ -21,6 +21,7 @@ figcaption { margin: 0; padding: 0.5rem 0.875rem; font-size: 0.875rem; color: va
 
 /* On a phone a label has room for just a name. The buttons below the drawing give the findings. */
 @media (max-width: 36rem) {
-  figure :global(.roof .callout text) { font-size: 2.35px; translate: 0 1.3px }
+  figure :global(.roof .callout) { font-size: 2.35px }
+  figure :global(.callout text) { translate: 0 1.3px }
   figure :global(.callout tspan), figure :global(.callout .verdict) { display: none }
 }

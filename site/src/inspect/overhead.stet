@@ -120,7 +120,7 @@ pub view Overhead(roof: Inspection) {
         if @survey.square() is some(square) { <Handle square={square}/> }
       </RoofDrawing>
     </div>
-    <figcaption>{next_step(@survey, editor.tool)}</figcaption>
+    <figcaption>{next_step(@survey, roof.name_of(@survey), editor.tool)}</figcaption>
   </figure>
 }
 
@@ -142,8 +142,7 @@ view Handle(square: Patch) {
   />
 }
 
-fn next_step(survey: Survey, tool: editor.Tool) -> Text {
-  name = survey.slope.name
+fn next_step(survey: Survey, name: Str, tool: editor.Tool) -> Text {
   if survey.pitch is none {
     return "Enter the {name} slope's pitch, or click another slope."
   }

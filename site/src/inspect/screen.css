@@ -8,8 +8,9 @@
 }
 
 section { --gap: 0.625rem }
-header { justify-content: space-between }
-h1 { font-size: 1.3rem; overflow-wrap: anywhere }
+header { --gap: 0.5rem }
+header select { width: auto }
+h1 { margin-inline-end: auto; font-size: 1.3rem; overflow-wrap: anywhere }
 
 .slopes { display: grid; grid-template-columns: repeat(auto-fit, minmax(6.25rem, 1fr)); gap: 0.5rem }
 

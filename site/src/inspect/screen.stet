@@ -1,7 +1,8 @@
 import icons { Icon }
 import ../details_form { DetailsDialog }
 import ../rules/draft { Draft }
-import ../rules/inspection { Details, Inspection }
+import ../rules/inspection { Inspection }
+import ../rules/slope { Facing }
 import ../state/editor
 import ../state/roofs
 import ../verdict { thresholds_text }
@@ -11,7 +12,7 @@ import ./slope_panel { SlopePanel }
 pub view InspectScreen(roof: Inspection) {
   <div class="workspace">
     <section class="stack" aria-label="Roof">
-      <Heading details={roof.details}/>
+      <Heading roof={roof}/>
       <Overhead roof={roof}/>
       <SlopeButtons roof={roof}/>
     </section>
@@ -19,11 +20,14 @@ pub view InspectScreen(roof: Inspection) {
   </div>
 }
 
-view Heading(details: Details) {
+view Heading(roof: Inspection) {
   var is_editing = false
+
+  details = roof.details
 
   <header class="row">
     <h1>{details.address}</h1>
+    <FrontChoice front={roof.front}/>
     <button id="terms" data-tip="Edit the thresholds and details" on.click={@is_editing = true}>
       {thresholds_text(details.terms.thresholds)}
       <Icon name={icons.pencil}/>
@@ -40,6 +44,17 @@ view Heading(details: Details) {
   }
 }
 
+view FrontChoice(front: Facing) {
+  <select
+    aria-label="Front"
+    data-tip="The way that the bottom of the drawing faces"
+    value={front}
+    on.change={roofs.change(roof => roof.face(value))}
+  >
+    for way in Facing.all { <option value={way.name}>"Front faces {way.name}"</option> }
+  </select>
+}
+
 view SlopeButtons(roof: Inspection) {
   <div class="slopes" role="group" aria-label="Slopes">
     for index, survey in roof.surveys key index {
@@ -50,7 +65,7 @@ view SlopeButtons(roof: Inspection) {
         aria-pressed={index == editor.selected}
         on.click={editor.select(index)}
       >
-        <strong>{survey.slope.name}</strong>
+        <strong>{roof.name_of(survey)}</strong>
         <small>{finding.label}</small>
       </button>
     }

@@ -10,7 +10,7 @@ import ./pitch_step { PitchStep }
 pub view SlopePanel(roof: Inspection, survey: Survey) {
   <aside class="stack" aria-label="Selected slope">
     <header class="row">
-      <h2>"{survey.slope.name} slope"</h2>
+      <h2>"{roof.name_of(survey)} slope"</h2>
       <Verdict finding={roof.finding(survey)}/>
     </header>
     <PitchStep survey={survey}/>

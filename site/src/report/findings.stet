@@ -24,7 +24,7 @@ const unknown = "—"
 
 fn row_for(roof: Inspection, survey: Survey) -> SlopeRow {
   SlopeRow {
-    slope: survey.slope.name,
+    slope: roof.name_of(survey),
     pitch: survey.pitch.map(pitch_text) else unknown,
     area: survey.true_area().map(area => "{area.with_commas()} sq ft") else unknown,
     hail: tally(survey, :hail),

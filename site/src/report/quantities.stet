@@ -62,7 +62,7 @@ pub view Quantities(roof: Inspection) {
   ]
   live lines = lines_for(materials_for(roof), roof.details.terms.waste)
   live table = data_table.table(@lines, line => line.item, @columns)
-  live unassessed = roof.found(:unassessed).map(survey => survey.slope.name)
+  live unassessed = roof.found(:unassessed).map(survey => roof.name_of(survey))
 
   if not @unassessed.is_empty() {
     <p class="alert warning">

@@ -65,7 +65,7 @@ fn cells(roof: Inspection, survey: Survey) -> List<Text> {
     "{details.inspected_on}",
     "{details.terms.thresholds.repair_from}",
     "{details.terms.thresholds.replace_from}",
-    survey.slope.name,
+    roof.name_of(survey),
     survey.pitch.map(pitch => "{pitch}") else "",
     survey.true_area().map(area => "{area}") else "",
     tally(survey, :hail),

@@ -1,5 +1,6 @@
-// Shapes on the overhead drawing, where x runs east and y runs south. Lengths are whole thousandths
-// of a foot, so that "inside" and "outside" never depend on how a float was rounded.
+// Shapes on the overhead drawing, where x runs east and y runs south. The code calls the drawing's
+// top north, whichever way the house really faces. Lengths are whole thousandths of a foot, so that
+// "inside" and "outside" never depend on how a float was rounded.
 
 pub const foot = 1000
 

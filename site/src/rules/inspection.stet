@@ -2,6 +2,7 @@
 import time
 import ./finding { Finding, Thresholds, finding_for }
 import ./plans { Plan }
+import ./slope { Facing }
 import ./survey { Survey }
 
 pub type Waste = Int where 0 <= it <= 100, "Enter a percentage from 0 to 100."
@@ -11,7 +12,8 @@ pub data Terms { insurer: Text, thresholds: Thresholds, waste: Waste }
 
 pub data Details { address: Text, claim_number: Text, inspected_on: time.Date, terms: Terms }
 
-pub data Inspection { details: Details, plan: Plan, surveys: List<Survey> }
+// `front` is the way that the bottom of the drawing faces. Only names and the north arrow follow it.
+pub data Inspection { details: Details, plan: Plan, front: Facing = :south, surveys: List<Survey> }
 
 pub spec fn Inspection.matches_drawing(self) -> Bool {
   @surveys.map(survey => survey.slope) == @plan.slopes()
@@ -24,6 +26,14 @@ pub fn Inspection.new(take details: Details, plan: Plan) -> Inspection {
   }
 
   Inspection { details, plan, surveys: plan.slopes().map(slope => Survey(slope)) }
+}
+
+pub fn Inspection.name_of(self, survey: Survey) -> Text { survey.slope.name(@front) }
+
+pub fn Inspection.face(edit self, front: Facing) {
+  claim identical(self, Inspection { ..old self, front })
+
+  @front = front
 }
 
 pub fn Inspection.finding(self, survey: Survey) -> Finding {

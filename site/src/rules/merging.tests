@@ -45,10 +45,11 @@ test "a marked roof isn't added again, even once the roof that it was marked for
 test "a marked roof that has changed in any way isn't the backup's roof" {
   saved = version("9 Elm St", "A", 2)
   var marked = version("9 Elm St (from backup)", "A", 2)
-  match each("address", "claim", "waste", "pins") {
+  match each("address", "claim", "waste", "front", "pins") {
     "address" => marked.details.address.add(" old")
     "claim" => marked.details.claim_number = "B"
     "waste" => marked.details.terms.waste += 1
+    "front" => marked.face(:east)
     else => marked.surveys[0].clear_pins()
   }
 

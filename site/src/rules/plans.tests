@@ -36,7 +36,7 @@ fn in_words(slope: Slope) -> Text {
     "; {size} {it.kind.name} at {in_feet(center.x)},{in_feet(center.y)}"
   })
 
-  "{slope.name} faces {slope.facing.name}: {corners}{fixtures.join("")}"
+  "{slope.name(:south)} faces {slope.facing.name}: {corners}{fixtures.join("")}"
 }
 
 // A saved roof only names its drawing, and lists its slopes in order. So a change to a drawing can

@@ -12,7 +12,6 @@ pub fn plain_slope(facing: Facing) -> Slope {
   corners = [(0, 0), (40, 0), (40, 20), (0, 20)]
   chimney = Patch { center: at(30.0, 10.0), half_width: foot, half_height: foot }
   Slope {
-    name: "Front",
     facing,
     outline: Outline { corners: corners.map(((x, y)) => Point { x: x * foot, y: y * foot }) },
     label_at: at(20.0, 25.0),

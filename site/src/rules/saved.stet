@@ -5,17 +5,17 @@ import ./geometry { Point }
 import ./inspection { Details, Inspection }
 import ./pitch { Pitch }
 import ./plans { Plan }
-import ./slope { Slope, is_on_shingles }
+import ./slope { Facing, Slope, is_on_shingles }
 import ./survey { Pin, Refusal, Survey, are_separate, has_room_at }
 
 pub data SavedSlope { pitch: Pitch?, center: Point?, pins: List<Pin> }
-pub data SavedRoof { details: Details, plan: Plan, slopes: List<SavedSlope> }
+pub data SavedRoof { details: Details, plan: Plan, front: Facing = :south, slopes: List<SavedSlope> }
 
-pub SavedRoof is Json
+pub SavedRoof is Json { omits_defaults = true }
 
 pub fn SavedRoof.of(roof: Inspection) -> SavedRoof {
   slopes = roof.surveys.map(it => SavedSlope { pitch: it.pitch, center: it.center, pins: it.pins })
-  SavedRoof { details: roof.details, plan: roof.plan, slopes }
+  SavedRoof { details: roof.details, plan: roof.plan, front: roof.front, slopes }
 }
 
 pub spec fn SavedRoof.keeps_rules(self) -> Bool {
@@ -32,6 +32,7 @@ spec fn SavedSlope.keeps_rules(self, slope: Slope) -> Bool {
 pub spec fn SavedRoof.is_record_of(self, roof: Inspection) -> Bool {
   @details == roof.details
     and @plan == roof.plan
+    and @front == roof.front
     and @slopes.size == roof.surveys.size
     and every index, saved in @slopes { saved.is_record_of(roof.surveys[index]) }
 }
@@ -51,6 +52,7 @@ pub fn SavedRoof.restore(self) -> Inspection? {
   claim if result is some(restored) { @is_record_of(restored) and restored.matches_drawing() }
 
   var roof = Inspection(@details, @plan)
+  roof.face(@front)
   if @slopes.size != roof.surveys.size { return none }
 
   for index, saved in @slopes {

@@ -6,22 +6,44 @@ import ./pitch {
   unforeshorten,
 }
 
-// The way that water runs off a slope.
-pub type Facing = north | east | south | west
+// The way that water runs off a slope, or that the front of a house looks.
+pub table Facing | label: Str {
+  north          | "North"
+  east           | "East"
+  south          | "South"
+  west           | "West"
+}
 
 pub fn Facing.is_north_or_south(self) -> Bool { self is :north | :south }
+
+// The way that a side of the drawing really faces, when its bottom faces `front`.
+pub fn Facing.on_compass(self, front: Facing) -> Facing {
+  // The bottom faces the front, and the other sides follow it clockwise.
+  claim if self is :south { result == front }
+  claim (Int(result) - Int(front)).floor_mod(4) == (Int(self) - Int(Facing.south)).floor_mod(4)
+
+  Facing.all[(Int(self) + Int(front) + 2) % 4]
+}
 
 pub type FixtureKind = chimney | skylight
 
 // Something that stands in a slope, where there are no shingles to sample.
 pub data Fixture { kind: FixtureKind, patch: Patch }
 
+// `facing` is as it's drawn, with north at the top. `wing` is what the slope's wing is called, if
+// it's on one.
 pub data Slope {
-  name: Text,
+  wing: Text? = none,
   facing: Facing,
   outline: Outline,
   label_at: Point,
   fixtures: List<Fixture> = [],
+}
+
+// A slope is named for the way that it really faces.
+pub fn Slope.name(self, front: Facing) -> Text {
+  way = @facing.on_compass(front)
+  if @wing is some(wing) { "{wing} {way.name}" } else { way.label }
 }
 
 // What it means to be on a slope: inside its outline, and off every fixture, whatever its kind.
