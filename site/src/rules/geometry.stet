@@ -3,6 +3,7 @@
 // "inside" and "outside" never depend on how a float was rounded.
 
 pub const foot = 1000
+pub const square_foot = foot * foot
 
 // A thousand feet each way is far more than any drawing needs.
 const farthest = 1000 * foot

@@ -26,7 +26,7 @@ pub data Materials {
 
 pub spec fn area_of(survey: Survey) -> Int {
   pitch = survey.pitch else return 0
-  unforeshorten(survey.slope.overhead_area(), pitch)
+  unforeshorten(survey.slope.outline.area().abs(), pitch)
 }
 
 pub spec fn hail_in_square(survey: Survey) -> Int {

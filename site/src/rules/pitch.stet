@@ -1,5 +1,5 @@
 // How steep a slope is, and how much that shortens it when it's seen from above.
-import ./geometry { Length }
+import ./geometry { Length, square_foot }
 
 part proofs/pitch
 
@@ -71,16 +71,19 @@ pub fn reproject(seen: Int, from: Pitch, to: Pitch, limit: Length) -> Int {
   (halves + 1) / 2
 }
 
-// The area on the shingles that looks like `seen` from above, rounded to the nearest whole number.
+// The area on the shingles, to the nearest square foot, that looks like `seen` from above. That's in
+// millionths of a square foot, so that nothing has been rounded before.
 pub fn unforeshorten(seen: Int, pitch: Pitch) -> Int {
   require seen >= 0
 
   // It's within a half of what Pythagoras gives. Each side is doubled and squared, to stay whole.
   spec exact = 4 * seen * seen * (120 * 120 + pitch.units * pitch.units)
-  claim result >= 0 and exact < (2 * result + 1) * (2 * result + 1) * 120 * 120
-  claim result == 0 or exact >= (2 * result - 1) * (2 * result - 1) * 120 * 120
+  spec scale = 120 * 120 * 1_000_000 * 1_000_000
+  claim result >= 0 and exact < (2 * result + 1) * (2 * result + 1) * scale
+  claim result == 0 or exact >= (2 * result - 1) * (2 * result - 1) * scale
 
-  halves = (4 * seen * seen * squared_rafter(pitch) / (run * run)).isqrt()
+  squared = 4 * i128(seen) * seen * squared_rafter(pitch)
+  halves = Int(squared / (run * run * square_foot * square_foot)).isqrt()
   (halves + 1) / 2
 }
 

@@ -191,7 +191,8 @@ fn truncated(feet: F64) -> Int {
   (feet * F64(foot)).trunc().to_int() else panic("an offset is finite")
 }
 
-// In square feet. As is usual in an estimate, nothing is taken off for a chimney or a skylight.
-pub fn Slope.overhead_area(self) -> Int { @outline.area().abs() / (foot * foot) }
+// These are to the nearest square foot. As is usual in an estimate, nothing is taken off for a
+// chimney or a skylight.
+pub fn Slope.overhead_area(self) -> Int { @true_area(0.0) }
 
-pub fn Slope.true_area(self, pitch: Pitch) -> Int { unforeshorten(@overhead_area(), pitch) }
+pub fn Slope.true_area(self, pitch: Pitch) -> Int { unforeshorten(@outline.area().abs(), pitch) }

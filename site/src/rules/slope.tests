@@ -47,3 +47,15 @@ test "every sample slope has the true area that trigonometry gives, at every pit
       == from_above.map(area => (F64(area) / cosine).round())
   }
 }
+
+// From above it's 556.875 sq ft. Starting from 556 or 557 would be a foot or two out at many
+// pitches.
+test "a true area is rounded only once" {
+  var slope = plain_slope(:south)
+  slope.outline.corners = [at(0.0, 0.0), at(40.5, 0.0), at(40.5, 13.75), at(0.0, 13.75)]
+  expect slope.overhead_area() == 557 and slope.true_area(12.0) == 788
+  for tenths in 0..=240 {
+    cosine = (F64(tenths) / 120.0).atan().cos()
+    expect F64(slope.true_area(Pitch.units(tenths))) == (556.875 / cosine).round()
+  }
+}
