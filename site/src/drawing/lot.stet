@@ -1,4 +1,4 @@
-import ../rules/plans { lot_height, lot_width }
+import ../rules/layout { lot_height, lot_width }
 import ../rules/slope { Facing }
 
 // Each is an x, a y and a radius.

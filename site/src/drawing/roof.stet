@@ -1,9 +1,9 @@
 // The annotated overhead drawing, which both the editor and the report show.
 import ../rules/finding { Finding }
-import ../rules/geometry { Patch, foot, in_feet }
+import ../rules/geometry { Patch, in_feet }
 import ../rules/inspection { Inspection }
+import ../rules/layout { labels_of, lot_height, lot_width }
 import ../rules/pitch { pitch_text }
-import ../rules/plans { lot_height, lot_width }
 import ../rules/survey { Survey }
 import ./lot { Lot }
 import ./shapes { OutlineShape, PatchShape, PinShape }
@@ -32,7 +32,7 @@ pub view RoofDrawing(roof: Inspection, children: view(), ...svg) {
           <OutlineShape outline={survey.slope.outline} fill="url(#hatch)"/>
         }
         <Marks survey={survey}/>
-        <Callout name={roof.name_of(survey)} survey={survey} finding={finding}/>
+        <Callout plate={labels_of(roof.plan)[index]} name={roof.name_of(survey)} survey={survey} finding={finding}/>
       </g>
     }
     children()
@@ -52,18 +52,14 @@ view Marks(survey: Survey) {
   }
 }
 
-view Callout(name: Str, survey: Survey, finding: Finding) {
-  at = survey.slope.label_at
+view Callout(plate: Patch, name: Str, survey: Survey, finding: Finding) {
+  at = plate.center
   pitch = survey.pitch.map(it => " · {pitch_text(it)}") else ""
   hits = survey.hits().map(it => " · {it.with_noun("hit")}") else ""
 
   <g class="callout" class.long={name.size > "Garage west".size}>
-    <PatchShape patch={callout_patch(survey)} class="plate" rx="0.8"/>
+    <PatchShape patch={plate} class="plate" rx="0.8"/>
     <text x={in_feet(at.x)} y={in_feet(at.y) - 0.5}>{name}<tspan>{pitch}</tspan></text>
     <text class="verdict" x={in_feet(at.x)} y={in_feet(at.y) + 1.5}>"{finding.label}{hits}"</text>
   </g>
-}
-
-pub fn callout_patch(survey: Survey) -> Patch {
-  Patch { center: survey.slope.label_at, half_width: 7 * foot, half_height: 5 * foot / 2 }
 }

@@ -1,10 +1,10 @@
 // The overhead drawing, as something to work on.
 import browser
-import ../drawing/roof { RoofDrawing, callout_patch }
+import ../drawing/roof { RoofDrawing }
 import ../drawing/shapes { OutlineShape, PatchShape }
 import ../rules/geometry { Patch, Point, in_feet }
 import ../rules/inspection { Inspection }
-import ../rules/plans { lot_width }
+import ../rules/layout { labels_of, lot_width }
 import ../rules/survey { Survey }
 import ../state/editor
 import ./arrows { arrow_step }
@@ -113,7 +113,7 @@ pub view Overhead(roof: Inspection) {
       <RoofDrawing roof={roof} role="group" aria-label="Overhead drawing">
         for index, other in roof.surveys key index {
           <OutlineShape outline={other.slope.outline} class="target"/>
-          <PatchShape patch={callout_patch(other)} class="target"/>
+          <PatchShape patch={labels_of(roof.plan)[index]} class="target"/>
         }
         <OutlineShape outline={@survey.slope.outline} class="selected"/>
         if @ghost is some(ghost) { <PatchShape patch={ghost} class="preview"/> }
@@ -164,5 +164,6 @@ fn point_of(event: PointerEvent) -> Point {
 }
 
 fn slope_at(roof: Inspection, point: Point) -> Int? {
-  roof.surveys.find_where(it => it.slope.outline.has(point) or callout_patch(it).has(point))
+  roof.surveys.find_where(it => it.slope.outline.has(point))
+    else labels_of(roof.plan).find_where(label => label.has(point))
 }

@@ -1,5 +1,6 @@
 import ./geometry { foot }
-import ./plans { Plan, lot_height, lot_width }
+import ./layout { lot_height, lot_width }
+import ./plans { Plan }
 
 // It's 40 by 20 feet, with a notch in its south side whose tip is at (20, 12).
 fn notched() -> Outline {

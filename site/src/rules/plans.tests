@@ -1,4 +1,6 @@
 import ./geometry { in_feet }
+import ./layout { lot_height, lot_width }
+import ./samples { House }
 
 test "a drawing's slopes add up to the house's footprint" {
   footprints = Plan.all.map(plan => plan.slopes().sum(it => it.outline.area()) / (foot * foot))
@@ -16,7 +18,7 @@ test "no two slopes overlap" {
   for x in 0..lot_width {
     for y in 0..lot_height {
       for (east, south) in [(500, 200), (800, 500), (500, 800), (200, 500)] {
-        expect slopes.count(it => it.outline.has(point((x, y)).moved(east, south))) <= 1
+        expect slopes.count(it => it.outline.has(point(x, y).moved(east, south))) <= 1
       }
     }
   }
@@ -71,4 +73,68 @@ test "the drawings are as they were when roofs were saved on them" {
   }
 
   expect plan.slopes().map(in_words) == expected
+}
+
+test "a measured house has its drawing's slopes, with no fixtures, and each seam is straight or at 45 degrees" (
+  house: House,
+) {
+  expect house.size().fault(house.plan) is none
+  expect house.slopes().map(it => it.name(:south)) == house.plan.slopes().map(it => it.name(:south))
+  for slope in house.slopes() {
+    expect slope.fixtures.is_empty()
+    for edge in slope.outline.edges() {
+      expect edge.from != edge.to
+      expect edge.east() == 0 or edge.south() == 0 or edge.east().abs() == edge.south().abs()
+    }
+  }
+}
+
+// A roof of one pitch is as high at each point as that's far from the nearest eave, and a wing
+// shows where it's the higher. This gives the slopes that a point could be on, which are two on a
+// seam.
+fn model_names(house: House, x: Int, y: Int) -> List<Text> {
+  size = house.size()
+  (length, width) = (size.length.units * 100, size.width.units * 100)
+  var body: List<(Text, Int)> = [("North", y), ("South", width - y)]
+  if house.plan is :hip | :hip_and_valley { body += [("West", x), ("East", length - x)] }
+
+  var parts = List<List<(Text, Int)>>()
+  if 0 <= x < length and 0 <= y < width { parts.push(body) }
+  if size.wing is some(wing) {
+    (left, name) = (wing.distance.units * 100, house.plan.wing else "")
+    right = left + wing.width.units * 100
+    if left <= x < right and width / 2 <= y < width + wing.reach.units * 100 {
+      parts.push([("{name} west", x - left), ("{name} east", right - x)])
+    }
+  }
+
+  height = parts.filter_map(part => part.map(it => it.1).min()).max()
+  parts.flat_map(part => part.filter(it => it.1 == height).map(it => it.0))
+}
+
+test "each point of a measured house is on just one slope, which is the one that its shape gives" (
+  house: House,
+) {
+  (slopes, corner) = (house.slopes(), house.plan.corner())
+  corners = slopes.flat_map(it => it.outline.corners)
+  var xs = Set.of(corners.flat_map(it => [it.x - 1, it.x, it.x + 1]))
+  var ys = Set.of(corners.flat_map(it => [it.y - 1, it.y, it.y + 1]))
+  for step in 0..20 {
+    xs.add(corner.x + step * 6100)
+    ys.add(corner.y + step * 9100)
+  }
+
+  for x in xs {
+    for y in ys {
+      found = slopes.filter(it => it.outline.has(Point { x, y })).map(it => it.name(:south))
+      expected = model_names(house, x - corner.x, y - corner.y)
+      expect found.size == min(1, expected.size) and found.all(name => expected.has(name))
+    }
+  }
+}
+
+test "a measured house's slopes add up to its footprint" (house: House) {
+  Measurements { length, width, wing } = house.size()
+  hundredths = length.units * width.units + (wing.map(it => it.width.units * it.reach.units) else 0)
+  expect house.slopes().sum(it => it.outline.area()) == hundredths * 10_000
 }

@@ -2,6 +2,7 @@ import time
 import ./finding { Thresholds }
 import ./geometry { Patch, Point, foot }
 import ./inspection { Details, Inspection, Terms }
+import ./measurements { Feet, Measurements, Wing }
 import ./outline { Outline }
 import ./plans { Plan }
 import ./slope { Facing, Fixture, Slope }
@@ -14,7 +15,6 @@ pub fn plain_slope(facing: Facing) -> Slope {
   Slope {
     facing,
     outline: Outline { corners: corners.map(((x, y)) => Point { x: x * foot, y: y * foot }) },
-    label_at: at(20.0, 25.0),
     fixtures: [Fixture { kind: :chimney, patch: chimney }],
   }
 }
@@ -49,3 +49,31 @@ pub fn inspected(plan: Plan, hits: [Int]) -> Inspection {
 
   roof
 }
+
+// Any house that's allowed. Each number is a share of the way from the least that it could be to the
+// most, and those near either end are at it, since mistakes are likeliest there.
+pub data House { plan: Plan, shares: [Share; 5] }
+pub type Share = Int where -300 <= it <= 1500
+
+fn between(least: Int, most: Int, share: Share) -> Int {
+  least + (most - least) * Int(share).clamp(0, 1200) / 1200
+}
+
+pub fn House.size(self) -> Measurements {
+  length = between(120, 1200, @shares[0])
+  width = between(120, if @plan.is_hipped { length } else { 1200 }, @shares[1])
+  wing_width = between(80, min(width - 1, length - 20), @shares[2])
+  wing = Wing {
+    width: Feet.units(wing_width),
+    reach: Feet.units(between(10, 600, @shares[3])),
+    distance: Feet.units(between(10, length - wing_width - 10, @shares[4])),
+  }
+
+  Measurements {
+    length: Feet.units(length),
+    width: Feet.units(width),
+    wing: if @plan.wing is none { none } else { wing },
+  }
+}
+
+pub fn House.slopes(self) -> List<Slope> { @plan.slopes(measured: @size()) }

@@ -36,7 +36,6 @@ pub data Slope {
   wing: Text? = none,
   facing: Facing,
   outline: Outline,
-  label_at: Point,
   fixtures: List<Fixture> = [],
 }
 
