@@ -3,45 +3,41 @@ import ./geometry { Patch, Point }
 import ./pitch { Pitch }
 import ./slope { Slope }
 
-// About half a foot. Its halves add up to any shorter distance, since it is a power of two.
-const grid_step = 512
-
 // Returns `wanted` if a square fits there, and otherwise about the nearest center where it does.
 pub fn nearest_place(slope: Slope, pitch: Pitch, wanted: Point) -> Point? {
   if fits(slope, pitch, wanted) { return wanted }
 
   places = places_to_try(slope, slope.square_at(wanted, pitch))
   candidates = places.sorted_by(center => center.squared_distance(wanted))
-  var best = try candidates.first_where(center => fits(slope, pitch, center))
-  var step = grid_step
-  while step > 0 {
-    next = step_closer(slope, pitch, best, wanted, step)
-    if next == best { step /= 2 } else { best = next }
-  }
-
-  best
+  candidates.first_where(center => fits(slope, pitch, center))
 }
 
 fn fits(slope: Slope, pitch: Pitch, center: Point) -> Bool {
   slope.has_room_for(slope.square_at(center, pitch))
 }
 
-// A grid over the slope. A gap can be tighter than its steps, so it also has the rows and columns
-// where `square` just clears a fixture or a corner, and those where it is now.
+// Every edge is level, upright or at 45 degrees. So the centers where a square fits are bounded by
+// such lines, along which it just clears a corner or a fixture. However little room there is, the
+// nearest is where two of those cross, or where one crosses a line through the square as it is now.
 fn places_to_try(slope: Slope, square: Patch) -> List<Point> {
-  // These are measured from the square's center.
+  // These are measured from the square's center. Along a diagonal, east and south have a fixed sum
+  // or a fixed difference.
   from = square.center
-  var columns = Set.of([0]), rows = Set.of([0])
-
-  Patch { center: middle, half_width, half_height } = slope.outline.bounds()
-  for east in -half_width..half_width by grid_step { columns.add(middle.x + east - from.x) }
-  for south in -half_height..half_height by grid_step { rows.add(middle.y + south - from.y) }
+  var columns = Set.of([0]), rows = Set.of([0]), sums = Set.of([0]), differences = Set.of([0])
 
   corners = slope.outline.corners.map(center => Patch { center, half_width: 0, half_height: 0 })
-  for obstacle in corners + slope.fixtures.map(fixture => fixture.patch) {
-    for side in [-1, 1] {
+  obstacles = corners + slope.fixtures.map(fixture => fixture.patch)
+  for side in [-1, 1] {
+    for obstacle in obstacles {
       columns.add(obstacle.center.x + side * (obstacle.half_width + square.half_width + 1) - from.x)
       rows.add(obstacle.center.y + side * (obstacle.half_height + square.half_height + 1) - from.y)
+    }
+
+    clearance = side * (square.half_width + square.half_height + 1)
+    for edge in slope.outline.edges() {
+      (east, south) = (edge.from.x - from.x, edge.from.y - from.y)
+      if edge.east() == -edge.south() { sums.add(east + south + clearance) }
+      if edge.east() == edge.south() { differences.add(east - south + clearance) }
     }
   }
 
@@ -50,19 +46,19 @@ fn places_to_try(slope: Slope, square: Patch) -> List<Point> {
     for south in rows { places.push(from.moved(east, south)) }
   }
 
-  places
-}
-
-// Of `from` and its eight neighbors, returns the nearest to `wanted` at which a square fits.
-fn step_closer(slope: Slope, pitch: Pitch, from: Point, wanted: Point, step: Int) -> Point {
-  var best = from
-  for east in [-step, 0, step] {
-    for south in [-step, 0, step] {
-      next = from.moved(east, south)
-      is_closer = next.squared_distance(wanted) < best.squared_distance(wanted)
-      if is_closer and fits(slope, pitch, next) { best = next }
-    }
+  for sum in sums {
+    // Two diagonals may cross between points, so this tries the point on each side.
+    between = differences.keys().flat_map(it => [(sum + it).floor_div(2), (sum + it).ceil_div(2)])
+    for east in columns.keys() + between { places.push(from.moved(east, sum - east)) }
+    for south in rows { places.push(from.moved(sum - south, south)) }
   }
 
-  best
+  for difference in differences {
+    between =
+      sums.keys().flat_map(it => [(it + difference).floor_div(2), (it + difference).ceil_div(2)])
+    for east in columns.keys() + between { places.push(from.moved(east, east - difference)) }
+    for south in rows { places.push(from.moved(difference + south, south)) }
+  }
+
+  places
 }
