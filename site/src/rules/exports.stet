@@ -42,7 +42,7 @@ pub fn read_backup(text: Str) -> List<Inspection>? {
 
 const headings: List<Text> = [
   "Address", "Claim", "Insurer", "Inspected", "Hits to repair", "Hits to replace", "Slope",
-  "Pitch in 12", "True sq ft", "Hail", "Wear", "Foot", "Finding",
+  "Pitch in 12", "True sq ft", "Hail", "Wear", "Foot", "Finding", "Measured",
 ]
 
 // A row for each slope. It starts with the mark that Excel needs to read UTF-8.
@@ -72,6 +72,7 @@ fn cells(roof: Inspection, survey: Survey) -> List<Text> {
     tally(survey, :wear),
     tally(survey, :foot),
     roof.finding(survey).label,
+    if roof.measured is none { "no" } else { "yes" },
   ]
 }
 

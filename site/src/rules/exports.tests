@@ -1,4 +1,5 @@
 import time
+import ./measurements { Measurements, Wing }
 import ./samples { at, inspected }
 
 fn three_roofs() -> List<Inspection> {
@@ -26,7 +27,7 @@ test "a backup from before pins followed a pitch opens as it was saved" {
     `{"roofs":[{"details":` + details + `},"plan":"gable","slopes":[` + north + `,{"pins":[]}]}]}`
   roofs = read_backup(text) else panic("it keeps the rules")
   expect write_backup(roofs) == text
-  expect write_spreadsheet(roofs).lines()[1].ends_with(",North,24.0,1878,3,1,0,Repair")
+  expect write_spreadsheet(roofs).lines()[1].ends_with(",North,24.0,1878,3,1,0,Repair,no")
 }
 
 test "one damaged roof among good ones has the whole backup refused" {
@@ -74,10 +75,10 @@ test "the spreadsheet has every roof in order of address, each under its own thr
   text = write_spreadsheet([elm, ash])
   expect text.starts_with("\u{feff}Address,Claim,Insurer,Inspected,")
   expect text.lines()[1..] == [
-    "2 Ash Rd,,Plains Mutual,2027-03-01,3,4,North,9.0,1050,4,0,0,Replace",
-    "2 Ash Rd,,Plains Mutual,2027-03-01,3,4,South,9.0,1050,0,0,0,No action",
-    "9 Elm St,,Plains Mutual,2027-03-01,3,8,North,9.0,1050,4,0,0,Repair",
-    "9 Elm St,,Plains Mutual,2027-03-01,3,8,South,9.0,1050,,,,Unassessed",
+    "2 Ash Rd,,Plains Mutual,2027-03-01,3,4,North,9.0,1050,4,0,0,Replace,no",
+    "2 Ash Rd,,Plains Mutual,2027-03-01,3,4,South,9.0,1050,0,0,0,No action,no",
+    "9 Elm St,,Plains Mutual,2027-03-01,3,8,North,9.0,1050,4,0,0,Repair,no",
+    "9 Elm St,,Plains Mutual,2027-03-01,3,8,South,9.0,1050,,,,Unassessed,no",
   ]
 }
 
@@ -86,4 +87,34 @@ test "a spreadsheet won't run an address, or drop a claim number's zeros" {
   roof.details.address = "=1+1"
   roof.details.claim_number = "00417"
   expect write_spreadsheet([roof]).lines()[1].starts_with(`"'=1+1","'00417",`)
+}
+
+fn measured_roof() -> Inspection {
+  size = Measurements { length: 48.5, width: 26, wing: Wing { width: 20, reach: 12, distance: 4 } }
+  var roof = inspected(:cross_gable, [9, 1], measured: size)
+  roof.face(:west)
+  roof
+}
+
+test "a measured roof survives a backup, and the spreadsheet says that it's measured" {
+  expect read_backup(write_backup([measured_roof()])) == [measured_roof()]
+  expect write_spreadsheet([measured_roof()])
+    .lines()[1]
+    .ends_with(",East,9.0,788,9,0,0,Replace,yes")
+}
+
+test "a backup is refused for measurements that the form would refuse, or an unknown front" {
+  (good, bad) = each(
+    (`"length":48.5`, `"length":500`),
+    (`"length":48.5`, `"length":48.55`),
+    (`"length":48.5`, `"length":922337203685477580.7`),
+    (`"length":48.5,`, ""),
+    (`"reach":12.0`, `"reach":0.9`),
+    (`"distance":4.0`, `"distance":27.6`),
+    (`,"wing":{"width":20.0,"reach":12.0,"distance":4.0}`, ""),
+    (`"measured"`, `"measures"`),
+    (`"front":"west"`, `"front":"up"`),
+  )
+  text = write_backup([measured_roof()])
+  expect text.contains(good) and read_backup(text.replace(good, bad)) is none
 }

@@ -1,6 +1,7 @@
 // One roof: whose it is, the insurer's terms, and a survey for each of its slopes.
 import time
 import ./finding { Finding, Thresholds, finding_for }
+import ./measurements { Measurements }
 import ./plans { Plan }
 import ./slope { Facing }
 import ./survey { Survey }
@@ -12,20 +13,25 @@ pub data Terms { insurer: Text, thresholds: Thresholds, waste: Waste }
 
 pub data Details { address: Text, claim_number: Text, inspected_on: time.Date, terms: Terms }
 
-// `front` is the way that the bottom of the drawing faces. Only names and the north arrow follow it.
-pub data Inspection { details: Details, plan: Plan, front: Facing = :south, surveys: List<Survey> }
+// Until it's `measured`, it has its drawing's sample house. `front` is the way that the bottom of the
+// drawing faces, which only names and the north arrow follow.
+pub data Inspection { details: Details, plan: Plan, measured: Measurements? = none, front: Facing = :south, surveys: List<Survey> }
 
 pub spec fn Inspection.matches_drawing(self) -> Bool {
-  @surveys.map(survey => survey.slope) == @plan.slopes()
+  (if @measured is some(size) { size.are_allowed(@plan) })
+    and @surveys.map(survey => survey.slope) == @plan.slopes(measured: @measured)
 }
 
-pub fn Inspection.new(take details: Details, plan: Plan) -> Inspection {
-  claim result.details == details and result.plan == plan and result.matches_drawing()
+pub fn Inspection.new(take details: Details, plan: Plan, measured: Measurements? = none) -> Inspection {
+  require if measured is some(size) { size.fault(plan) is none }
+  claim result.details == details and result.plan == plan and result.measured == measured
+  claim result.front is :south and result.matches_drawing()
   claim every survey in result.surveys {
     survey.pitch is none and survey.center is none and survey.pins.is_empty()
   }
 
-  Inspection { details, plan, surveys: plan.slopes().map(slope => Survey(slope)) }
+  surveys = plan.slopes(measured: measured).map(slope => Survey(slope))
+  Inspection { details, plan, measured, surveys }
 }
 
 pub fn Inspection.name_of(self, survey: Survey) -> Text { survey.slope.name(@front) }

@@ -63,6 +63,7 @@ fn is_copy_of(roof: Inspection, saved: Inspection) -> Bool {
   is_marked_form(roof.details.address, saved.details.address)
     and Details { ..roof.details, address: saved.details.address } == saved.details
     and roof.plan == saved.plan
+    and roof.measured == saved.measured
     and roof.front == saved.front
     and roof.surveys == saved.surveys
 }

@@ -1,3 +1,4 @@
+import ./plans { Plan }
 import ./samples { inspected }
 
 // A roof whose only slope with a square has this many hits.
@@ -73,4 +74,12 @@ test "a backup that's opened twice adds nothing the second time" (
   (here, backup) = (roofs_of(before), roofs_of(saved))
   added = additions(here, backup)
   expect additions(here + added.roofs, backup) == Additions {}
+}
+
+test "a roof that differs only in being measured is another version" {
+  sample = inspected(:hip, [2])
+  measured = inspected(:hip, [2], measured: Plan.hip.sample())
+  expect measured.surveys == sample.surveys
+  expect additions([sample], [measured]).marked == 1
+    and additions([measured], [measured]) == Additions {}
 }

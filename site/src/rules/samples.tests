@@ -4,6 +4,7 @@ import ./geometry { Patch, Point, foot }
 import ./inspection { Details, Inspection, Terms }
 import ./measurements { Feet, Measurements, Wing }
 import ./outline { Outline }
+import ./pitch { Pitch }
 import ./plans { Plan }
 import ./slope { Facing, Fixture, Slope }
 import ./survey { Survey }
@@ -30,16 +31,16 @@ pub fn sampled(hits: Int) -> Survey {
   survey
 }
 
-// A 9/12 roof with this many hits on each slope. It's repaired from 3 and replaced from 8.
-pub fn inspected(plan: Plan, hits: [Int]) -> Inspection {
+// A roof with this many hits on each slope. It's repaired from 3 and replaced from 8.
+pub fn inspected(plan: Plan, hits: [Int], measured: Measurements? = none, pitch: Pitch = 9.0) -> Inspection {
   thresholds = Thresholds { repair_from: 3, replace_from: 8 }
   terms = Terms { insurer: "Plains Mutual", thresholds, waste: 10 }
   inspected_on = time.Date.of(2027, 3, 1) else panic("that's a date")
   var roof =
-    Inspection(Details { address: "9 Elm St", claim_number: "", inspected_on, terms }, plan)
+    Inspection(Details { address: "9 Elm St", claim_number: "", inspected_on, terms }, plan, measured: measured)
   for index, count in hits {
     edit survey = roof.surveys[index]
-    survey.set_pitch(9.0)
+    survey.set_pitch(pitch)
     survey.place_square(survey.slope.outline.bounds().center)
     center = survey.center else panic("the square was just placed")
     for hit in 0..count {

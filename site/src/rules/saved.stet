@@ -3,23 +3,39 @@
 import json { Json }
 import ./geometry { Point }
 import ./inspection { Details, Inspection }
+import ./measurements { Measurements }
 import ./pitch { Pitch }
 import ./plans { Plan }
 import ./slope { Facing, Slope, is_on_shingles }
 import ./survey { Pin, Refusal, Survey, are_separate, has_room_at }
 
 pub data SavedSlope { pitch: Pitch?, center: Point?, pins: List<Pin> }
-pub data SavedRoof { details: Details, plan: Plan, front: Facing = :south, slopes: List<SavedSlope> }
 
+pub data SavedRoof {
+  details: Details,
+  plan: Plan,
+  measured: Measurements? = none,
+  front: Facing = :south,
+  slopes: List<SavedSlope>,
+}
+
+// A roof that's unmeasured and faces south is written just as it was before there was a choice.
 pub SavedRoof is Json { omits_defaults = true }
 
 pub fn SavedRoof.of(roof: Inspection) -> SavedRoof {
   slopes = roof.surveys.map(it => SavedSlope { pitch: it.pitch, center: it.center, pins: it.pins })
-  SavedRoof { details: roof.details, plan: roof.plan, front: roof.front, slopes }
+  SavedRoof {
+    details: roof.details,
+    plan: roof.plan,
+    measured: roof.measured,
+    front: roof.front,
+    slopes,
+  }
 }
 
 pub spec fn SavedRoof.keeps_rules(self) -> Bool {
-  drawn = @plan.slopes()
+  if @measured is some(size) and not size.are_allowed(@plan) { return false }
+  drawn = @plan.slopes(measured: @measured)
   @slopes.size == drawn.size and every index, saved in @slopes { saved.keeps_rules(drawn[index]) }
 }
 
@@ -32,6 +48,7 @@ spec fn SavedSlope.keeps_rules(self, slope: Slope) -> Bool {
 pub spec fn SavedRoof.is_record_of(self, roof: Inspection) -> Bool {
   @details == roof.details
     and @plan == roof.plan
+    and @measured == roof.measured
     and @front == roof.front
     and @slopes.size == roof.surveys.size
     and every index, saved in @slopes { saved.is_record_of(roof.surveys[index]) }
@@ -51,7 +68,9 @@ pub fn SavedRoof.restore(self) -> Inspection? {
   claim (result is not none) == @keeps_rules()
   claim if result is some(restored) { @is_record_of(restored) and restored.matches_drawing() }
 
-  var roof = Inspection(@details, @plan)
+  if @measured is some(size) and size.fault(@plan) is not none { return none }
+
+  var roof = Inspection(@details, @plan, measured: @measured)
   roof.face(@front)
   if @slopes.size != roof.surveys.size { return none }
 

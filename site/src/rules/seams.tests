@@ -1,7 +1,7 @@
 import ./materials { materials_for }
 import ./pitch { Pitch }
 import ./plans { Plan }
-import ./samples { inspected }
+import ./samples { House, inspected }
 
 // A seam as a roofer would take it off the drawing: the feet that it runs along the eave and up the
 // slope, as seen from above, and the slopes that it borders.
@@ -84,4 +84,30 @@ test "trim is rounded up, unless it's a whole number of feet" {
   expect materials_for(roof).drip_edge_feet == 31
   roof.surveys[2].set_pitch(5.1)
   expect materials_for(roof).drip_edge_feet == 32
+}
+
+// With one pitch throughout, each kind of seam adds up to a plain formula.
+test "a measured house's seams are as long as its measurements make them" (
+  house: House,
+  pitch: Pitch,
+) {
+  size = house.size()
+  surveys = house.slopes().map(slope => Survey(slope, pitch: pitch))
+  seams = seams_around(surveys, surveys)
+
+  (length, width) = (F64(size.length.units) / 10.0, F64(size.width.units) / 10.0)
+  wing = size.wing.map(it => F64(it.width.units) / 10.0) else 0.0
+  reach = size.wing.map(it => F64(it.reach.units) / 10.0) else 0.0
+  rafter = 1.0.hypot(F64(pitch.units) / 120.0)
+  (hipped, gabled) = if house.plan is :hip | :hip_and_valley { (width, 0.0) } else { (0.0, width) }
+  expected: List<(SeamKind, F64)> = [
+    (:eave, 2.0 * (length + hipped + reach) - wing),
+    (:rake, (2.0 * gabled + wing) * rafter),
+    (:ridge, length - hipped + reach + wing / 2.0),
+    (:hip, 2.0 * hipped * rafter.hypot(1.0)),
+    (:valley, wing * rafter.hypot(1.0)),
+  ]
+  for (kind, feet) in expected {
+    expect (seams.filter(it => it.kind == kind).sum(it => it.feet) - feet).abs() < 1e-6
+  }
 }
