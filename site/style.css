@@ -15,7 +15,7 @@
 [data-finding="no_action"] { --finding: light-dark(#1d6b47, #7fd6a8); --shingle: #55876f }
 [data-finding="unassessed"] { --finding: light-dark(#556170, #aeb8c4); --shingle: #76818f }
 
-.chalk { fill: #ffffff1c; stroke: #fff; stroke-width: 0.24; stroke-linejoin: round }
+.chalk { fill: #ffffff1c; stroke: #fff; stroke-width: calc(0.24px * var(--weight)); stroke-linejoin: round }
 
 .pin { fill: var(--pin); stroke: #141a21; stroke-width: 0.28; stroke-linejoin: round }
 .pin.hail { --pin: #b5ecff }

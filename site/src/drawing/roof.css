@@ -6,3 +6,11 @@
 .callout.long text:first-of-type { font-size: 0.9em }
 .callout text { text-anchor: middle; fill: var(--foreground); text-rendering: geometricPrecision }
 .callout .verdict { font-weight: 700; fill: var(--finding) }
+
+/* On a phone a label has room for just a name, and what's below the drawing gives the findings. A
+   sample's report keeps its whole labels, to be zoomed in on. */
+@media screen and (max-width: 36rem) {
+  .measured .callout, .editing .callout { font-size: 2.35px }
+  .measured .callout text, .editing .callout text { translate: 0 1.3px }
+  .measured tspan, .measured .verdict, .editing tspan, .editing .verdict { display: none }
+}

@@ -2,7 +2,7 @@
 import ../rules/finding { Finding }
 import ../rules/geometry { Patch, in_feet }
 import ../rules/inspection { Inspection }
-import ../rules/layout { labels_of, lot_height, lot_width }
+import ../rules/layout { layout_of, lot_height, lot_width }
 import ../rules/pitch { pitch_text }
 import ../rules/survey { Survey }
 import ./lot { Lot }
@@ -10,18 +10,31 @@ import ./shapes { OutlineShape, PatchShape, PinShape }
 import ./shingles { Shingles }
 
 pub view RoofDrawing(roof: Inspection, children: view(), ...svg) {
-  <svg class="roof" viewBox="0 0 {lot_width} {lot_height}" ...>
+  layout = layout_of(roof.plan, roof.measured)
+  (origin, unit) = (layout.origin, layout.unit)
+
+  // Lines and pins grow with the house, to stay in sight, but more slowly, so as not to fill a
+  // square.
+  weight = in_feet(unit).sqrt()
+
+  <svg
+    class="roof"
+    class.measured={roof.measured is not none}
+    style.--weight={weight}
+    viewBox="{in_feet(origin.x)} {in_feet(origin.y)} {in_feet(lot_width * unit)} {in_feet(lot_height * unit)}"
+    ...
+  >
     <pattern
       id="hatch"
       width="1.6"
       height="1.6"
       patternUnits="userSpaceOnUse"
-      patternTransform="rotate(30)"
+      patternTransform="rotate(30) scale({weight})"
     >
       <rect width="0.22" height="1.6" fill="#ffffff30"/>
     </pattern>
-    <Lot front={roof.front}/>
-    <g class="shadow" transform="translate(1.1 -0.9)">
+    <Lot layout={layout} front={roof.front} is_sample={roof.measured is none}/>
+    <g class="shadow" transform="translate({1.1 * weight} {-0.9 * weight})">
       for index, survey in roof.surveys key index { <OutlineShape outline={survey.slope.outline}/> }
     </g>
     for index, survey in roof.surveys key index {
@@ -31,35 +44,45 @@ pub view RoofDrawing(roof: Inspection, children: view(), ...svg) {
         if finding is :unassessed {
           <OutlineShape outline={survey.slope.outline} fill="url(#hatch)"/>
         }
-        <Marks survey={survey}/>
-        <Callout plate={labels_of(roof.plan)[index]} name={roof.name_of(survey)} survey={survey} finding={finding}/>
+        <Marks survey={survey} pin_radius={0.42 * weight}/>
+        <Callout
+          plate={layout.labels[index]}
+          name={roof.name_of(survey)}
+          survey={survey}
+          finding={finding}
+        />
       </g>
     }
     children()
   </svg>
 }
 
-view Marks(survey: Survey) {
+view Marks(survey: Survey, pin_radius: F64) {
   if survey.square() is some(square) { <PatchShape patch={square} class="chalk"/> }
   for index, pin in survey.pins key index {
     <PinShape
       cause={pin.cause}
       x={in_feet(pin.at.x)}
       y={in_feet(pin.at.y)}
-      radius={0.42}
+      radius={pin_radius}
       is_outside={not survey.is_inside(pin)}
     />
   }
 }
 
+// It's drawn 14 by 5, and scaled to fill `plate`.
 view Callout(plate: Patch, name: Str, survey: Survey, finding: Finding) {
   at = plate.center
   pitch = survey.pitch.map(it => " · {pitch_text(it)}") else ""
   hits = survey.hits().map(it => " · {it.with_noun("hit")}") else ""
 
-  <g class="callout" class.long={name.size > "Garage west".size}>
-    <PatchShape patch={plate} class="plate" rx="0.8"/>
-    <text x={in_feet(at.x)} y={in_feet(at.y) - 0.5}>{name}<tspan>{pitch}</tspan></text>
-    <text class="verdict" x={in_feet(at.x)} y={in_feet(at.y) + 1.5}>"{finding.label}{hits}"</text>
+  <g
+    class="callout"
+    class.long={name.size > "Garage west".size}
+    transform="translate({in_feet(at.x)} {in_feet(at.y)}) scale({in_feet(plate.half_width) / 7.0})"
+  >
+    <rect class="plate" x="-7" y="-2.5" width="14" height="5" rx="0.8"/>
+    <text y="-0.5">{name}<tspan>{pitch}</tspan></text>
+    <text class="verdict" y="1.5">"{finding.label}{hits}"</text>
   </g>
 }

@@ -1,2 +1,2 @@
 svg { flex: none; width: 4rem }
-g { fill: var(--shingle); stroke: var(--card); stroke-width: 1; stroke-linejoin: round }
+g { fill: var(--shingle); stroke: var(--card); stroke-linejoin: round }

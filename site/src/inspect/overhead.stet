@@ -4,7 +4,7 @@ import ../drawing/roof { RoofDrawing }
 import ../drawing/shapes { OutlineShape, PatchShape }
 import ../rules/geometry { Patch, Point, in_feet }
 import ../rules/inspection { Inspection }
-import ../rules/layout { labels_of, lot_width }
+import ../rules/layout { Layout, layout_of, lot_width }
 import ../rules/survey { Survey }
 import ../state/editor
 import ./arrows { arrow_step }
@@ -26,6 +26,7 @@ pub view Overhead(roof: Inspection) {
   // it, and so into the square from several feet outside.
   var released_at: Point? = none
 
+  live layout = layout_of(roof.plan, roof.measured)
   live survey = roof.surveys[editor.selected]
   live ghost = if @hovered is some(point) { square_if_clicked(@survey, point) } else { none }
 
@@ -33,7 +34,7 @@ pub view Overhead(roof: Inspection) {
     is_alone = @grip is none
     let_go()
     @has_dragged = false
-    is_on_square = @survey.square() is some(square) and square.has(point_of(event))
+    is_on_square = @survey.square() is some(square) and square.has(point_of(event, @layout))
     if event.button == 0 and (is_on_square or is_finger_or_pen(event)) {
       @grip = Grip {
         press: event,
@@ -44,13 +45,13 @@ pub view Overhead(roof: Inspection) {
   }
 
   fn move(event: PointerEvent) {
-    @hovered = point_of(event)
+    @hovered = point_of(event, @layout)
     held = @grip else return
     if event.id != held.press.id { return }
 
     if has_strayed(held.press, event) { @has_dragged = true }
 
-    (from, to) = (point_of(held.press), point_of(event))
+    (from, to) = (point_of(held.press, @layout), point_of(event, @layout))
     if @has_dragged and held.center is some(center) {
       editor.drag_square(center.moved(to.x - from.x, to.y - from.y))
     }
@@ -58,7 +59,7 @@ pub view Overhead(roof: Inspection) {
 
   fn release(event: PointerEvent) {
     move(event)
-    @released_at = point_of(event)
+    @released_at = point_of(event, @layout)
     is_only_pointer = @grip is some(held) and held.is_alone and held.press.id == event.id
     if is_only_pointer and is_finger_or_pen(event) and not @has_dragged {
       tap_unless_clicked(event)
@@ -93,7 +94,7 @@ pub view Overhead(roof: Inspection) {
     would_pin = is_on_sampled_slope and editor.tool is :pin(_)
     if @has_dragged or not @clicks.accept(event, would_pin) { return }
 
-    slope = slope_at(roof, point) else return
+    slope = slope_at(roof, @layout, point) else return
     if slope != editor.selected { return editor.select(slope) }
     if not @survey.slope.outline.has(point) { return }
     if @survey.center is none { editor.place_square(point) } else { editor.use_tool(point) }
@@ -110,10 +111,10 @@ pub view Overhead(roof: Inspection) {
       on.pointerleave={@hovered = none}
       on.click={click(event)}
     >
-      <RoofDrawing roof={roof} role="group" aria-label="Overhead drawing">
+      <RoofDrawing roof={roof} class="editing" role="group" aria-label="Overhead drawing">
         for index, other in roof.surveys key index {
           <OutlineShape outline={other.slope.outline} class="target"/>
-          <PatchShape patch={labels_of(roof.plan)[index]} class="target"/>
+          <PatchShape patch={@layout.labels[index]} class="target"/>
         }
         <OutlineShape outline={@survey.slope.outline} class="selected"/>
         if @ghost is some(ghost) { <PatchShape patch={ghost} class="preview"/> }
@@ -158,12 +159,13 @@ fn square_if_clicked(take survey: Survey, point: Point) -> Patch? {
   survey.square()
 }
 
-fn point_of(event: PointerEvent) -> Point {
-  feet_per_pixel = F64(lot_width) / event.width
-  Point.from_feet(event.x * feet_per_pixel, event.y * feet_per_pixel)
+fn point_of(event: PointerEvent, layout: Layout) -> Point {
+  feet_per_pixel = in_feet(lot_width * layout.unit) / event.width
+  offset = Point.from_feet(event.x * feet_per_pixel, event.y * feet_per_pixel)
+  layout.origin.moved(offset.x, offset.y)
 }
 
-fn slope_at(roof: Inspection, point: Point) -> Int? {
+fn slope_at(roof: Inspection, layout: Layout, point: Point) -> Int? {
   roof.surveys.find_where(it => it.slope.outline.has(point))
-    else labels_of(roof.plan).find_where(label => label.has(point))
+    else layout.labels.find_where(label => label.has(point))
 }

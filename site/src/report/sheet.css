@@ -17,6 +17,9 @@ figcaption span { display: flex; gap: 0.35rem; align-items: center }
 
 @media screen {
   article { padding: clamp(0.75rem, 4vw, 2.5rem); background: var(--card); border: 1px solid var(--border); border-radius: 0.75rem }
+
+  /* A measured house can reach the corner where the zoom's buttons would cover it. */
+  figure :global(.roof.measured) { padding-bottom: 3.5rem }
 }
 
 @media print {
