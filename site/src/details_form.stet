@@ -4,11 +4,12 @@ import ./rules/draft { Draft }
 import ./rules/inspection { Details, Terms }
 import ./state/roofs
 
-// `children` are any more fields about the roof.
+// `children` are any more fields about the roof, and `other_problem` is what's wrong with those.
 pub view DetailsDialog(
   title: Str,
   accept: Str,
   start: Draft,
+  other_problem: Text? = none,
   children: view(),
   on.save: Details,
   on.close,
@@ -16,6 +17,8 @@ pub view DetailsDialog(
   var draft = start
   var last_start = start
   var has_tried = false
+
+  live problem: Text? = if @draft.problem() is some(own) { own.message } else { other_problem }
 
   // Otherwise, saving would put back what another tab has changed since the form was opened.
   task follow_other_tabs {
@@ -28,6 +31,7 @@ pub view DetailsDialog(
   fn submit() {
     @has_tried = true
     details = @draft.finish() catch _ { return }
+    if other_problem is not none { return }
     on.save(details)
     on.close()
   }
@@ -42,8 +46,8 @@ pub view DetailsDialog(
       </div>
       children()
       <TermsFields draft={edit @draft}/>
-      if @has_tried and @draft.problem() is some(problem) {
-        <p class="alert danger" role="alert">{problem.message}</p>
+      if @has_tried and @problem is some(problem) {
+        <p class="alert danger" role="alert">{problem}</p>
       }
       <footer>
         <button type="button" on.click={on.close()}>"Cancel"</button>

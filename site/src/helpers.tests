@@ -60,13 +60,42 @@ pub fn open_backup(tab: BrowserTab, text: Str) {
   tab.type(css("input[type=file]"), "backup.json")
 }
 
-// Starts a gable roof that's repaired from 1 hit and replaced from 2.
-pub fn start_gable(tab: BrowserTab, address: Str) {
+pub fn start_gable(tab: BrowserTab, address: Str) { start_roof(tab, "Gable", [], address: address) }
+
+// Starts a roof that's repaired from 1 hit and replaced from 2.
+pub fn start_roof(tab: BrowserTab, plan: Str, size: [Str], address: Str = "9 Elm St") {
   tab.click("New roof")
   tab.type("Address", address)
-  tab.click("Gable")
+  tab.click(plan)
+  type_size(tab, size)
   tab.type("Insurer", "Plains Mutual")
   tab.type("Hits to repair", "1")
   tab.type("Hits to replace", "2")
   tab.click("Start inspecting")
+}
+
+// The length and the width, and then a wing's width, reach and distance.
+pub fn type_size(tab: BrowserTab, size: [Str]) {
+  for index, feet in size { tab.type(css(".entries label:nth-child({index + 1}) input"), feet) }
+}
+
+// Gives each slope in turn this pitch, a square, and its number of hits.
+pub fn count_hits(tab: BrowserTab, pitch: Str, hits: [Int]) {
+  for index, count in hits {
+    tab.click(css(".slopes button:nth-child({index + 1})"))
+    enter_pitch(tab, pitch)
+    tab.click("Place test square")
+    for _ in 0..count {
+      tab.press_in(css("#close-up"), "right")
+      tab.press("enter")
+    }
+  }
+}
+
+// Each slope's true area in the report.
+pub fn areas(tab: BrowserTab) -> List<Text> { tab.texts(css("#findings tbody tr > :nth-child(3)")) }
+
+// The report's whole order.
+pub fn order(tab: BrowserTab) -> Text {
+  tab.texts(css("#materials tbody tr > :nth-child(-n + 2)")).chunks(2).map(line => line.join(" ")).join(", ")
 }

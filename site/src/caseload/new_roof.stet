@@ -4,16 +4,27 @@ import ../rules/draft { Draft }
 import ../drawing/thumbnail { Thumbnail }
 import ../rules/inspection { Details, Inspection }
 import ../rules/plans { Plan }
+import ../rules/size_draft { SizeDraft }
+import ../size_fields { SizeFields }
 import ../state/roofs
 import ../state/screens
 
 pub view NewRoofButton() {
   var draft: Draft? = none
   var plan = Plan.gable
+  var size = SizeDraft {}
 
-  fn start(details: Details) { screens.inspect(roofs.add(Inspection(details, @plan))) }
+  fn open_form() {
+    @draft = Draft { inspected_on: roofs.today() }
+    @size = SizeDraft {}
+  }
 
-  <button aria-label="New roof" on.click={@draft = Draft { inspected_on: roofs.today() }}>
+  fn start(details: Details) {
+    measured = @size.finish(@plan) catch _ { panic("the form has checked the measurements") }
+    screens.inspect(roofs.add(Inspection(details, @plan, measured: measured)))
+  }
+
+  <button aria-label="New roof" on.click={open_form()}>
     <Icon name={icons.plus}/>
     <span class="wide-only">"New roof"</span>
   </button>
@@ -22,6 +33,7 @@ pub view NewRoofButton() {
       title="New roof"
       accept="Start inspecting"
       start={draft}
+      other_problem={@size.problem(@plan)}
       on.save={start(value)}
       on.close={@draft = none}
     >
@@ -38,6 +50,8 @@ pub view NewRoofButton() {
           </button>
         }
       </div>
+      <SizeFields plan={@plan} draft={edit @size}/>
+      <small class="muted">"In feet as seen from above, to a tenth. Leave them all blank to measure later."</small>
     </DetailsDialog>
   }
 }

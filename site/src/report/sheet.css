@@ -1,7 +1,7 @@
 article { --gap: 1.5rem; max-width: 60rem; margin-inline: auto; overflow-wrap: break-word }
 section { --gap: 0.625rem; break-inside: avoid }
 h1 { font-size: 1.75rem; overflow-wrap: anywhere }
-dl, dd, figure { margin: 0 }
+dl, dd, figure, #house { margin: 0 }
 
 .facts { display: flex; flex-wrap: wrap; gap: 0.5rem 2.5rem }
 .facts dd { font-weight: 600 }

@@ -6,6 +6,8 @@ import ../drawing/roof { RoofDrawing }
 import ../drawing/shapes { PinIcon }
 import ../rules/finding { Finding }
 import ../rules/inspection { Details, Inspection }
+import ../rules/measurements { Wing, feet_text }
+import ../rules/size_draft { wing_noun }
 import ../rules/survey { Cause }
 import ../verdict { thresholds_text }
 import ./findings { FindingsTable }
@@ -14,6 +16,7 @@ import ./quantities { Quantities }
 pub view ReportScreen(roof: Inspection) {
   <article class="stack">
     <Heading details={roof.details}/>
+    <p id="house">"{size_text(roof)} The front, at the bottom of the drawing, faces {roof.front.name}."</p>
     <Totals roof={roof}/>
     <figure>
       <Zoomable label="Roof drawing">
@@ -52,6 +55,14 @@ view Heading(details: Details) {
     <Fact name="Inspected" text={locale.date(details.inspected_on)}/>
     <Fact name="Thresholds" text={thresholds_text(details.terms.thresholds)}/>
   </dl>
+}
+
+fn size_text(roof: Inspection) -> Text {
+  size = roof.measured else return "This roof hasn't been measured, so its areas and quantities are a sample house's."
+  house = "Measured from above, the house is {feet_text(size.length)} ft long and {feet_text(size.width)} ft wide."
+  Wing { width, reach, distance } = size.wing else return house
+  "{house} Its {wing_noun(roof.plan)} is {feet_text(width)} ft wide, "
+    + "reaches {feet_text(reach)} ft past the eave, and is {feet_text(distance)} ft from the left end."
 }
 
 view Fact(name: Str, text: Str) {
