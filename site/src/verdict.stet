@@ -15,6 +15,7 @@ pub fn reason(roof: Inspection, survey: Survey) -> Text {
     :repair =>
       "{hits}: at least the {repair_from} to repair, but under the {replace_from} to replace."
     :no_action => "{hits}: under the {repair_from} needed to repair."
+    :unassessed if survey.is_too_small() => "This slope is too small for a test square."
     :unassessed => "No test square was placed."
   }
 }

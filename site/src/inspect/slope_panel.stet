@@ -29,17 +29,22 @@ view NoSquare(survey: Survey) {
     Window.focus(if survey.pitch is none { "pitch" } else { "close-up" })
   }
 
+  is_too_small = survey.is_too_small()
+
   <div class="empty">
     <Icon name={icons.square_dashed}/>
-    <h3>"No test square yet"</h3>
+    <h3>if is_too_small { "Too small for a test square" } else { "No test square yet" }</h3>
     <p>
-      if survey.pitch is none {
+      if is_too_small {
+        at = survey.pitch.map(pitch_text) else "any pitch"
+        "At {at}, this slope is too small to hold 10 × 10 ft, so it stays unassessed."
+      } else if survey.pitch is none {
         "Enter the pitch first. The steeper the slope, the shorter its square looks from above."
       } else {
         "This slope stays unassessed until you sample it."
       }
     </p>
-    <button class="primary" on.click={place()}>"Place test square"</button>
+    <button class="primary" disabled={is_too_small} on.click={place()}>"Place test square"</button>
     if not survey.pins.is_empty() {
       <button class="small" on.click={editor.clear_pins()}>"Clear pins"</button>
     }

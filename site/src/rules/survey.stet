@@ -71,6 +71,11 @@ pub fn Survey.placement(self) -> Placement? { Placement { center: try @center, p
 
 pub fn Survey.true_area(self) -> Int? { @slope.true_area(try @pitch) }
 
+// With no pitch yet, that's so only if it would be at any pitch.
+pub fn Survey.is_too_small(self) -> Bool {
+  @center is none and nearest_place(@slope, @pitch else steepest, @slope.outline.bounds().center) is none
+}
+
 // The search only proposes a place. This check of its answer is what the proof rests on.
 fn checked_place(slope: Slope, pitch: Pitch, wanted: Point) -> Point {
   claim if succeeds { lies_wholly_on(slope, result, pitch) }
