@@ -13,16 +13,26 @@ pub data Terms { insurer: Text, thresholds: Thresholds, waste: Waste }
 
 pub data Details { address: Text, claim_number: Text, inspected_on: time.Date, terms: Terms }
 
-// Until it's `measured`, it has its drawing's sample house. `front` is the way that the bottom of the
-// drawing faces, which only names and the north arrow follow.
-pub data Inspection { details: Details, plan: Plan, measured: Measurements? = none, front: Facing = :south, surveys: List<Survey> }
+// Until it's `measured`, it has its drawing's sample house. `front` is the way that the bottom of
+// the drawing faces, which only names and the north arrow follow.
+pub data Inspection {
+  details: Details,
+  plan: Plan,
+  measured: Measurements? = none,
+  front: Facing = :south,
+  surveys: List<Survey>,
+}
 
 pub spec fn Inspection.matches_drawing(self) -> Bool {
   (if @measured is some(size) { size.are_allowed(@plan) })
     and @surveys.map(survey => survey.slope) == @plan.slopes(measured: @measured)
 }
 
-pub fn Inspection.new(take details: Details, plan: Plan, measured: Measurements? = none) -> Inspection {
+pub fn Inspection.new(
+  take details: Details,
+  plan: Plan,
+  measured: Measurements? = none,
+) -> Inspection {
   require if measured is some(size) { size.fault(plan) is none }
   claim result.details == details and result.plan == plan and result.measured == measured
   claim result.front is :south and result.matches_drawing()
@@ -32,6 +42,36 @@ pub fn Inspection.new(take details: Details, plan: Plan, measured: Measurements?
 
   surveys = plan.slopes(measured: measured).map(slope => Survey(slope))
   Inspection { details, plan, measured, surveys }
+}
+
+// The names of the slopes whose squares wouldn't fit.
+pub data NoRoom { slopes: List<Text> }
+
+pub fn Inspection.measure(edit self, size: Measurements) {
+  require size.fault(@plan) is none
+  claim if fails { identical(self, old self) }
+  claim if succeeds {
+    identical(self, Inspection { ..old self, measured: size, surveys: @surveys })
+      and @matches_drawing()
+  }
+
+  claim @surveys.size == old @surveys.size
+  claim every index, survey in @surveys { survey.counts_as((old @surveys)[index]) }
+
+  slopes = @plan.slopes(measured: size)
+  if slopes.size != @surveys.size { panic("a drawing has the same slopes at any size") }
+
+  var moved = List<Survey>(), cramped = List<Text>()
+  for index, survey in @surveys {
+    moved.push(survey.moved_onto(slopes[index]) catch _ {
+      cramped.push(@name_of(survey))
+      continue
+    })
+  }
+
+  if not cramped.is_empty() { fail NoRoom { slopes: cramped } }
+  @measured = size
+  @surveys = moved
 }
 
 pub fn Inspection.name_of(self, survey: Survey) -> Text { survey.slope.name(@front) }

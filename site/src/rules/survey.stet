@@ -167,6 +167,47 @@ spec fn tally(pins: [Pin], cause: Cause, square: Placement, slope: Slope) -> Int
   )
 }
 
+// The same survey, on its slope as that has now been measured. It fails if the square has no room.
+pub fn Survey.moved_onto(self, slope: Slope) -> Survey {
+  require slope.facing == @slope.facing
+  claim if succeeds {
+    result.slope == slope and result.pitch == @pitch and (result.center is none) == (@center is none)
+  }
+
+  // A square that has room stays where it was. Its pins go wherever it does, and with no square they
+  // stay. Just those are removed that would be off the shingles.
+  claim if has_room_at(slope, @center, @pitch) { succeeds and result.center == @center }
+  claim if succeeds {
+    (east, south) = slide(@center, result.center)
+    result.pins == @pins.map(pin => pin.shifted(east, south)).filter(pin => is_on_shingles(pin.at, slope))
+  }
+
+  // She counted in a real chalk square, so no measurement can change her tallies or the finding.
+  claim if succeeds { result.counts_as(self) }
+
+  var center = @center
+  if @placement() is some(before) { center = checked_place(slope, before.pitch, before.center) }
+
+  (east, south) = slide(@center, center)
+  pins = @pins.map(pin => pin.shifted(east, south)).filter(pin => slope.has(pin.at))
+  Survey { slope, pitch: @pitch, center, pins }
+}
+
+pub spec fn Survey.counts_as(self, other: Survey) -> Bool {
+  @pitch == other.pitch
+    and (every cause: Cause { @count_inside(cause) == other.count_inside(cause) })
+    and every thresholds: Thresholds { finding_for(self, thresholds) == finding_for(other, thresholds) }
+}
+
+// How far east and south a square has gone, if there is one.
+fn slide(from: Point?, to: Point?) -> (Int, Int) {
+  if from is some(a) and to is some(b) { (b.x - a.x, b.y - a.y) } else { (0, 0) }
+}
+
+fn Pin.shifted(self, east: Int, south: Int) -> Pin {
+  Pin { at: Point { x: @at.x + east, y: @at.y + south }, cause: @cause }
+}
+
 // Two marks that are nearer than this are taken to be the same bruise.
 const bruise_reach = foot / 4
 const eraser_reach = foot * 8 / 10
