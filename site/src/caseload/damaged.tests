@@ -1,6 +1,7 @@
 import json
 import test_tabs { BrowserTab, css, open_tab }
 import ../helpers { callout, save_backup }
+import ../rules/measurements { Measurements }
 import ../rules/samples { at, inspected }
 import ../rules/saved { SavedRoof }
 
@@ -94,4 +95,13 @@ test "two tabs can both be deleting the damaged records" {
   for tab in [first, second] {
     expect tab.is_visible("1 roof") and tab.count(css(".alert")) == 0
   }
+}
+
+test "a record whose measurements would be refused is damaged" {
+  var saved = SavedRoof.of(inspected(:hip, []))
+  saved.measured = Measurements { length: 28, width: 30 }
+  tab = open_tab("/")
+  tab.store_file("roofs/wide", json.encode(saved).bytes)
+  tab.click("All roofs")
+  expect tab.is_visible("1 roof") and tab.is_visible("1 saved roof couldn't be read.")
 }

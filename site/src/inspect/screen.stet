@@ -6,6 +6,7 @@ import ../rules/slope { Facing }
 import ../state/editor
 import ../state/roofs
 import ../verdict { thresholds_text }
+import ./measuring { MeasureButton }
 import ./overhead { Overhead }
 import ./slope_panel { SlopePanel }
 
@@ -27,6 +28,7 @@ view Heading(roof: Inspection) {
 
   <header class="row">
     <h1>{details.address}</h1>
+    <MeasureButton roof={roof}/>
     <FrontChoice front={roof.front}/>
     <button id="terms" data-tip="Edit the thresholds and details" on.click={@is_editing = true}>
       {thresholds_text(details.terms.thresholds)}

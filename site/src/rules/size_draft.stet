@@ -1,5 +1,5 @@
 // A house's measurements, while they're being typed.
-import ./measurements { Fault, Feet, Measurements, Wing }
+import ./measurements { Fault, Feet, Measurements, Wing, feet_text }
 import ./plans { Plan }
 
 pub data SizeDraft {
@@ -11,6 +11,29 @@ pub data SizeDraft {
 }
 
 pub data Refused { reason: Text }
+
+pub fn SizeDraft.of(measured: Measurements?) -> SizeDraft {
+  size = measured else return SizeDraft {}
+  SizeDraft {
+    length: feet_text(size.length),
+    width: feet_text(size.width),
+    wing_width: size.wing.map(wing => feet_text(wing.width)) else "",
+    reach: size.wing.map(wing => feet_text(wing.reach)) else "",
+    distance: size.wing.map(wing => feet_text(wing.distance)) else "",
+  }
+}
+
+// Takes in a change to the saved measurements, in each field that she hasn't changed here.
+pub fn SizeDraft.follow(edit self, before: SizeDraft, after: SizeDraft) {
+  claim if old self == before { self == after }
+  claim if before == after { self == old self }
+
+  if @length == before.length { @length = after.length }
+  if @width == before.width { @width = after.width }
+  if @wing_width == before.wing_width { @wing_width = after.wing_width }
+  if @reach == before.reach { @reach = after.reach }
+  if @distance == before.distance { @distance = after.distance }
+}
 
 // Returns none if she has left it all blank. A wing's fields count only on a drawing that has one.
 pub fn SizeDraft.finish(self, plan: Plan) -> Measurements? {

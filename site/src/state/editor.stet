@@ -2,6 +2,7 @@
 import widgets/toasts
 import ../rules/geometry { Point }
 import ../rules/inspection { Inspection }
+import ../rules/measurements { Measurements }
 import ../rules/pitch { Pitch, parse_pitch }
 import ../rules/survey { Cause, Refusal, Survey }
 import ./roofs
@@ -71,6 +72,19 @@ pub fn fill_missing_pitches(pitch: Pitch) {
   change_roof(roof => {
     for edit survey in roof.surveys {
       if survey.pitch is none { survey.set_pitch(pitch) }
+    }
+  })
+}
+
+// Fails, and changes nothing, if a square would have no room.
+pub fn measure(size: Measurements) {
+  roofs.change(roof => {
+    pins = roof.surveys.sum(survey => survey.pins.size)
+    roof.measure(size)
+    lost = pins - roof.surveys.sum(survey => survey.pins.size)
+    if lost > 0 {
+      removed = lost.with_noun("pin was", "pins were")
+      toasts.show("{removed} removed for landing off a slope. No count has changed.")
     }
   })
 }

@@ -1,0 +1,72 @@
+// Measuring a roof that has been started, or correcting its measurements.
+import icons { Icon }
+import widgets/dialog
+import ../rules/inspection { Inspection, NoRoom }
+import ../rules/plans { Plan }
+import ../rules/size_draft { Refused, SizeDraft }
+import ../size_fields { SizeFields }
+import ../state/editor
+
+pub view MeasureButton(roof: Inspection) {
+  var is_open = false
+
+  <button on.click={@is_open = true}><Icon name={icons.ruler}/>"Measure"</button>
+  if @is_open {
+    <MeasureDialog
+      plan={roof.plan}
+      start={SizeDraft.of(roof.measured)}
+      on.close={@is_open = false}
+    />
+  }
+}
+
+view MeasureDialog(plan: Plan, start: SizeDraft, on.close) {
+  var draft = start
+  var last_start = start
+  var refusal: Text? = none
+
+  // Otherwise, saving would put back what another tab has changed since the form was opened.
+  task follow_other_tabs {
+    restart on start
+
+    @draft.follow(@last_start, start)
+    @last_start = start
+  }
+
+  fn submit() {
+    save() catch error {
+      @refusal = match error {
+        Refused(refused) => refused.reason
+        NoRoom(cramped) => "Nothing was changed, since a test square would have no room on: {cramped.slopes.join(", ")}."
+      }
+
+      return
+    }
+
+    on.close()
+  }
+
+  fn save() {
+    if @draft.finish(plan) is some(size) { return editor.measure(size) }
+    if start != SizeDraft {} {
+      fail Refused {
+        reason: "Fill in the measurements. Only Undo returns a roof to the sample house.",
+      }
+    }
+  }
+
+  <dialog.AlertDialog class="measuring" aria-label="Measure the house" on.close={on.close()}>
+    <form autocomplete="off" on.input={@refusal = none} on.submit={submit()}>
+      <h2>"Measure the house"</h2>
+      <SizeFields plan={plan} draft={edit @draft}/>
+      <small class="muted">
+        "In feet as seen from above, to a tenth. Pitches, counts and findings stay as they are."
+      </small>
+      if @refusal is some(reason) { <p class="alert danger" role="alert">{reason}</p> }
+      <footer>
+        <button type="button" on.click={on.close()}>"Cancel"</button>
+        <button class="primary">"Save"</button>
+      </footer>
+    </form>
+  </dialog.AlertDialog>
+}
