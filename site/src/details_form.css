@@ -3,3 +3,6 @@ h2 { margin: 0 }
 .fields { display: grid; grid-auto-flow: column; grid-auto-columns: minmax(0, 1fr); gap: 0.75rem; align-items: end }
 .earlier { --gap: 0.375rem }
 .earlier button { max-width: 100%; white-space: normal }
+
+/* A new roof's form is taller than most windows, and Enter sends it from any field. */
+.alert { position: sticky; bottom: 0 }

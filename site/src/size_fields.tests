@@ -116,3 +116,13 @@ test "the fields start blank each time, and a wing's count only on a drawing tha
   tab.click("Start inspecting")
   expect tab.is_visible("600 sq ft from above")
 }
+
+test "on a phone, a refusal is in sight from the field that it's about" {
+  tab = open_tab("/")
+  tab.resize(390, 700)
+  start_roof(tab, "Cross gable", ["48", "26", "20", "12", "40"])
+  tab.press_in("Address", "enter")
+  alert = tab.bounding_box(css("dialog .alert"))
+  expect alert.y >= 0.0 and alert.y + alert.height <= 700.0
+  expect not tab.overflows_horizontally(css("dialog"))
+}
