@@ -76,7 +76,9 @@ pub fn start_roof(tab: BrowserTab, plan: Str, size: [Str], address: Str = "9 Elm
 
 // The length and the width, and then a wing's width, reach and distance.
 pub fn type_size(tab: BrowserTab, size: [Str]) {
-  for index, feet in size { tab.type(css(".entries label:nth-child({index + 1}) input"), feet) }
+  for index, feet in size {
+    tab.type(css(".entries label:nth-child({index + 1}) input"), feet)
+  }
 }
 
 // Gives each slope in turn this pitch, a square, and its number of hits.
@@ -97,5 +99,8 @@ pub fn areas(tab: BrowserTab) -> List<Text> { tab.texts(css("#findings tbody tr 
 
 // The report's whole order.
 pub fn order(tab: BrowserTab) -> Text {
-  tab.texts(css("#materials tbody tr > :nth-child(-n + 2)")).chunks(2).map(line => line.join(" ")).join(", ")
+  tab.texts(css("#materials tbody tr > :nth-child(-n + 2)"))
+    .chunks(2)
+    .map(line => line.join(" "))
+    .join(", ")
 }

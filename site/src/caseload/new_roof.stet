@@ -51,7 +51,9 @@ pub view NewRoofButton() {
         }
       </div>
       <SizeFields plan={@plan} draft={edit @size}/>
-      <small class="muted">"In feet as seen from above, to a tenth. Leave them all blank to measure later."</small>
+      <small class="muted">
+        "In feet as seen from above, to a tenth. Leave them all blank to measure later."
+      </small>
     </DetailsDialog>
   }
 }

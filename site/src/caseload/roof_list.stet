@@ -90,7 +90,11 @@ view OpenButton(id: Text) {
   roof = roofs.all.get(id) else return
 
   <button class="plain open" on.click={screens.inspect(id)}>
-    <Thumbnail plan={roof.plan} measured={roof.measured} findings={roof.surveys.map(survey => roof.finding(survey))}/>
+    <Thumbnail
+      plan={roof.plan}
+      measured={roof.measured}
+      findings={roof.surveys.map(survey => roof.finding(survey))}
+    />
     {roof.details.address}
   </button>
 }

@@ -10,7 +10,10 @@ pub view Lot(layout: Layout, front: Facing, is_sample: Bool) {
   Layout { origin, unit, .. } = layout
   bar = F64(scale_feet(unit) * foot) / F64(unit)
 
-  <g aria-hidden="true" transform="translate({in_feet(origin.x)} {in_feet(origin.y)}) scale({in_feet(unit)})">
+  <g
+    aria-hidden="true"
+    transform="translate({in_feet(origin.x)} {in_feet(origin.y)}) scale({in_feet(unit)})"
+  >
     <rect class="lawn" width={lot_width} height={lot_height}/>
     for x in 0..lot_width by 12 { <rect class="mown" x={x} width="6" height={lot_height}/> }
     if is_sample { <Trees/> }
@@ -24,7 +27,11 @@ pub view Lot(layout: Layout, front: Facing, is_sample: Bool) {
     </g>
 
     // A measured house's labels can be anywhere along the bottom.
-    <g class="key scale" class.large={not is_sample} transform="translate(3 {if is_sample { 57 } else { 7 }})">
+    <g
+      class="key scale"
+      class.large={not is_sample}
+      transform="translate(3 {if is_sample { 57 } else { 7 }})"
+    >
       <path d="M0 0v-0.8h0.2v0.6H{bar - 0.2}v-0.6h0.2v0.8z"/>
       <text x={bar / 2.0} y="-0.9">"{scale_feet(unit)} ft"</text>
     </g>

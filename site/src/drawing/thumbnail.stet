@@ -11,7 +11,11 @@ pub view Thumbnail(plan: Plan, measured: Measurements? = none, findings: [Findin
   slopes = plan.slopes(measured: measured)
   (x, y, scale) = if measured is none { (48.0, 31.0, 1.0) } else { fit(slopes) }
 
-  <svg viewBox="{x - 34.0 * scale} {y - 25.0 * scale} {68.0 * scale} {50.0 * scale}" stroke-width={scale} aria-hidden="true">
+  <svg
+    viewBox="{x - 34.0 * scale} {y - 25.0 * scale} {68.0 * scale} {50.0 * scale}"
+    stroke-width={scale}
+    aria-hidden="true"
+  >
     for index, slope in slopes key index {
       finding = findings.get(index) else Finding.unassessed
       <g data-finding={finding.name}><OutlineShape outline={slope.outline}/></g>

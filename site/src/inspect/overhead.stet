@@ -144,7 +144,10 @@ view Handle(square: Patch) {
 }
 
 fn next_step(survey: Survey, name: Str, tool: editor.Tool) -> Text {
-  if survey.is_too_small() { return "The {name} slope is too small for a test square. Click another slope." }
+  if survey.is_too_small() {
+    return "The {name} slope is too small for a test square. Click another slope."
+  }
+
   if survey.pitch is none {
     return "Enter the {name} slope's pitch, or click another slope."
   }

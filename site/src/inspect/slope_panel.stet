@@ -33,7 +33,9 @@ view NoSquare(survey: Survey) {
 
   <div class="empty">
     <Icon name={icons.square_dashed}/>
-    <h3>if is_too_small { "Too small for a test square" } else { "No test square yet" }</h3>
+    <h3>
+      if is_too_small { "Too small for a test square" } else { "No test square yet" }
+    </h3>
     <p>
       if is_too_small {
         at = survey.pitch.map(pitch_text) else "any pitch"

@@ -16,7 +16,9 @@ import ./quantities { Quantities }
 pub view ReportScreen(roof: Inspection) {
   <article class="stack">
     <Heading details={roof.details}/>
-    <p id="house">"{size_text(roof)} The front, at the bottom of the drawing, faces {roof.front.name}."</p>
+    <p id="house">
+      "{size_text(roof)} The front, at the bottom of the drawing, faces {roof.front.name}."
+    </p>
     <Totals roof={roof}/>
     <figure>
       <Zoomable label="Roof drawing">
@@ -58,7 +60,8 @@ view Heading(details: Details) {
 }
 
 fn size_text(roof: Inspection) -> Text {
-  size = roof.measured else return "This roof hasn't been measured, so its areas and quantities are a sample house's."
+  size = roof.measured
+    else return "This roof hasn't been measured, so its areas and quantities are a sample house's."
   house = "Measured from above, the house is {feet_text(size.length)} ft long and {feet_text(size.width)} ft wide."
   Wing { width, reach, distance } = size.wing else return house
   "{house} Its {wing_noun(roof.plan)} is {feet_text(width)} ft wide, "

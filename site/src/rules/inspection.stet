@@ -4,7 +4,7 @@ import ./finding { Finding, Thresholds, finding_for }
 import ./measurements { Measurements }
 import ./plans { Plan }
 import ./slope { Facing }
-import ./survey { Survey }
+import ./survey { Survey, has_room_at }
 
 pub type Waste = Int where 0 <= it <= 100, "Enter a percentage from 0 to 100."
 
@@ -55,6 +55,18 @@ pub fn Inspection.measure(edit self, size: Measurements) {
       and @matches_drawing()
   }
 
+  claim if succeeds {
+    every index, survey in @surveys { survey.is_carried_from((old @surveys)[index]) }
+  }
+
+  // It isn't refused if each square has room where it is.
+  claim if fails {
+    any index, survey in @surveys {
+      not has_room_at(@plan.slopes(measured: size)[index], survey.center, survey.pitch)
+    }
+  }
+
+  // No slope's pitch, tallies or finding ever changes.
   claim @surveys.size == old @surveys.size
   claim every index, survey in @surveys { survey.counts_as((old @surveys)[index]) }
 

@@ -71,8 +71,8 @@ pub fn reproject(seen: Int, from: Pitch, to: Pitch, limit: Length) -> Int {
   (halves + 1) / 2
 }
 
-// The area on the shingles, to the nearest square foot, that looks like `seen` from above. That's in
-// millionths of a square foot, so that nothing has been rounded before.
+// The area on the shingles, to the nearest square foot, that looks like `seen` from above. That's
+// in millionths of a square foot, so that nothing has been rounded before.
 pub fn unforeshorten(seen: Int, pitch: Pitch) -> Int {
   require seen >= 0
 

@@ -32,12 +32,20 @@ pub fn sampled(hits: Int) -> Survey {
 }
 
 // A roof with this many hits on each slope. It's repaired from 3 and replaced from 8.
-pub fn inspected(plan: Plan, hits: [Int], measured: Measurements? = none, pitch: Pitch = 9.0) -> Inspection {
+pub fn inspected(
+  plan: Plan,
+  hits: [Int],
+  measured: Measurements? = none,
+  pitch: Pitch = 9.0,
+) -> Inspection {
   thresholds = Thresholds { repair_from: 3, replace_from: 8 }
   terms = Terms { insurer: "Plains Mutual", thresholds, waste: 10 }
   inspected_on = time.Date.of(2027, 3, 1) else panic("that's a date")
-  var roof =
-    Inspection(Details { address: "9 Elm St", claim_number: "", inspected_on, terms }, plan, measured: measured)
+  var roof = Inspection(
+    Details { address: "9 Elm St", claim_number: "", inspected_on, terms },
+    plan,
+    measured: measured,
+  )
   for index, count in hits {
     edit survey = roof.surveys[index]
     survey.set_pitch(pitch)
@@ -51,8 +59,8 @@ pub fn inspected(plan: Plan, hits: [Int], measured: Measurements? = none, pitch:
   roof
 }
 
-// Any house that's allowed. Each number is a share of the way from the least that it could be to the
-// most, and those near either end are at it, since mistakes are likeliest there.
+// Any house that's allowed. Each number is a share of the way from the least that it could be to
+// the most, and those near either end are at it, since mistakes are likeliest there.
 pub data House { plan: Plan, shares: [Share; 5] }
 pub type Share = Int where -300 <= it <= 1500
 

@@ -73,7 +73,8 @@ pub fn Survey.true_area(self) -> Int? { @slope.true_area(try @pitch) }
 
 // With no pitch yet, that's so only if it would be at any pitch.
 pub fn Survey.is_too_small(self) -> Bool {
-  @center is none and nearest_place(@slope, @pitch else steepest, @slope.outline.bounds().center) is none
+  @center is none
+    and nearest_place(@slope, @pitch else steepest, @slope.outline.bounds().center) is none
 }
 
 // The search only proposes a place. This check of its answer is what the proof rests on.
@@ -170,17 +171,8 @@ spec fn tally(pins: [Pin], cause: Cause, square: Placement, slope: Slope) -> Int
 // The same survey, on its slope as that has now been measured. It fails if the square has no room.
 pub fn Survey.moved_onto(self, slope: Slope) -> Survey {
   require slope.facing == @slope.facing
-  claim if succeeds {
-    result.slope == slope and result.pitch == @pitch and (result.center is none) == (@center is none)
-  }
-
-  // A square that has room stays where it was. Its pins go wherever it does, and with no square they
-  // stay. Just those are removed that would be off the shingles.
-  claim if has_room_at(slope, @center, @pitch) { succeeds and result.center == @center }
-  claim if succeeds {
-    (east, south) = slide(@center, result.center)
-    result.pins == @pins.map(pin => pin.shifted(east, south)).filter(pin => is_on_shingles(pin.at, slope))
-  }
+  claim if has_room_at(slope, @center, @pitch) { succeeds }
+  claim if succeeds { result.slope == slope and result.is_carried_from(self) }
 
   // She counted in a real chalk square, so no measurement can change her tallies or the finding.
   claim if succeeds { result.counts_as(self) }
@@ -189,14 +181,29 @@ pub fn Survey.moved_onto(self, slope: Slope) -> Survey {
   if @placement() is some(before) { center = checked_place(slope, before.pitch, before.center) }
 
   (east, south) = slide(@center, center)
-  pins = @pins.map(pin => pin.shifted(east, south)).filter(pin => slope.has(pin.at))
+  shifted = @pins.map(pin => pin.shifted(east, south))
+  prove are_separate(shifted, slope)
+  pins = shifted.filter(pin => slope.has(pin.at))
+  prove are_separate(pins, slope)
   Survey { slope, pitch: @pitch, center, pins }
+}
+
+// A square that has room stays where it was. Its pins go wherever it does, and with no square they
+// stay. Just those are removed that would be off the shingles.
+pub spec fn Survey.is_carried_from(self, before: Survey) -> Bool {
+  (east, south) = slide(before.center, @center)
+  shifted = before.pins.map(pin => pin.shifted(east, south))
+  (@center is none) == (before.center is none)
+    and (if has_room_at(@slope, before.center, before.pitch) { @center == before.center })
+    and @pins == shifted.filter(pin => is_on_shingles(pin.at, @slope))
 }
 
 pub spec fn Survey.counts_as(self, other: Survey) -> Bool {
   @pitch == other.pitch
     and (every cause: Cause { @count_inside(cause) == other.count_inside(cause) })
-    and every thresholds: Thresholds { finding_for(self, thresholds) == finding_for(other, thresholds) }
+    and every thresholds: Thresholds {
+      finding_for(self, thresholds) == finding_for(other, thresholds)
+    }
 }
 
 // How far east and south a square has gone, if there is one.
