@@ -1,8 +1,10 @@
 // The overhead drawings. Each is of a sample house, until it's given a real one's measurements.
 import ./geometry { Patch, Point, foot }
 import ./measurements { Measurements, Wing, drawn }
-import ./outline { Outline }
+import ./outline { Outline, inside_is_plain }
 import ./slope { Facing, Fixture, FixtureKind, Slope }
+
+part proofs/plans
 
 pub table Plan   | label: Str       | is_hipped: Bool | wing: Str? {
   gable          | "Gable"          | false           | none
@@ -88,6 +90,35 @@ pub fn Plan.slopes(self, measured: Measurements? = none) -> List<Slope> {
   east_end = face(:east, [(right, top), (right, bottom), ridge_right])
   west_end = face(:west, [(left, top), ridge_left, (left, bottom)])
   [north, east_end, south, west_end] + wing_slopes
+}
+
+// At any size, each point of the house is on exactly one slope, and no other point is on any.
+pub proof fn slopes_cover_house(plan: Plan, size: Measurements, spot: Point) {
+  require size.are_allowed(plan)
+
+  spec is_inside = is_under_roof(spot.x - plan.corner().x, spot.y - plan.corner().y, size)
+  claim if plan.slopes(measured: size) returns faces {
+    faces.count(slope => slope.outline.has(spot)) == if is_inside { 1 } else { 0 }
+  }
+
+  slopes = plan.slopes(measured: size)
+  (x, y) = (spot.x - plan.corner().x, spot.y - plan.corner().y)
+  prove every index in 0..slopes.size {
+    slopes[index].outline.has(spot) == is_on_slope(index, plan, size, x, y)
+  } by {
+    slope_has_its_shape(plan, size, index, spot)
+  }
+
+  count_is_sum(slopes, spot)
+}
+
+// These are from the top left corner. A line between two slopes belongs to the one right of it or
+// below it, so the house's own right and bottom edges are off it.
+spec fn is_under_roof(x: Int, y: Int, size: Measurements) -> Bool {
+  if y < size.width.units * 100 { return y >= 0 and 0 <= x < size.length.units * 100 }
+  size.wing is some(wing)
+    and wing.distance.units * 100 <= x < (wing.distance.units + wing.width.units) * 100
+    and y < (size.width.units + wing.reach.units) * 100
 }
 
 type Corner = (Int, Int)

@@ -44,3 +44,70 @@ proof fn winding_changes_at_ends(edges: [Edge], patch: Patch, point: Point) {
     crossing_changes_at_ends(edges[edges.size - 1], patch, point)
   }
 }
+
+// With edges that are level, upright or at 45 degrees, "inside" takes no multiplying. That's what
+// lets a claim be proved for a house of any size.
+
+pub spec fn Outline.is_simply_drawn(self) -> Bool {
+  3 <= @corners.size <= 7 and every index in 0..@corners.size { is_plain(@edge(index)) }
+}
+
+spec fn is_plain(edge: Edge) -> Bool {
+  edge.east() == 0
+    or edge.south() == 0
+    or edge.east() == edge.south()
+    or edge.east() == -edge.south()
+}
+
+spec fn plain_crossing(edge: Edge, point: Point) -> Int {
+  down = point.y - edge.from.y
+  across = if edge.east() == 0 { 0 } else if edge.east() == edge.south() { down } else { -down }
+  if point.x >= edge.from.x + across { return 0 }
+  if edge.from.y <= point.y < edge.to.y { return 1 }
+  if edge.to.y <= point.y < edge.from.y { -1 } else { 0 }
+}
+
+proof fn crossing_is_plain(edge: Edge, point: Point) {
+  require is_plain(edge)
+  claim crossing(edge, point) == plain_crossing(edge, point)
+}
+
+spec fn Outline.turn(self, index: Int, point: Point) -> Int {
+  if index < @corners.size { plain_crossing(@edge(index), point) } else { 0 }
+}
+
+pub spec fn Outline.plainly_has(self, point: Point) -> Bool {
+  @turn(0, point)
+      + @turn(1, point)
+      + @turn(2, point)
+      + @turn(3, point)
+      + @turn(4, point)
+      + @turn(5, point)
+      + @turn(6, point)
+    != 0
+}
+
+pub proof fn inside_is_plain(outline: Outline, point: Point) {
+  require outline.is_simply_drawn()
+  claim outline.has(point) == outline.plainly_has(point)
+
+  prove winding(outline.edges()[..0], point) == 0
+
+  one_more_turn(outline, 0, point)
+  one_more_turn(outline, 1, point)
+  one_more_turn(outline, 2, point)
+  one_more_turn(outline, 3, point)
+  one_more_turn(outline, 4, point)
+  one_more_turn(outline, 5, point)
+  one_more_turn(outline, 6, point)
+}
+
+proof fn one_more_turn(outline: Outline, index: Int, point: Point) {
+  require outline.is_simply_drawn() and index >= 0
+
+  spec edges = outline.edges()
+  claim winding(edges[..min(index + 1, edges.size)], point)
+    == winding(edges[..min(index, edges.size)], point) + outline.turn(index, point)
+
+  if index < outline.corners.size { crossing_is_plain(outline.edge(index), point) }
+}
