@@ -91,8 +91,7 @@ pub proof fn inside_is_plain(outline: Outline, point: Point) {
   require outline.is_simply_drawn()
   claim outline.has(point) == outline.plainly_has(point)
 
-  prove winding(outline.edges()[..0], point) == 0
-
+  // The winding is added up an edge at a time.
   one_more_turn(outline, 0, point)
   one_more_turn(outline, 1, point)
   one_more_turn(outline, 2, point)
