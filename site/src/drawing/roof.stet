@@ -44,6 +44,13 @@ pub view RoofDrawing(roof: Inspection, children: view(), ...svg) {
         if finding is :unassessed {
           <OutlineShape outline={survey.slope.outline} fill="url(#hatch)"/>
         }
+      </g>
+    }
+
+    // These come after every slope, since a square often slides right up to the next one.
+    for index, survey in roof.surveys key index {
+      finding = roof.finding(survey)
+      <g data-finding={finding.name}>
         <Marks survey={survey} pin_radius={0.42 * weight}/>
         <Callout
           plate={layout.labels[index]}

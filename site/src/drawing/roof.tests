@@ -91,3 +91,9 @@ fn shapes(tab: BrowserTab) -> List<Text> {
   if tab.count(css(".handle")) > 0 { parts += [(".handle", "x"), (".handle", "y")] }
   parts.map(((shape, name)) => tab.attribute(css(shape), name) else panic("it has a {name}"))
 }
+
+test "no slope is painted over a square or a pin" {
+  tab = open_tab("/")
+  expect tab.count(css(".roof > :has(.chalk)")) == 5
+  expect tab.count(css(".roof > :has(.chalk) ~ :has(.surface)")) == 0
+}
