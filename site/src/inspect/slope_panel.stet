@@ -46,7 +46,7 @@ view NoSquare(survey: Survey) {
         "This slope stays unassessed until you sample it."
       }
     </p>
-    <button class="primary" disabled={is_too_small} on.click={place()}>"Place test square"</button>
+    <button class="primary" on.click={place()}>"Place test square"</button>
     if not survey.pins.is_empty() {
       <button class="small" on.click={editor.clear_pins()}>"Clear pins"</button>
     }

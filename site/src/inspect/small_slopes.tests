@@ -28,7 +28,8 @@ test "a slope with no room stays unassessed and is said to be too small, until i
   enter_pitch(tab, "6")
   for (x, y) in spots { click_roof(tab, x, y) }
   expect notices(tab).has("At that pitch, a test square doesn't fit on this slope.")
-  expect tab.is_visible("Too small for a test square") and tab.is_disabled("Place test square")
+  tab.click("Place test square")
+  expect tab.is_visible("Too small for a test square")
   tab.click("Report")
   expect tab.texts(css("#findings tbody tr"))[..2] == [
     "North — — — — — Unassessed No test square was placed.",
@@ -49,4 +50,16 @@ test "a slope that no pitch would help is said to be too small before it has one
     "At any pitch, this slope is too small to hold 10 × 10 ft, so it stays unassessed."
   )
   expect tab.is_visible("The North slope is too small for a test square. Click another slope.")
+}
+
+test "a steeper pitch that's still being typed lets the button place a square" {
+  tab = open_tab("/")
+  start_roof(tab, "Hip", ["40", "27.8"])
+  choose_slope(tab, "East")
+  enter_pitch(tab, "6")
+  tab.type(css("#pitch"), "7")
+  tab.point_at("Place test square", 20.0, 10.0)
+  tab.pointer_down()
+  tab.pointer_up()
+  expect tab.texts(css(".slopes small"))[1] == "No action"
 }
