@@ -185,13 +185,25 @@ pub fn Survey.moved_onto(self, slope: Slope) -> Survey {
   prove are_separate(shifted, slope)
   pins = shifted.filter(pin => slope.has(pin.at))
   prove are_separate(pins, slope)
-  Survey { slope, pitch: @pitch, center, pins }
+  moved = Survey { slope, pitch: @pitch, center, pins }
+
+  // A pin keeps its side of the line, and one that's inside is on the shingles, so it's kept.
+  prove every pin in @pins {
+    moved.is_in_sample(pin.shifted(east, south)) == @is_in_sample(pin)
+  }
+
+  prove every pin in shifted {
+    if moved.is_in_sample(pin) { slope.has(pin.at) }
+  }
+
+  moved
 }
 
 // A square that has room stays where it was. Its pins go wherever it does, and with no square they
 // stay. Just those are removed that would be off the shingles.
 pub spec fn Survey.is_carried_from(self, before: Survey) -> Bool {
-  (east, south) = slide(before.center, @center)
+  east = (@center?.x else 0) - (before.center?.x else 0)
+  south = (@center?.y else 0) - (before.center?.y else 0)
   shifted = before.pins.map(pin => pin.shifted(east, south))
   (@center is none) == (before.center is none)
     and (if has_room_at(@slope, before.center, before.pitch) { @center == before.center })
@@ -212,6 +224,8 @@ fn slide(from: Point?, to: Point?) -> (Int, Int) {
 }
 
 fn Pin.shifted(self, east: Int, south: Int) -> Pin {
+  claim result.cause == @cause and result.at.x - @at.x == east and result.at.y - @at.y == south
+
   Pin { at: Point { x: @at.x + east, y: @at.y + south }, cause: @cause }
 }
 
