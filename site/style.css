@@ -28,3 +28,6 @@
 
 /* At the bottom they'd cover the slopes' buttons or the count of hits. */
 .toasts { --toasts-inset: 3.5rem auto auto 1rem }
+
+/* A notice needs only its ×, and not the button or its key (state/notices.stet). */
+.toast > :not(:first-child, :last-child) { display: none }

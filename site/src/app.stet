@@ -2,7 +2,6 @@ import icons { Icon }
 import widgets/dialog
 import widgets/shortcuts
 import widgets/tabs
-import widgets/toasts
 import widgets/tooltips
 import ./caseload/new_roof { NewRoofButton }
 import ./caseload/roof_list { CaseloadScreen }
@@ -10,6 +9,7 @@ import ./commands
 import ./inspect/screen { InspectScreen }
 import ./report/sheet { ReportScreen }
 import ./state/editor
+import ./state/notices { Notices }
 import ./state/roofs
 import ./state/screens { Screen }
 
@@ -40,7 +40,7 @@ view Page() {
       <main><tabs.Panel id="screens"><CurrentScreen/></tabs.Panel></main>
     }
     <dialog.ConfirmDialog/>
-    <toasts.ToastList/>
+    <Notices/>
     <tooltips.Tooltips/>
   </div>
 }

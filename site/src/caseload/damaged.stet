@@ -1,7 +1,7 @@
 // The warning about records that can't be read as roofs, and what can be done with them.
 import icons { Icon }
 import widgets/dialog
-import widgets/toasts
+import ../state/notices
 import ../state/roofs
 
 pub view DamagedWarning() {
@@ -19,7 +19,7 @@ action save() {
   var contents = List<u8>()
   for id in copy roofs.damaged {
     stored = (await roofs.stored_bytes(id)) else {
-      toasts.show(
+      notices.show(
         "The browser couldn't give the damaged records, so none were saved.",
         kind: :error,
       )

@@ -2,9 +2,9 @@
 import browser
 import icons { Icon }
 import uploads
-import widgets/toasts
 import ../rules/exports { read_backup, write_backup, write_spreadsheet }
 import ../rules/merging { additions, mark }
+import ../state/notices
 import ../state/roofs
 
 pub view TransferButtons() {
@@ -41,16 +41,16 @@ action restore(file: File) {
 
   text = (await Files.read_text(file)) else ""
   found = read_backup(text) else {
-    toasts.show("That file isn't a Hail Marks backup, or it's damaged.", kind: :error)
+    notices.show("That file isn't a Hail Marks backup, or it's damaged.", kind: :error)
     return
   }
 
   added = additions(roofs.all.values(), found)
   for roof in added.roofs { _ = roofs.add(roof) }
   count = added.roofs.size
-  toasts.show("{count.with_noun("roof")} added, and {found.size - count} already here.")
+  notices.show("{count.with_noun("roof")} added, and {found.size - count} already here.")
   if added.marked > 0 {
     marked = added.marked.with_noun("roof was", "roofs were")
-    toasts.show("{marked} marked “{mark.trim()}”, for having another's address and claim number.")
+    notices.show("{marked} marked “{mark.trim()}”, for having another's address and claim number.")
   }
 }

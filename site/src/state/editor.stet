@@ -1,10 +1,10 @@
 // The slope that's being worked on, and the changes that the adjuster makes to it.
-import widgets/toasts
 import ../rules/geometry { Point }
 import ../rules/inspection { Inspection }
 import ../rules/measurements { Measurements }
 import ../rules/pitch { Pitch, parse_pitch }
 import ../rules/survey { Cause, Refusal, Survey }
+import ./notices
 import ./roofs
 
 // It names its roof, so that another roof opens at its own first slope.
@@ -50,7 +50,7 @@ pub fn select(slope: Int) {
 pub fn enter_pitch(text: Str) {
   pitch = parse_pitch(text)
   if pitch is none and not text.is_blank() {
-    return toasts.show("Enter a pitch from 0 to 24, such as 6 or 7.5.")
+    return notices.show("Enter a pitch from 0 to 24, such as 6 or 7.5.")
   }
 
   set_pitch(pitch)
@@ -60,10 +60,10 @@ pub fn set_pitch(pitch: Pitch?) {
   change_survey(survey => {
     (center, pins) = (survey.center, survey.pins.size)
     survey.set_pitch(pitch)
-    if survey.center != center { toasts.show("The square has moved to stay on this slope.") }
+    if survey.center != center { notices.show("The square has moved to stay on this slope.") }
     if survey.pins.size < pins {
       removed = (pins - survey.pins.size).with_noun("pin was", "pins were")
-      toasts.show("{removed} removed for landing off this slope's shingles, outside the square.")
+      notices.show("{removed} removed for landing off this slope's shingles, outside the square.")
     }
   })
 }
@@ -84,7 +84,7 @@ pub fn measure(size: Measurements) {
     lost = pins - roof.surveys.sum(survey => survey.pins.size)
     if lost > 0 {
       removed = lost.with_noun("pin was", "pins were")
-      toasts.show("{removed} removed for landing off a slope. No count has changed.")
+      notices.show("{removed} removed for landing off a slope. No count has changed.")
     }
   })
 }
@@ -94,7 +94,7 @@ pub fn place_square(wanted: Point) {
     hits = survey.hits()
     survey.place_square(wanted)
     if hits is some(before) and survey.hits() is some(after) and before != after {
-      toasts.show("The square now holds {after.with_noun("hit")}, and not {before}.")
+      notices.show("The square now holds {after.with_noun("hit")}, and not {before}.")
     }
   })
 }
@@ -124,7 +124,7 @@ fn change_survey(make_change: fn(edit Survey) fails Refusal) {
 }
 
 fn change_roof(make_change: fn(edit Inspection) fails Refusal) {
-  roofs.change(make_change) catch refusal { toasts.show(explain(refusal)) }
+  roofs.change(make_change) catch refusal { notices.show(explain(refusal)) }
 }
 
 table explain(refusal: Refusal) -> Str {
