@@ -59,14 +59,18 @@ pub view DetailsDialog(
 
 view TermsFields(edit draft: Draft) {
   <label>"Insurer" <input value={edit @draft.insurer}/></label>
-  <div class="fields">
+  <div class="fields numbers">
     <label>"Hits to repair" <input inputmode="numeric" value={edit @draft.repair_from}/></label>
     <label>"Hits to replace" <input inputmode="numeric" value={edit @draft.replace_from}/></label>
     <label>"Waste, %" <input inputmode="numeric" value={edit @draft.waste}/></label>
+    <label>
+      "Whole roof from, %" <input inputmode="numeric" value={edit @draft.whole_roof_from}/>
+    </label>
   </div>
   <EarlierTerms on.pick={@draft.use_terms(value)}/>
   <small class="muted">
     "A threshold is the fewest hail hits, in one 10 × 10 ft square, that earn that finding. "
+    "Leave “Whole roof from” blank unless the insurer replaces a roof once that much of it is lost. "
     "These apply to this roof only."
   </small>
 }
@@ -76,8 +80,10 @@ view EarlierTerms(on.pick: Terms) {
   <div class="row earlier" role="group" aria-label="Terms from your roofs">
     for index, terms in roofs.terms_in_use key index {
       name = if terms.insurer.is_empty() { "Unnamed insurer" } else { terms.insurer }
+      whole_roof = terms.whole_roof_from.map(term => " / whole roof from {term}%") else ""
       <button type="button" class="small" on.click={on.pick(terms)}>
         "Use {name}: {terms.thresholds.repair_from} / {terms.thresholds.replace_from} / {terms.waste}%"
+        {whole_roof}
       </button>
     }
   </div>

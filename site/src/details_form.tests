@@ -1,4 +1,5 @@
-import test_tabs { css, open_tab }
+import test_tabs { BrowserTab, css, open_tab }
+import ./helpers { open_backup, save_backup, set_term, start_gable }
 
 with test_tabs
 
@@ -104,6 +105,7 @@ const edits = [
   ("Hits to repair", "1", "2"),
   ("Hits to replace", "11", "12"),
   ("Waste, %", "21", "22"),
+  ("Whole roof from, %", "51", "52"),
 ]
 
 test "with the form open in two tabs, each field ends up as it was last typed and saved" {
@@ -121,4 +123,74 @@ test "with the form open in two tabs, each field ends up as it was last typed an
   for (field, _, early_text) in edits {
     expect second.value(field) == if field == late_field { late_text } else { early_text }
   }
+}
+
+fn term(tab: BrowserTab) -> Text {
+  tab.click(css("#terms"))
+  shown = tab.value("Whole roof from, %")
+  tab.click("Cancel")
+  shown
+}
+
+test "the term for a whole roof starts blank, and takes 1, 100 or a blank again" {
+  tab = open_tab("/")
+  start_gable(tab, "9 Elm St")
+  expect term(tab) == ""
+  for (typed, kept) in [("100", "100"), (" 1 ", "1"), (" ", "")] {
+    set_term(tab, typed)
+    expect term(tab) == kept
+  }
+
+  tab.click("Undo")
+  tab.reload()
+  expect term(tab) == "1"
+}
+
+test "any other term is refused with the reason, and the old one stays" {
+  tab = open_tab("/")
+  set_term(tab, "50")
+  for typed in ["0", "101", "50.5", "half", "-50", "5 0", "50%", "1e2", "99999999999999999999"] {
+    set_term(tab, typed)
+    expect tab.texts(css("dialog .alert"))
+      == ["“Whole roof from” has to be a whole number from 1 to 100, or blank."]
+    tab.click("Cancel")
+    expect term(tab) == "50"
+  }
+}
+
+test "a new roof's mistyped term isn't taken for a blank, even after a click elsewhere" {
+  tab = open_tab("/")
+  tab.click("New roof")
+  tab.type("Address", "9 Elm St")
+  tab.click("Use Example Mutual: 3 / 8 / 12%")
+  tab.type("Whole roof from, %", "half")
+  tab.click("Hip")
+  tab.click("Start inspecting")
+  expect tab.value("Whole roof from, %") == "half" and tab.count(css("dialog .alert")) == 1
+}
+
+test "the term is copied with an earlier roof's others, and so is its being blank" {
+  tab = open_tab("/")
+  start_gable(tab, "9 Elm St")
+  set_term(tab, "50")
+  tab.click("New roof")
+  tab.type("Address", "11 Elm St")
+  tab.click("Use Plains Mutual: 1 / 2 / 10% / whole roof from 50%")
+  tab.click("Start inspecting")
+  expect tab.texts(css("h1")) == ["11 Elm St"] and term(tab) == "50"
+  tab.click(css("#terms"))
+  tab.click("Use Example Mutual: 3 / 8 / 12%")
+  tab.click("Save")
+  expect term(tab) == ""
+}
+
+test "a backup is refused once a term in it is edited to one that the form would refuse" {
+  tab = open_tab("/")
+  set_term(tab, "100")
+  backup = save_backup(tab)
+  edited = each("101", "0", "50.5", `"half"`)
+  open_backup(tab, backup.replace(`"whole_roof_from":100`, `"whole_roof_from":` + edited))
+  expect tab.is_visible("That file isn't a Hail Marks backup, or it's damaged.")
+  open_backup(tab, backup)
+  expect tab.is_visible("0 roofs added, and 1 already here.")
 }

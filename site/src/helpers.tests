@@ -74,6 +74,13 @@ pub fn start_roof(tab: BrowserTab, plan: Str, size: [Str], address: Str = "9 Elm
   tab.click("Start inspecting")
 }
 
+pub fn set_term(tab: BrowserTab, percent: Str) {
+  tab.click("Inspect")
+  tab.click(css("#terms"))
+  tab.type("Whole roof from, %", percent)
+  tab.click("Save")
+}
+
 // The length and the width, and then a wing's width, reach and distance.
 pub fn type_size(tab: BrowserTab, size: [Str]) {
   for index, feet in size {

@@ -1,7 +1,7 @@
 // A roof's details and its insurer's terms, while they're being typed.
 import time
 import ./finding { Threshold, Thresholds }
-import ./inspection { Details, Terms, Waste }
+import ./inspection { Details, Terms, Waste, WholeRoofTerm }
 
 // The form's fields, any of which may be half filled.
 pub data Draft {
@@ -12,12 +12,20 @@ pub data Draft {
   repair_from: Threshold? = none,
   replace_from: Threshold? = none,
   waste: Waste? = 10,
+  // This is text, since a field that's tied to a number would give none for a mistake, as for a
+  // blank.
+  whole_roof_from: Text = "",
 }
 
 pub spec fn Draft.has_numbers_of(self, terms: Terms) -> Bool {
   @repair_from == terms.thresholds.repair_from
     and @replace_from == terms.thresholds.replace_from
     and @waste == terms.waste
+    and if terms.whole_roof_from is some(term) {
+      @whole_roof_from.trim().to_int() == term
+    } else {
+      @whole_roof_from.is_blank()
+    }
 }
 
 pub fn Draft.of(details: Details) -> Draft {
@@ -30,10 +38,13 @@ pub fn Draft.of(details: Details) -> Draft {
 }
 
 pub fn Draft.use_terms(edit self, terms: Terms) {
+  claim @has_numbers_of(terms)
+
   @insurer = terms.insurer
   @repair_from = terms.thresholds.repair_from
   @replace_from = terms.thresholds.replace_from
   @waste = terms.waste
+  @whole_roof_from = terms.whole_roof_from.map(term => "{term}") else ""
 }
 
 // Takes in a change to the saved details, in each field that the adjuster hasn't changed here.
@@ -49,6 +60,7 @@ pub fn Draft.follow(edit self, before: Draft, after: Draft) {
   if @repair_from == before.repair_from { @repair_from = after.repair_from }
   if @replace_from == before.replace_from { @replace_from = after.replace_from }
   if @waste == before.waste { @waste = after.waste }
+  if @whole_roof_from == before.whole_roof_from { @whole_roof_from = after.whole_roof_from }
 }
 
 pub table Problem | message: Str {
@@ -57,6 +69,7 @@ pub table Problem | message: Str {
   no_threshold    | "Enter both of the insurer's thresholds."
   crossed         | "The threshold to repair can't be above the one to replace."
   no_waste        | "Enter the waste, even if it's 0."
+  whole_roof      | "“Whole roof from” has to be a whole number from 1 to 100, or blank."
 }
 
 pub fn Draft.finish(self) -> Details {
@@ -67,7 +80,9 @@ pub fn Draft.finish(self) -> Details {
 
   spec are_in_order = @repair_from is some(low) and @replace_from is some(high) and low <= high
   spec has_the_rest = not @address.is_blank() and @inspected_on is not none and @waste is not none
-  claim succeeds == (are_in_order and has_the_rest)
+  spec is_term_allowed = @whole_roof_from.is_blank()
+    or (@whole_roof_from.trim().to_int() is some(term) and 1 <= term <= 100)
+  claim succeeds == (are_in_order and has_the_rest and is_term_allowed)
 
   if @address.is_blank() { fail Problem.no_address }
   inspected_on = @inspected_on else fail Problem.no_date
@@ -75,11 +90,15 @@ pub fn Draft.finish(self) -> Details {
   replace_from = @replace_from else fail Problem.no_threshold
   if repair_from > replace_from { fail Problem.crossed }
   waste = @waste else fail Problem.no_waste
+  whole_roof_from = parse_term(@whole_roof_from)
+  if whole_roof_from is none and not @whole_roof_from.is_blank() { fail Problem.whole_roof }
 
   thresholds = Thresholds { repair_from, replace_from }
-  terms = Terms { insurer: @insurer.trim(), thresholds, waste }
+  terms = Terms { insurer: @insurer.trim(), thresholds, waste, whole_roof_from }
   Details { address: @address.trim(), claim_number: @claim_number.trim(), inspected_on, terms }
 }
+
+fn parse_term(text: Str) -> WholeRoofTerm? { WholeRoofTerm.of(try text.trim().to_int()) }
 
 pub fn Draft.problem(self) -> Problem? {
   _ = @finish() catch found { return found }

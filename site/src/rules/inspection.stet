@@ -7,9 +7,17 @@ import ./slope { Facing }
 import ./survey { Survey, has_room_at }
 
 pub type Waste = Int where 0 <= it <= 100, "Enter a percentage from 0 to 100."
+pub type WholeRoofTerm = Int where 1 <= it <= 100
 
 // Each roof has its own copy, so that changing them on one never alters another's findings.
-pub data Terms { insurer: Text, thresholds: Thresholds, waste: Waste }
+// `whole_roof_from` is the percentage that has to be lost for all of the roof to be replaced, if
+// the insurer has such a rule.
+pub data Terms {
+  insurer: Text,
+  thresholds: Thresholds,
+  waste: Waste,
+  whole_roof_from: WholeRoofTerm? = none,
+}
 
 pub data Details { address: Text, claim_number: Text, inspected_on: time.Date, terms: Terms }
 
