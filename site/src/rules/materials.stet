@@ -3,6 +3,7 @@ import ./inspection { Inspection, Waste }
 import ./pitch { unforeshorten }
 import ./seams { Seam, SeamKind, seams_around }
 import ./survey { Survey }
+import ./whole_roof { is_replaced_whole, lost_area, pitched_area, reaches_term, roof_area }
 
 // These are the usual coverages for laminated asphalt shingles. A roofer's "square" is 100 sq ft.
 pub const square_area = 100
@@ -39,8 +40,21 @@ pub spec fn repair_of(survey: Survey) -> Int {
 }
 
 pub fn materials_for(roof: Inspection) -> Materials {
-  claim result.tear_off_area == roof.found(:replace).sum(area_of)
-  claim result.repair_shingles == roof.found(:repair).sum(repair_of)
+  claim if reaches_term(roof) {
+    result.tear_off_area == roof_area(roof) and result.repair_shingles == 0
+  } else {
+    result.tear_off_area == roof.found(:replace).sum(area_of)
+      and result.repair_shingles == roof.found(:repair).sum(repair_of)
+  }
+
+  // No slope is paid for twice: what's torn off and what's patched fit on the roof side by side.
+  spec patched_area = if result.repair_shingles > 0 { roof.found(:repair).sum(area_of) } else { 0 }
+  claim result.tear_off_area + patched_area <= roof_area(roof)
+
+  // The owner never gets less torn off than was lost, and with no term the insurer pays for no
+  // more.
+  claim result.tear_off_area >= lost_area(roof)
+  claim if roof.details.terms.whole_roof_from is none { result.tear_off_area == lost_area(roof) }
 
   // The bundles and the rolls cover the area and its waste, and one fewer wouldn't.
   spec percent = 100 + roof.details.terms.waste
@@ -61,11 +75,12 @@ pub fn materials_for(roof: Inspection) -> Materials {
     result == Materials {}
   }
 
-  repair_shingles = roof.found(:repair).sum(shingles_to_repair)
-  replaced = roof.found(:replace)
+  is_whole = is_replaced_whole(roof)
+  repair_shingles = if is_whole { 0 } else { roof.found(:repair).sum(shingles_to_repair) }
+  replaced = if is_whole { roof.surveys } else { roof.found(:replace) }
   if replaced.is_empty() { return Materials { repair_shingles } }
 
-  area = replaced.sum(sampled_area)
+  area = replaced.sum(pitched_area)
   waste = roof.details.terms.waste
   seams = seams_around(replaced, roof.surveys)
   Materials {
@@ -78,10 +93,6 @@ pub fn materials_for(roof: Inspection) -> Materials {
     valley_feet: feet_of(seams, [:valley]),
     repair_shingles,
   }
-}
-
-fn sampled_area(survey: Survey) -> Int {
-  survey.true_area() else panic("a sampled slope has a pitch")
 }
 
 fn bundles_for(area: Int, waste: Waste) -> Int {
@@ -101,7 +112,7 @@ pub fn shingles_to_repair(survey: Survey) -> Int {
   claim (result - 1) * 100 < 3 * 22 * area_of(survey)
 
   hits = survey.hits() else return 0
-  (min(hits, bundles_per_square * shingles_per_bundle) * sampled_area(survey)).ceil_div(square_area)
+  (min(hits, bundles_per_square * shingles_per_bundle) * pitched_area(survey)).ceil_div(square_area)
 }
 
 // Rounds up to a whole foot, but not for the sake of a float's last digits.

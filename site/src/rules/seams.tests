@@ -77,6 +77,23 @@ test "the trim agrees with a takeoff by hand, whichever slopes are replaced" (
   }
 }
 
+test "a whole roof's trim agrees with it too, whichever slope was lost" (
+  plan: Plan,
+  pitches: [Pitch; 6],
+  lost: u8,
+) {
+  size = plan.slopes().size
+  var roof = inspected(plan, List.filled_by(size, it => if it == Int(lost) % size { 8 } else { 0 }))
+  for index in 0..size { roof.surveys[index].set_pitch(pitches[index]) }
+  roof.details.terms.whole_roof_from = 1
+
+  (order, all) = (materials_for(roof), List.filled_by(size, it => it))
+  expect F64(order.starter_feet) == model_feet(plan, [:eave], all, pitches)
+  expect F64(order.drip_edge_feet) == model_feet(plan, [:eave, :rake], all, pitches)
+  expect F64(order.cap_feet) == model_feet(plan, [:ridge, :hip], all, pitches)
+  expect F64(order.valley_feet) == model_feet(plan, [:valley], all, pitches)
+}
+
 // At 5/12 the wing's rake is exactly 13 ft, beside 18 ft of eave. At 5.1/12 it's 13.04.
 test "trim is rounded up, unless it's a whole number of feet" {
   var roof = inspected(:cross_gable, [0, 0, 8, 0])
