@@ -51,7 +51,7 @@ pub fn notices(tab: BrowserTab) -> List<Text> {
 pub fn save_backup(tab: BrowserTab) -> Text {
   tab.click("All roofs")
   tab.click("Save a backup")
-  tab.downloads()[0].text()
+  tab.downloads().last()?.text() else panic("it was just saved")
 }
 
 pub fn open_backup(tab: BrowserTab, text: Str) {

@@ -11,7 +11,7 @@ fn measured_column(tab: BrowserTab) -> List<Text> {
   spreadsheet = tab.downloads()[0].text()
   spreadsheet.lines()
     .filter(line => line.starts_with("9 Elm"))
-    .map(line => Text(line.cut_last(',').1 else ""))
+    .map(line => Text(line.split(',').list()[13]))
 }
 
 test "a measured gable gets its own areas and order" {

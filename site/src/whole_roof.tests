@@ -1,5 +1,7 @@
 import test_tabs { BrowserTab, css, open_tab }
-import ./helpers { choose_slope, count_hits, enter_pitch, order, set_term, start_roof }
+import ./helpers {
+  choose_slope, count_hits, enter_pitch, open_backup, order, save_backup, set_term, start_roof,
+}
 
 with test_tabs
 
@@ -12,15 +14,41 @@ fn half_lost_gable() -> BrowserTab {
   tab
 }
 
-fn expect_whole_gable(tab: BrowserTab) {
+// What Inspect says of the share. The report has to say the same, and is left open.
+fn share(tab: BrowserTab) -> Text {
+  tab.click("Inspect")
+  said = tab.texts(css("#share"))
   tab.click("Report")
+  expect tab.texts(css("#share")) == said
+  said.join("")
+}
+
+// The roof's row in All roofs, and each of its slopes' last three cells in the CSV.
+fn listed(tab: BrowserTab) -> List<Text> {
+  tab.click("All roofs")
+  tab.click("Export findings")
+  spreadsheet = tab.downloads().last()?.text() else panic("it was just exported")
+  rows = spreadsheet.lines().filter(line => line.starts_with("9 Elm St,"))
+  tab.texts(css("tbody tr")).filter(row => row.starts_with("9 Elm St"))
+    + rows.map(row => row.split(',').list()[12..].join(","))
+}
+
+const elm = "9 Elm St Plains Mutual Mar 1, 2027"
+const whole = "The whole roof is replaced."
+const by_slope = "Each slope is judged by itself."
+
+fn expect_whole_gable(tab: BrowserTab) {
+  expect listed(tab) == ["{elm} Whole roof 0 0", "Repair,yes,yes", "Replace,yes,yes"]
+  expect share(tab)
+    == "{whole} 50% is lost (788 of 1,576 sq ft), at least the 50% needed for a whole roof."
   expect order(tab)
     == "Tear-off 1,576 sq ft, Shingles 53 bundles, Underlayment 5 rolls, Starter strip 81 ft, "
       + "Drip edge 159 ft, Hip and ridge cap 41 ft"
 }
 
-fn expect_gable_by_slope(tab: BrowserTab) {
-  tab.click("Report")
+fn expect_gable_by_slope(tab: BrowserTab, said: Str) {
+  expect listed(tab) == ["{elm} 1 1 0", "Repair,yes,no", "Replace,yes,no"]
+  expect share(tab) == said
   expect order(tab)
     == "Tear-off 788 sq ft, Shingles 27 bundles, Underlayment 3 rolls, Starter strip 41 ft, "
       + "Drip edge 80 ft, Hip and ridge cap 41 ft, Spot repairs 8 shingles"
@@ -34,14 +62,28 @@ test "a gable that's half lost is replaced whole at a term of 50" {
 
 test "at 51 or with no term it goes slope by slope, and Undo brings back each term" {
   tab = half_lost_gable()
+  under = "{by_slope} 50% is lost (788 of 1,576 sq ft), under the 51% needed for a whole roof."
   set_term(tab, "51")
-  expect_gable_by_slope(tab)
+  expect_gable_by_slope(tab, under)
   set_term(tab, "")
-  expect_gable_by_slope(tab)
+  expect_gable_by_slope(tab, "")
   tab.click("Undo")
-  expect_gable_by_slope(tab)
+  expect_gable_by_slope(tab, under)
   tab.click("Undo")
   expect_whole_gable(tab)
+}
+
+test "a whole roof survives a reload, and comes back from a backup once its term is blanked" {
+  tab = half_lost_gable()
+  tab.reload()
+  expect_whole_gable(tab)
+  backup = save_backup(tab)
+  set_term(tab, "")
+  open_backup(tab, backup)
+  expect tab.texts(css("tbody tr"))[1..]
+    == ["{elm} 1 1 0", "9 Elm St (from backup) Plains Mutual Mar 1, 2027 Whole roof 0 0"]
+  tab.click("9 Elm St (from backup)")
+  expect share(tab).ends_with("at least the 50% needed for a whole roof.")
 }
 
 test "a cross gable that's 46.6% lost is replaced whole at 46, and not at 47" {
@@ -49,13 +91,14 @@ test "a cross gable that's 46.6% lost is replaced whole at 46, and not at 47" {
   start_roof(tab, "Cross gable", ["48", "26", "20", "12", "4"])
   count_hits(tab, "8", [0, 2, 0, 2])
   set_term(tab, "47")
-  tab.click("Report")
+  expect share(tab)
+    == "{by_slope} 46% is lost (834 of 1,788 sq ft), under the 47% needed for a whole roof."
   expect order(tab)
     == "Tear-off 834 sq ft, Shingles 28 bundles, Underlayment 3 rolls, Starter strip 40 ft, "
       + "Drip edge 84 ft, Hip and ridge cap 70 ft, Valley flashing 32 ft"
 
   set_term(tab, "46")
-  tab.click("Report")
+  expect share(tab).starts_with("{whole} 46% is lost")
   expect order(tab)
     == "Tear-off 1,788 sq ft, Shingles 60 bundles, Underlayment 5 rolls, Starter strip 100 ft, "
       + "Drip edge 187 ft, Hip and ridge cap 70 ft, Valley flashing 32 ft"
@@ -75,17 +118,17 @@ test "at a term of 1, repairs replace nothing, and one more hit replaces it all"
   start_roof(tab, "Hip", ["30", "30"])
   set_term(tab, "1")
   count_hits(tab, "6", [1, 1, 1, 1])
-  tab.click("Report")
+  expect share(tab).starts_with("{by_slope} 0% is lost")
   expect order(tab) == "Spot repairs 12 shingles"
 
   pin_right_of_center(tab, 3, "Hail")
-  tab.click("Report")
+  expect share(tab).starts_with("{whole} 25% is lost")
   expect order(tab)
     == "Tear-off 1,008 sq ft, Shingles 34 bundles, Underlayment 3 rolls, Starter strip 120 ft, "
       + "Drip edge 120 ft, Hip and ridge cap 90 ft"
 
   pin_right_of_center(tab, 3, "Wear")
-  tab.click("Report")
+  expect share(tab).starts_with("{by_slope} 0% is lost")
   expect order(tab) == "Spot repairs 12 shingles"
 }
 
@@ -93,14 +136,15 @@ test "at a term of 1, repairs replace nothing, and one more hit replaces it all"
 test "the whole roof waits for every pitch, and then takes in a slope with no square" {
   tab = open_tab("/")
   set_term(tab, "40")
-  tab.click("Report")
+  expect share(tab)
+    == "The share that's lost isn't known. A whole roof needs 40%. There's no pitch yet for: Garage east."
   expect order(tab).starts_with("Tear-off 1,145 sq ft,")
   expect tab.is_visible("These quantities leave out what's unassessed: Garage east.")
 
   tab.click("Inspect")
   choose_slope(tab, "Garage east")
   enter_pitch(tab, "6")
-  tab.click("Report")
+  expect share(tab).starts_with("{whole} 42% is lost (1,145 of 2,665 sq ft)")
   expect order(tab).starts_with("Tear-off 2,665 sq ft,")
   expect tab.is_visible("These quantities include what's unassessed: Garage east.")
 }

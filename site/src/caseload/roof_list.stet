@@ -7,6 +7,7 @@ import extra/data_table { DataTable, column }
 import widgets/dialog
 import ../drawing/thumbnail { Thumbnail }
 import ../rules/inspection { Inspection }
+import ../rules/whole_roof { is_replaced_whole }
 import ../state/roofs
 import ../state/screens
 import ./damaged { DamagedWarning }
@@ -18,6 +19,7 @@ data RoofRow {
   claim_number: Text,
   insurer: Text,
   inspected_on: time.Date,
+  is_whole: Bool,
   to_replace: Int,
   to_repair: Int,
   unassessed: Int,
@@ -26,14 +28,16 @@ data RoofRow {
 RoofRow is fields.Fields
 
 fn row_for(id: Str, roof: Inspection) -> RoofRow {
+  is_whole = is_replaced_whole(roof)
   RoofRow {
     id,
     address: roof.details.address,
     claim_number: roof.details.claim_number,
     insurer: roof.details.terms.insurer,
     inspected_on: roof.details.inspected_on,
-    to_replace: roof.found(:replace).size,
-    to_repair: roof.found(:repair).size,
+    is_whole,
+    to_replace: if is_whole { roof.surveys.size } else { roof.found(:replace).size },
+    to_repair: if is_whole { 0 } else { roof.found(:repair).size },
     unassessed: roof.found(:unassessed).size,
   }
 }
@@ -79,6 +83,7 @@ view RoofTable() {
       match field {
         "address" => <OpenButton id={row.id}/>
         "inspected_on" => "{locale.date(row.inspected_on)}"
+        "to_replace" if row.is_whole => <span class="badge danger">"Whole roof"</span>
         "actions" => <DeleteButton id={row.id} address={row.address}/>
         else => "{@table.cell_text(row, field)}"
       }

@@ -12,10 +12,10 @@ test "the spreadsheet has a row for each slope, and no counts for an unassessed 
   lines = tab.downloads()[0].text().lines().map(line => copy line)
   expect lines.size == 7
   expect lines[0].ends_with(
-    "Hits to repair,Hits to replace,Slope,Pitch in 12,True sq ft,Hail,Wear,Foot,Finding,Measured"
+    "Hits to repair,Hits to replace,Slope,Pitch in 12,True sq ft,Hail,Wear,Foot,Finding,Measured,Whole roof"
   )
-  expect lines[1] == "{roof},North,6.0,859,11,2,1,Replace,no"
-  expect lines[6] == "{roof},Garage east,,,,,,Unassessed,no"
+  expect lines[1] == "{roof},North,6.0,859,11,2,1,Replace,no,no"
+  expect lines[6] == "{roof},Garage east,,,,,,Unassessed,no,no"
 }
 
 test "a backup adds what's missing, and overwrites nothing" {
@@ -51,8 +51,8 @@ test "an older version is marked in the list, the report and the CSV, and is add
   terms = "HX-20417,Example Mutual,2027-03-01,3,8"
   spreadsheet = tab.downloads()[1].text()
   expect spreadsheet.lines().filter(line => line.contains(",North,")) == [
-    "{example},{terms},North,6.0,859,0,0,0,No action,no",
-    "{marked},{terms},North,6.0,859,11,2,1,Replace,no",
+    "{example},{terms},North,6.0,859,0,0,0,No action,no,no",
+    "{marked},{terms},North,6.0,859,11,2,1,Replace,no,no",
   ]
 
   for (address, finding) in [(example, "No action"), (marked, "Replace")] {

@@ -3,6 +3,7 @@ import ../details_form { DetailsDialog }
 import ../rules/draft { Draft }
 import ../rules/inspection { Inspection }
 import ../rules/slope { Facing }
+import ../share { Share }
 import ../state/editor
 import ../state/roofs
 import ../verdict { thresholds_text }
@@ -11,10 +12,11 @@ import ./overhead { Overhead }
 import ./slope_panel { SlopePanel }
 
 pub view InspectScreen(roof: Inspection) {
-  <div class="workspace">
+  <div class="workspace" class.with-share={roof.details.terms.whole_roof_from is not none}>
     <section class="stack" aria-label="Roof">
       <Heading roof={roof}/>
       <Overhead roof={roof}/>
+      <Share roof={roof}/>
       <SlopeButtons roof={roof}/>
     </section>
     <SlopePanel key={editor.selected} roof={roof} survey={roof.surveys[editor.selected]}/>

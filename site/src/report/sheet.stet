@@ -9,6 +9,7 @@ import ../rules/inspection { Details, Inspection }
 import ../rules/measurements { Wing, feet_text }
 import ../rules/size_draft { wing_noun }
 import ../rules/survey { Cause }
+import ../share { Share }
 import ../verdict { thresholds_text }
 import ./findings { FindingsTable }
 import ./quantities { Quantities }
@@ -19,6 +20,7 @@ pub view ReportScreen(roof: Inspection) {
     <p id="house">
       "{size_text(roof)} The front, at the bottom of the drawing, faces {roof.front.name}."
     </p>
+    <Share roof={roof}/>
     <Totals roof={roof}/>
     <figure>
       <Zoomable label="Roof drawing">

@@ -4,6 +4,7 @@ import json { Json }
 import ./inspection { Inspection }
 import ./saved { SavedRoof }
 import ./survey { Cause, Survey }
+import ./whole_roof { is_replaced_whole }
 
 data Backup { roofs: List<SavedRoof> }
 
@@ -42,7 +43,7 @@ pub fn read_backup(text: Str) -> List<Inspection>? {
 
 const headings: List<Text> = [
   "Address", "Claim", "Insurer", "Inspected", "Hits to repair", "Hits to replace", "Slope",
-  "Pitch in 12", "True sq ft", "Hail", "Wear", "Foot", "Finding", "Measured",
+  "Pitch in 12", "True sq ft", "Hail", "Wear", "Foot", "Finding", "Measured", "Whole roof",
 ]
 
 // A row for each slope. It starts with the mark that Excel needs to read UTF-8.
@@ -73,6 +74,7 @@ fn cells(roof: Inspection, survey: Survey) -> List<Text> {
     tally(survey, :foot),
     roof.finding(survey).label,
     if roof.measured is none { "no" } else { "yes" },
+    if is_replaced_whole(roof) { "yes" } else { "no" },
   ]
 }
 

@@ -27,7 +27,7 @@ test "a backup from before pins followed a pitch opens as it was saved" {
     `{"roofs":[{"details":` + details + `},"plan":"gable","slopes":[` + north + `,{"pins":[]}]}]}`
   roofs = read_backup(text) else panic("it keeps the rules")
   expect write_backup(roofs) == text
-  expect write_spreadsheet(roofs).lines()[1].ends_with(",North,24.0,1878,3,1,0,Repair,no")
+  expect write_spreadsheet(roofs).lines()[1].ends_with(",North,24.0,1878,3,1,0,Repair,no,no")
 }
 
 test "one damaged roof among good ones has the whole backup refused" {
@@ -75,10 +75,10 @@ test "the spreadsheet has every roof in order of address, each under its own thr
   text = write_spreadsheet([elm, ash])
   expect text.starts_with("\u{feff}Address,Claim,Insurer,Inspected,")
   expect text.lines()[1..] == [
-    "2 Ash Rd,,Plains Mutual,2027-03-01,3,4,North,9.0,1050,4,0,0,Replace,no",
-    "2 Ash Rd,,Plains Mutual,2027-03-01,3,4,South,9.0,1050,0,0,0,No action,no",
-    "9 Elm St,,Plains Mutual,2027-03-01,3,8,North,9.0,1050,4,0,0,Repair,no",
-    "9 Elm St,,Plains Mutual,2027-03-01,3,8,South,9.0,1050,,,,Unassessed,no",
+    "2 Ash Rd,,Plains Mutual,2027-03-01,3,4,North,9.0,1050,4,0,0,Replace,no,no",
+    "2 Ash Rd,,Plains Mutual,2027-03-01,3,4,South,9.0,1050,0,0,0,No action,no,no",
+    "9 Elm St,,Plains Mutual,2027-03-01,3,8,North,9.0,1050,4,0,0,Repair,no,no",
+    "9 Elm St,,Plains Mutual,2027-03-01,3,8,South,9.0,1050,,,,Unassessed,no,no",
   ]
 }
 
@@ -100,7 +100,7 @@ test "a measured roof survives a backup, and the spreadsheet says that it's meas
   expect read_backup(write_backup([measured_roof()])) == [measured_roof()]
   expect write_spreadsheet([measured_roof()])
     .lines()[1]
-    .ends_with(",East,9.0,788,9,0,0,Replace,yes")
+    .ends_with(",East,9.0,788,9,0,0,Replace,yes,no")
 }
 
 test "a backup is refused for measurements that the form would refuse, or an unknown front" {
