@@ -11,6 +11,7 @@
 
 /* A finding has one color for its words, and another for its shingles. */
 [data-finding="replace"] { --finding: light-dark(#b3261e, #ff9a8f); --shingle: #a5483f }
+[data-finding="with_rest"] { --finding: light-dark(#86328c, #e6a8ec); --shingle: #875a8c }
 [data-finding="repair"] { --finding: light-dark(#8f5400, #f5bd5f); --shingle: #a0742f }
 [data-finding="no_action"] { --finding: light-dark(#1d6b47, #7fd6a8); --shingle: #55876f }
 [data-finding="unassessed"] { --finding: light-dark(#556170, #aeb8c4); --shingle: #76818f }

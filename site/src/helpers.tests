@@ -27,7 +27,7 @@ pub fn enter_pitch(tab: BrowserTab, pitch: Str) {
 
 // What the drawing's label says of a slope, such as "East · 6/12, No action · 1 hit".
 pub fn callout(tab: BrowserTab, slope: Int) -> Text {
-  tab.texts(css(".callout text"))[2 * slope..2 * slope + 2].join(", ")
+  tab.texts(css(".roof > :nth-child({slope + 1} of :has(.callout)) .callout text")).join(", ")
 }
 
 // The hail, wear and foot pins that are inside the square.

@@ -1,6 +1,7 @@
 import test_tabs { BrowserTab, css, open_tab }
 import ./helpers {
-  choose_slope, count_hits, enter_pitch, open_backup, order, save_backup, set_term, start_roof,
+  callout, choose_slope, count_hits, enter_pitch, open_backup, order, save_backup, set_term,
+  start_roof,
 }
 
 with test_tabs
@@ -41,6 +42,7 @@ fn expect_whole_gable(tab: BrowserTab) {
   expect listed(tab) == ["{elm} Whole roof 0 0", "Repair,yes,yes", "Replace,yes,yes"]
   expect share(tab)
     == "{whole} 50% is lost (788 of 1,576 sq ft), at least the 50% needed for a whole roof."
+  expect callout(tab, 0) == "North · 12/12, With the rest, 1 hit"
   expect order(tab)
     == "Tear-off 1,576 sq ft, Shingles 53 bundles, Underlayment 5 rolls, Starter strip 81 ft, "
       + "Drip edge 159 ft, Hip and ridge cap 41 ft"
@@ -48,7 +50,8 @@ fn expect_whole_gable(tab: BrowserTab) {
 
 fn expect_gable_by_slope(tab: BrowserTab, said: Str) {
   expect listed(tab) == ["{elm} 1 1 0", "Repair,yes,no", "Replace,yes,no"]
-  expect share(tab) == said
+  expect share(tab) == said and callout(tab, 0) == "North · 12/12, Repair · 1 hit"
+  expect tab.texts(css("#findings .finding")) == ["Repair", "Replace"]
   expect order(tab)
     == "Tear-off 788 sq ft, Shingles 27 bundles, Underlayment 3 rolls, Starter strip 41 ft, "
       + "Drip edge 80 ft, Hip and ridge cap 41 ft, Spot repairs 8 shingles"
@@ -58,6 +61,27 @@ test "a gable that's half lost is replaced whole at a term of 50" {
   tab = half_lost_gable()
   expect_whole_gable(tab)
   expect tab.is_visible("15.76 squares, on the whole roof")
+}
+
+test "the slope that goes with the rest is marked, and still shows its own hit" {
+  tab = half_lost_gable()
+  expect callout(tab, 0) == "North · 12/12, With the rest, 1 hit"
+  expect callout(tab, 1) == "South · 12/12, Replace · 2 hits"
+  expect tab.texts(css(".slopes small")) == ["With the rest", "Replace"]
+  choose_slope(tab, "North")
+  expect tab.texts(css("aside .finding")) == ["With the rest"]
+
+  tab.click("Report")
+  expect tab.texts(css("#findings tbody tr")) == [
+    "North 12/12 788 sq ft 1 0 0 With the rest 1 hail hit: at least the 1 to repair, but under "
+      + "the 2 to replace. It's replaced with the rest of the roof.",
+    "South 12/12 788 sq ft 2 0 0 Replace 2 hail hits: at least the 2 needed to replace.",
+  ]
+  expect tab.texts(css(".totals div")) == [
+    "Replace 1 slope 788 sq ft",
+    "With the rest 1 slope 788 sq ft",
+    "Unassessed, with the rest 0 slopes 0 sq ft",
+  ]
 }
 
 test "at 51 or with no term it goes slope by slope, and Undo brings back each term" {
@@ -147,4 +171,26 @@ test "the whole roof waits for every pitch, and then takes in a slope with no sq
   expect share(tab).starts_with("{whole} 42% is lost (1,145 of 2,665 sq ft)")
   expect order(tab).starts_with("Tear-off 2,665 sq ft,")
   expect tab.is_visible("These quantities include what's unassessed: Garage east.")
+  expect callout(tab, 1) == "East · 6/12, With the rest, 1 hit"
+  expect callout(tab, 5) == "Garage east · 6/12, With the rest, Unassessed"
+  expect tab.texts(css("#findings tbody tr"))[5]
+    == "Garage east 6/12 268 sq ft — — — Unassessed, with the rest No test square was placed. "
+      + "It's replaced with the rest of the roof."
+  expect tab.texts(css(".totals .muted")) == ["1,145 sq ft", "1,252 sq ft", "268 sq ft"]
+}
+
+test "a slope's mark shows on its plate, on a phone too" {
+  width = each(360, 1280)
+  tab = open_tab("/")
+  tab.resize(width, 800)
+  set_term(tab, "40")
+  choose_slope(tab, "Garage east")
+  enter_pitch(tab, "10.5")
+  marks = tab.bounding_boxes(css(".callout .mark"))
+  expect marks.size == 4
+  for index, plate in tab.bounding_boxes(css(".with-rest .plate")) {
+    mark = marks[index]
+    expect plate.x <= mark.x and mark.x + mark.width <= plate.x + plate.width
+    expect mark.height > 5.0 and mark.overlaps(plate)
+  }
 }

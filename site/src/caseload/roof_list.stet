@@ -10,6 +10,7 @@ import ../rules/inspection { Inspection }
 import ../rules/whole_roof { is_replaced_whole }
 import ../state/roofs
 import ../state/screens
+import ../verdict { outcome_of }
 import ./damaged { DamagedWarning }
 import ./transfer { TransferButtons }
 
@@ -98,7 +99,7 @@ view OpenButton(id: Text) {
     <Thumbnail
       plan={roof.plan}
       measured={roof.measured}
-      findings={roof.surveys.map(survey => roof.finding(survey))}
+      outcomes={roof.surveys.map(survey => outcome_of(roof, survey))}
     />
     {roof.details.address}
   </button>

@@ -1,10 +1,10 @@
 // The annotated overhead drawing, which both the editor and the report show.
-import ../rules/finding { Finding }
 import ../rules/geometry { Patch, in_feet }
 import ../rules/inspection { Inspection }
 import ../rules/layout { layout_of, lot_height, lot_width }
 import ../rules/pitch { pitch_text }
 import ../rules/survey { Survey }
+import ../verdict { Outcome, outcome_of }
 import ./lot { Lot }
 import ./shapes { OutlineShape, PatchShape, PinShape }
 import ./shingles { Shingles }
@@ -16,6 +16,7 @@ pub view RoofDrawing(roof: Inspection, children: view(), ...svg) {
   // Lines and pins grow with the house, to stay in sight, but more slowly, so as not to fill a
   // square.
   weight = in_feet(unit).sqrt()
+  outcomes = roof.surveys.map(survey => outcome_of(roof, survey))
 
   <svg
     class="roof"
@@ -38,10 +39,9 @@ pub view RoofDrawing(roof: Inspection, children: view(), ...svg) {
       for index, survey in roof.surveys key index { <OutlineShape outline={survey.slope.outline}/> }
     </g>
     for index, survey in roof.surveys key index {
-      finding = roof.finding(survey)
-      <g class="slope" data-finding={finding.name}>
+      <g class="slope" data-finding={outcomes[index].tone}>
         <Shingles survey={survey} pattern_number={index}/>
-        if finding is :unassessed {
+        if roof.finding(survey) is :unassessed {
           <OutlineShape outline={survey.slope.outline} fill="url(#hatch)"/>
         }
       </g>
@@ -49,14 +49,13 @@ pub view RoofDrawing(roof: Inspection, children: view(), ...svg) {
 
     // These come after every slope, since a square often slides right up to the next one.
     for index, survey in roof.surveys key index {
-      finding = roof.finding(survey)
-      <g data-finding={finding.name}>
+      <g data-finding={outcomes[index].tone}>
         <Marks survey={survey} pin_radius={0.42 * weight}/>
         <Callout
           plate={layout.labels[index]}
           name={roof.name_of(survey)}
           survey={survey}
-          finding={finding}
+          outcome={outcomes[index]}
         />
       </g>
     }
@@ -78,18 +77,25 @@ view Marks(survey: Survey, pin_radius: F64) {
 }
 
 // It's drawn 14 by 5, and scaled to fill `plate`.
-view Callout(plate: Patch, name: Str, survey: Survey, finding: Finding) {
+view Callout(plate: Patch, name: Str, survey: Survey, outcome: Outcome) {
   at = plate.center
   pitch = survey.pitch.map(it => " · {pitch_text(it)}") else ""
-  hits = survey.hits().map(it => " · {it.with_noun("hit")}") else ""
+  hits = survey.hits().map(it => it.with_noun("hit"))
+  is_with_rest = outcome is :with_rest | :unassessed_with_rest
 
   <g
     class="callout"
+    class.with-rest={is_with_rest}
     class.long={name.size > "Garage west".size}
     transform="translate({in_feet(at.x)} {in_feet(at.y)}) scale({in_feet(plate.half_width) / 7.0})"
   >
     <rect class="plate" x="-7" y="-2.5" width="14" height="5" rx="0.8"/>
-    <text y="-0.5">{name}<tspan>{pitch}</tspan></text>
-    <text class="verdict" y="1.5">"{finding.label}{hits}"</text>
+    <text y={if is_with_rest { -1.05 } else { -0.5 }}>{name}<tspan>{pitch}</tspan></text>
+    if is_with_rest {
+      <text class="mark" y="0.45">{Outcome.with_rest.label}</text>
+      <text class="verdict" y="1.95">{hits else Outcome.unassessed.label}</text>
+    } else {
+      <text class="verdict" y="1.5">{outcome.label}{hits.map(it => " · {it}") else ""}</text>
+    }
   </g>
 }

@@ -1,13 +1,13 @@
-import ../rules/finding { Finding }
 import ../rules/geometry { in_feet }
 import ../rules/measurements { Measurements }
 import ../rules/outline { Outline }
 import ../rules/plans { Plan }
 import ../rules/slope { Slope }
+import ../verdict { Outcome }
 import ./shapes { OutlineShape }
 
-// A small picture of a roof. Its slopes are gray unless they're given `findings`.
-pub view Thumbnail(plan: Plan, measured: Measurements? = none, findings: [Finding] = []) {
+// A small picture of a roof. Its slopes are gray unless they're given `outcomes`.
+pub view Thumbnail(plan: Plan, measured: Measurements? = none, outcomes: [Outcome] = []) {
   slopes = plan.slopes(measured: measured)
   (x, y, scale) = if measured is none { (48.0, 31.0, 1.0) } else { fit(slopes) }
 
@@ -17,8 +17,8 @@ pub view Thumbnail(plan: Plan, measured: Measurements? = none, findings: [Findin
     aria-hidden="true"
   >
     for index, slope in slopes key index {
-      finding = findings.get(index) else Finding.unassessed
-      <g data-finding={finding.name}><OutlineShape outline={slope.outline}/></g>
+      outcome = outcomes.get(index) else Outcome.unassessed
+      <g data-finding={outcome.tone}><OutlineShape outline={slope.outline}/></g>
     }
   </svg>
 }

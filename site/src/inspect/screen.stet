@@ -6,7 +6,7 @@ import ../rules/slope { Facing }
 import ../share { Share }
 import ../state/editor
 import ../state/roofs
-import ../verdict { thresholds_text }
+import ../verdict { outcome_of, thresholds_text }
 import ./measuring { MeasureButton }
 import ./overhead { Overhead }
 import ./slope_panel { SlopePanel }
@@ -62,15 +62,15 @@ view FrontChoice(front: Facing) {
 view SlopeButtons(roof: Inspection) {
   <div class="slopes" role="group" aria-label="Slopes">
     for index, survey in roof.surveys key index {
-      finding = roof.finding(survey)
+      outcome = outcome_of(roof, survey)
       <button
         class="plain"
-        data-finding={finding.name}
+        data-finding={outcome.tone}
         aria-pressed={index == editor.selected}
         on.click={editor.select(index)}
       >
         <strong>{roof.name_of(survey)}</strong>
-        <small>{finding.label}</small>
+        <small>{outcome.short_label()}</small>
       </button>
     }
   </div>

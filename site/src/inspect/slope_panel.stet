@@ -3,7 +3,7 @@ import ../rules/inspection { Inspection }
 import ../rules/pitch { Pitch, pitch_text }
 import ../rules/survey { Survey }
 import ../state/editor
-import ../verdict { Verdict }
+import ../verdict { Verdict, outcome_of }
 import ./pins_step { PinsStep }
 import ./pitch_step { PitchStep }
 
@@ -11,7 +11,7 @@ pub view SlopePanel(roof: Inspection, survey: Survey) {
   <aside class="stack" aria-label="Selected slope">
     <header class="row">
       <h2>"{roof.name_of(survey)} slope"</h2>
-      <Verdict finding={roof.finding(survey)}/>
+      <Verdict outcome={outcome_of(roof, survey)} is_short={true}/>
     </header>
     <PitchStep survey={survey}/>
     if survey.center is none {

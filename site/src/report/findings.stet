@@ -1,10 +1,9 @@
 import fields
 import extra/data_table { column }
-import ../rules/finding { Finding }
 import ../rules/inspection { Inspection }
 import ../rules/pitch { pitch_text }
 import ../rules/survey { Cause, Survey }
-import ../verdict { Verdict, reason }
+import ../verdict { Outcome, Verdict, outcome_of, reason }
 
 data SlopeRow {
   slope: Text,
@@ -13,7 +12,7 @@ data SlopeRow {
   hail: Text,
   wear: Text,
   foot: Text,
-  finding: Finding,
+  finding: Outcome,
   basis: Text,
 }
 
@@ -30,7 +29,7 @@ fn row_for(roof: Inspection, survey: Survey) -> SlopeRow {
     hail: tally(survey, :hail),
     wear: tally(survey, :wear),
     foot: tally(survey, :foot),
-    finding: roof.finding(survey),
+    finding: outcome_of(roof, survey),
     basis: reason(roof, survey),
   }
 }
@@ -56,7 +55,7 @@ pub view FindingsTable(roof: Inspection) {
   <data_table.Table table={@table} label="Findings" id="findings">
     view cell(row, field) {
       if field == "finding" {
-        <Verdict finding={row.finding}/>
+        <Verdict outcome={row.finding}/>
       } else {
         "{@table.cell_text(row, field)}"
       }

@@ -4,13 +4,13 @@ import locale
 import extra/zoomable { Zoomable }
 import ../drawing/roof { RoofDrawing }
 import ../drawing/shapes { PinIcon }
-import ../rules/finding { Finding }
 import ../rules/inspection { Details, Inspection }
 import ../rules/measurements { Wing, feet_text }
 import ../rules/size_draft { wing_noun }
 import ../rules/survey { Cause }
+import ../rules/whole_roof { is_replaced_whole }
 import ../share { Share }
-import ../verdict { thresholds_text }
+import ../verdict { Outcome, outcome_of, thresholds_text }
 import ./findings { FindingsTable }
 import ./quantities { Quantities }
 
@@ -75,12 +75,18 @@ view Fact(name: Str, text: Str) {
 }
 
 view Totals(roof: Inspection) {
+  possible: List<Outcome> = if is_replaced_whole(roof) {
+    [:replace, :with_rest, :unassessed_with_rest]
+  } else {
+    [:replace, :repair, :no_action, :unassessed]
+  }
+
   <dl class="totals">
-    for finding in Finding.all {
-      slopes = roof.found(finding)
+    for outcome in possible {
+      slopes = roof.surveys.filter(survey => outcome_of(roof, survey) == outcome)
       areas = slopes.filter_map(survey => survey.true_area())
-      <div data-finding={finding.name}>
-        <dt>{finding.label}</dt>
+      <div data-finding={outcome.tone}>
+        <dt>{outcome.label}</dt>
         <dd class="count">{slopes.size.with_noun("slope")}</dd>
         <dd class="muted">
           if areas.size == slopes.size {

@@ -52,3 +52,10 @@ pub fn is_replaced_whole(roof: Inspection) -> Bool {
   term = roof.details.terms.whole_roof_from else return false
   loss_of(roof) is some(loss) and loss.percent() >= term
 }
+
+// Whether a slope is replaced only because the whole roof is.
+pub fn goes_with_rest(roof: Inspection, survey: Survey) -> Bool {
+  claim result == (reaches_term(roof) and roof.finding(survey) is not :replace)
+
+  is_replaced_whole(roof) and roof.finding(survey) is not :replace
+}
