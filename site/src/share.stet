@@ -14,9 +14,9 @@ pub view Share(roof: Inspection) {
       " {loss.percent()}% is lost ({loss.lost.with_commas()} of {loss.out_of.with_commas()} sq ft), "
       "{if is_whole { "at least" } else { "under" }} the {term}% needed for a whole roof."
     } else {
-      unpitched = roof.surveys.filter(it => it.pitch is none).map(it => roof.name_of(it))
+      unpitched = roof.surveys.count(it => it.pitch is none).with_noun("slope has", "slopes have")
       <strong>"The share that's lost isn't known."</strong>
-      " A whole roof needs {term}%. There's no pitch yet for: {unpitched.join(", ")}."
+      " A whole roof needs {term}%, and {unpitched} no pitch yet."
     }
   </p>
 }

@@ -161,7 +161,7 @@ test "the whole roof waits for every pitch, and then takes in a slope with no sq
   tab = open_tab("/")
   set_term(tab, "40")
   expect share(tab)
-    == "The share that's lost isn't known. A whole roof needs 40%. There's no pitch yet for: Garage east."
+    == "The share that's lost isn't known. A whole roof needs 40%, and 1 slope has no pitch yet."
   expect order(tab).starts_with("Tear-off 1,145 sq ft,")
   expect tab.is_visible("These quantities leave out what's unassessed: Garage east.")
 
@@ -193,4 +193,18 @@ test "a slope's mark shows on its plate, on a phone too" {
     expect plate.x <= mark.x and mark.x + mark.width <= plate.x + plate.width
     expect mark.height > 5.0 and mark.overlaps(plate)
   }
+}
+
+// A pitch is entered as she presses the next button, which mustn't move from under her.
+test "the pitch that brings in the whole roof doesn't move the slope's panel" {
+  width = each(360, 390, 700, 1280)
+  tab = open_tab("/")
+  tab.resize(width, 2000)
+  set_term(tab, "40")
+  choose_slope(tab, "Garage east")
+  before = tab.bounding_box(css("#share")).height
+  pitch_field = tab.bounding_box(css("#pitch")).y - tab.bounding_box(css("#share")).y
+  enter_pitch(tab, "6")
+  expect tab.is_visible(whole) and tab.bounding_box(css("#share")).height == before
+  expect tab.bounding_box(css("#pitch")).y - tab.bounding_box(css("#share")).y == pitch_field
 }

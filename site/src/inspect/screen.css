@@ -1,14 +1,11 @@
 /* The drawing is as wide as it can be while the slopes' buttons stay in the window. */
 .workspace {
-  --reserved: 16.5rem;
   display: grid;
-  grid-template-columns: minmax(0, max(40rem, (100dvh - var(--reserved)) * 1.6)) clamp(22rem, 29vw, 30rem);
+  grid-template-columns: minmax(0, max(40rem, (100dvh - 16.5rem) * 1.6)) clamp(22rem, 29vw, 30rem);
   gap: 1.25rem;
   justify-content: center;
   align-items: start;
 }
-
-.with-share { --reserved: 19.5rem }
 
 section { --gap: 0.625rem }
 header { --gap: 0.5rem }

@@ -12,7 +12,7 @@ import ./overhead { Overhead }
 import ./slope_panel { SlopePanel }
 
 pub view InspectScreen(roof: Inspection) {
-  <div class="workspace" class.with-share={roof.details.terms.whole_roof_from is not none}>
+  <div class="workspace">
     <section class="stack" aria-label="Roof">
       <Heading roof={roof}/>
       <Overhead roof={roof}/>
