@@ -1,7 +1,7 @@
 import test_tabs { BrowserTab, css, open_tab }
 import ./helpers {
   callout, choose_slope, count_hits, enter_pitch, open_backup, order, save_backup, set_term,
-  start_roof,
+  start_roof, type_size,
 }
 
 with test_tabs
@@ -177,6 +177,29 @@ test "the whole roof waits for every pitch, and then takes in a slope with no sq
     == "Garage east 6/12 268 sq ft — — — Unassessed, with the rest No test square was placed. "
       + "It's replaced with the rest of the roof."
   expect tab.texts(css(".totals .muted")) == ["1,145 sq ft", "1,252 sq ft", "268 sq ft"]
+}
+
+// At 12.1/12 North is 791 sq ft.
+test "a corrected pitch can take the share under the term, and changes no slope's own finding" {
+  tab = half_lost_gable()
+  choose_slope(tab, "North")
+  enter_pitch(tab, "12.1")
+  expect share(tab).starts_with("{by_slope} 49% is lost (788 of 1,579 sq ft)")
+  expect listed(tab) == ["{elm} 1 1 0", "Repair,yes,no", "Replace,yes,no"]
+}
+
+// North is 750 sq ft. Another 8 ft of reach takes each side of the wing from 204 to 300.
+test "so can a corrected measurement, and its form says so" {
+  tab = open_tab("/")
+  start_roof(tab, "Cross gable", ["48", "26", "20", "12", "4"])
+  count_hits(tab, "8", [2, 0, 0, 0])
+  set_term(tab, "41")
+  expect tab.is_visible(whole)
+  tab.click("Measure")
+  expect tab.has_text(css("dialog"), "New areas can change whether the whole roof is replaced.")
+  type_size(tab, ["48", "26", "20", "20", "4"])
+  tab.click("Save")
+  expect share(tab).starts_with("{by_slope} 37% is lost (750 of 1,980 sq ft)")
 }
 
 test "a slope's mark shows on its plate, on a phone too" {

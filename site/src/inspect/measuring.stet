@@ -15,12 +15,13 @@ pub view MeasureButton(roof: Inspection) {
     <MeasureDialog
       plan={roof.plan}
       start={SizeDraft.of(roof.measured)}
+      has_term={roof.details.terms.whole_roof_from is not none}
       on.close={@is_open = false}
     />
   }
 }
 
-view MeasureDialog(plan: Plan, start: SizeDraft, on.close) {
+view MeasureDialog(plan: Plan, start: SizeDraft, has_term: Bool, on.close) {
   var draft = start
   var last_start = start
   var refusal: Text? = none
@@ -61,6 +62,7 @@ view MeasureDialog(plan: Plan, start: SizeDraft, on.close) {
       <SizeFields plan={plan} draft={edit @draft}/>
       <small class="muted">
         "In feet as seen from above, to a tenth. Pitches, counts and findings stay as they are."
+        if has_term { " New areas can change whether the whole roof is replaced." }
       </small>
       if @refusal is some(reason) { <p class="alert danger" role="alert">{reason}</p> }
       <footer>
