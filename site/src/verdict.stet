@@ -5,12 +5,12 @@ import ./rules/whole_roof { goes_with_rest }
 
 // What's shown for a slope: its own finding, unless it goes with the rest of the roof. `tone` picks
 // its colors in style.css.
-pub table Outcome | label: Str | tone: Str {
-  replace | Finding.replace.label | "replace"
-  with_rest | "With the rest" | "with_rest"
-  repair | Finding.repair.label | "repair"
-  no_action | Finding.no_action.label | "no_action"
-  unassessed | Finding.unassessed.label | "unassessed"
+pub table Outcome      | label: Str                  | tone: Str {
+  replace              | Finding.replace.label       | "replace"
+  with_rest            | "With the rest"             | "with_rest"
+  repair               | Finding.repair.label        | "repair"
+  no_action            | Finding.no_action.label     | "no_action"
+  unassessed           | Finding.unassessed.label    | "unassessed"
   unassessed_with_rest | "Unassessed, with the rest" | "with_rest"
 }
 

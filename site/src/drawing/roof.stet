@@ -90,7 +90,9 @@ view Callout(plate: Patch, name: Str, survey: Survey, outcome: Outcome) {
     transform="translate({in_feet(at.x)} {in_feet(at.y)}) scale({in_feet(plate.half_width) / 7.0})"
   >
     <rect class="plate" x="-7" y="-2.5" width="14" height="5" rx="0.8"/>
-    <text y={if is_with_rest { -1.05 } else { -0.5 }}>{name}<tspan>{pitch}</tspan></text>
+    <text y={if is_with_rest { -1.05 } else { -0.5 }}>
+      {name}<tspan>{pitch}</tspan>
+    </text>
     if is_with_rest {
       <text class="mark" y="0.45">{Outcome.with_rest.label}</text>
       <text class="verdict" y="1.95">{hits else Outcome.unassessed.label}</text>

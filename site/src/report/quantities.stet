@@ -16,12 +16,7 @@ fn lines_for(order: Materials, waste: Int, is_whole: Bool) -> List<Line> {
   squares = (F64(order.tear_off_area) / F64(square_area)).to_fixed(2)
   repair_bundles = order.repair_shingles.ceil_div(shingles_per_bundle).with_noun("bundle")
   [
-    measured(
-      "Tear-off",
-      order.tear_off_area,
-      "sq ft",
-      "{squares} squares, on {torn_off}",
-    ),
+    measured("Tear-off", order.tear_off_area, "sq ft", "{squares} squares, on {torn_off}"),
     counted(
       "Shingles",
       order.bundles,

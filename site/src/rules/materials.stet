@@ -75,12 +75,17 @@ pub fn materials_for(roof: Inspection) -> Materials {
     result == Materials {}
   }
 
+  proof findings_share_the_roof(roof)
   is_whole = is_replaced_whole(roof)
-  repair_shingles = if is_whole { 0 } else { roof.found(:repair).sum(shingles_to_repair) }
+  repaired = if is_whole { List<Survey>() } else { roof.found(:repair) }
+  repair_shingles = repaired.sum(shingles_to_repair)
+  prove repair_shingles == repaired.sum(repair_of)
+
   replaced = if is_whole { roof.surveys } else { roof.found(:replace) }
   if replaced.is_empty() { return Materials { repair_shingles } }
 
   area = replaced.sum(pitched_area)
+  prove area == replaced.sum(area_of)
   waste = roof.details.terms.waste
   seams = seams_around(replaced, roof.surveys)
   Materials {
@@ -93,6 +98,11 @@ pub fn materials_for(roof: Inspection) -> Materials {
     valley_feet: feet_of(seams, [:valley]),
     repair_shingles,
   }
+}
+
+proof fn findings_share_the_roof(roof: Inspection) {
+  claim roof.found(:repair).sum(area_of) >= 0
+  claim lost_area(roof) + roof.found(:repair).sum(area_of) <= roof_area(roof)
 }
 
 fn bundles_for(area: Int, waste: Waste) -> Int {
