@@ -1,5 +1,67 @@
 # Reviews
 
+## 2027-01-08, a second review, of 76d6846
+
+The code is the same as in the review below, so its bug and its questions still stand.
+
+### Two bugs
+
+**1. A double tap on a roof in All roofs pins hail on it, which can order a whole roof.**
+
+- **Input:** on a touch screen of 1180 × 750, in a new browser, open All roofs. Tap twice on
+  "(example)" in the roof's address, at about (316, 316), with 60 to 250 ms between the taps.
+- **Right:** the roof opens unchanged, with 11 hits on North, as it does for a mouse's double click.
+  She marked no bruise, and README.md says that quick taps are told from a double click.
+- **What it did:** North had 12 hits, with no notice, and still did after a reload. Undo takes the pin
+  back, if she sees it in time.
+- **What it can cost:** start "1420 West Elm Street", a Gable, 40.5 × 27.5 at 12/12, repaired from 1
+  hit and replaced from 2, with the term at 50. Give each slope 1 hit, and center North's square 8 ft
+  from the left end and 7 ft from the eave. The order is 16 shingles. After a double tap on its
+  address, at (230, 316), it was the whole roof: 1,576 sq ft and 53 bundles.
+- It takes a second tap that lands where the selected slope is then drawn. Outside the square it
+  leaves an uncounted pin, and on another slope it selects that one. Stray pins were seen at
+  1024 × 768 and 1280 × 800 too, and at 844 × 390 after a double tap on Cancel in the terms' form.
+
+**2. A roof that comes back in another browser's backup is added again, though it's here unchanged.**
+
+- **Input:** start "9 Elm St" in browser A, and open A's backup in B. In B, give it a square and two
+  hits, and open A's backup again, which adds A's version as "9 Elm St (from backup)". Now open B's
+  backup in A.
+- **Right:** only B's changed version is added. README.md says "A backup's roof isn't added if it's
+  here unchanged, with or without marks", and A has its own version, without the mark.
+- **What it did:** it said "2 roofs added". A then had three roofs for the house, two of them called
+  "9 Elm St (from backup)", and one of those was a copy of its own "9 Elm St". Opening A's backup in B
+  then copied B's own too, as "9 Elm St (from backup) (from backup)". Nothing was lost.
+
+### For the owner to decide
+
+1. **Should dragging a pin add a hit?** In the example's close-up, press the mouse on a hail pin, move
+   it about a foot, and let go. The pin stays, a second one is added, and North has 12 hits, not 11.
+2. **Should the page say when the browser won't give it the saved roofs?** With two roofs saved, and
+   opening the browser's database made to fail, it says "0 roofs" and "Your work is saved as you go",
+   and offers the example. It warns only once a save fails. The two roofs were unharmed.
+3. **Should the keys work straight after a pitch is entered?** Enter leaves the cursor in the field.
+   W then makes it "7w", and the next pin is hail, with a notice only about the pitch. Ctrl+Z there
+   undoes just the typing, so the field can say 6 while the roof is still at 24/12.
+4. **Should a reload keep a tab's own roof?** Open "9 Elm St" in one tab, and then "11 Elm St" in
+   another. Reloading the first shows "11 Elm St".
+
+### What else was tried
+
+All of this review was on the built page in Chromium, with a mouse, keys and emulated touch. Nothing
+was wrong in these.
+
+- 2,080 random edits on 16 houses of all four drawings: pitches, measurements, drags, pins on the
+  chalk line, and the eraser. No square left its slope, and no pitch or measurement changed a count.
+  Undoing everything, redoing it all, and reloading each gave back the exact roof.
+- Double taps that select a slope, place a square or erase, long presses, and double clicks on Delete
+  and on Cancel.
+- A half-typed pitch that's left by a click or a tap on another slope, screen or button.
+- Years of two and five digits, 30 February, time zones from −11 to +14, and four other languages.
+- Huge thresholds, other scripts' digits, and addresses with quotes, markup, control characters or
+  3,000 letters.
+- Searching 71 roofs, and printing from dark mode.
+
 ## 2027-01-08, of b7be7b7
 
 ### A bug
