@@ -1,6 +1,6 @@
 // Taps that come just after another has changed what's under the finger.
 import test_tabs { BrowserTab, css, open_blank_tab, wait }
-import ../helpers { tallies, tap_at }
+import ../helpers { click_close_up, tallies, tap_at }
 
 with test_tabs
 
@@ -48,4 +48,100 @@ test "a double tap anywhere on Cancel only closes the form" {
     expect tab.count(css("dialog")) == 0 and tab.texts(css("aside h2")) == ["North slope"]
     expect tab.count(css("#close-up .pin")) == 15 and tab.is_disabled("Undo")
   }
+}
+
+// Each way that a tap can put another picture under the finger.
+type Change =
+  | open_roof
+  | open_example
+  | leave_report
+  | leave_list
+  | cancel_new_roof
+  | cancel_terms
+  | save_terms
+  | cancel_measuring
+  | save_measuring
+  | place_by_button
+  | place_on_drawing
+
+// Uses the mouse to lead up to the change, and then taps. North has its square afterward.
+fn tap_to(tab: BrowserTab, change: Change) {
+  (clicks, last): (List<Text>, Text) = match change {
+    :open_roof => (["All roofs"], example)
+    :open_example => (["All roofs", "Delete {example}", "Delete"], "Open the example")
+    :leave_report => (["Report"], "Inspect")
+    :leave_list => (["All roofs"], "Inspect")
+    :cancel_new_roof => (["New roof"], "Cancel")
+    :cancel_terms => ([css("#terms")], "Cancel")
+    :save_terms => ([css("#terms")], "Save")
+    :cancel_measuring => (["Measure"], "Cancel")
+    :save_measuring => (["Measure"], "Save")
+    :place_by_button | :place_on_drawing => (["Remove square"], "Place test square")
+  }
+
+  for target in clicks { tab.click(target) }
+  wait(1s)
+  if change is :place_on_drawing { tap_at(tab, css(".roof"), 42.0, 17.0) } else { tab.tap(last) }
+}
+
+const example = "418 Larkspur Lane (example)"
+
+// Free spots on North, one on each picture.
+const spots = [(".roof", 44.0, 15.0), ("#close-up", 0.3, 4.4)]
+
+fn pins(tab: BrowserTab) -> Int { tab.count(css("#close-up .pin")) }
+
+test "after any such tap, both pictures ignore taps for half a second, and then take each one" {
+  set_time_limit(120s)
+  tab = example_on_touch_screen(1180, 750)
+  tap_to(tab, each(Change.all))
+  for pause in [0ms, 450ms] {
+    wait(pause)
+    for (picture, x, y) in spots[..] + [(".roof", 78.0, 15.0)] { tap_at(tab, css(picture), x, y) }
+    expect tab.texts(css("aside h2")) == ["North slope"] and pins(tab) == 15
+  }
+
+  wait(60ms)
+  for (picture, x, y) in spots {
+    for east in [0.0, 1.0] { tap_at(tab, css(picture), x + east, y) }
+  }
+
+  wait(1s)
+  expect pins(tab) == 19
+}
+
+test "a tap just after a roof is started doesn't choose a slope" {
+  tab = example_on_touch_screen(1180, 750)
+  tab.tap("New roof")
+  tab.type("Address", "9 Elm St")
+  tab.click("Use Example Mutual: 3 / 8 / 12%")
+  wait(1s)
+  tab.tap("Start inspecting")
+  for slope in ["North slope", "South slope"] {
+    tap_at(tab, css(".roof"), 48.0, 40.0)
+    wait(1s)
+    expect tab.texts(css("aside h2")) == [slope]
+  }
+}
+
+test "a tap doesn't hold off the mouse, and neither a click nor a key holds off a tap" {
+  tab = example_on_touch_screen(1180, 750)
+  match each("tap", "click", "key") {
+    "tap" => {
+      tap_to(tab, :leave_report)
+      click_close_up(tab, 0.3, 4.4)
+    }
+    "click" => {
+      tab.tap("Report")
+      tab.click("Inspect")
+      tap_at(tab, css("#close-up"), 0.3, 4.4)
+    }
+    else => {
+      tab.tap("Measure")
+      tab.press("escape")
+      tap_at(tab, css("#close-up"), 0.3, 4.4)
+    }
+  }
+
+  expect tallies(tab) == "12 2 1"
 }
