@@ -12,6 +12,7 @@ import ./state/editor
 import ./state/notices { Notices }
 import ./state/roofs
 import ./state/screens { Screen }
+import ./state/taps
 
 // Deleting can't be undone, so no handler does it without asking.
 claim before roofs.remove(_) { dialog.confirm returned true }
@@ -34,7 +35,7 @@ view Page() {
     }
   }
 
-  <div class="app" on.keydown={press(event)}>
+  <div class="app" on.keydown={press(event)} on.pointerup={taps.note_lift(event)}>
     if not roofs.is_loading {
       <TopBar/>
       <main><tabs.Panel id="screens"><CurrentScreen/></tabs.Panel></main>

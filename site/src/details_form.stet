@@ -3,6 +3,7 @@ import widgets/dialog
 import ./rules/draft { Draft }
 import ./rules/inspection { Details, Terms }
 import ./state/roofs
+import ./state/taps
 
 // `children` are any more fields about the roof, and `other_problem` is what's wrong with those.
 pub view DetailsDialog(
@@ -33,10 +34,15 @@ pub view DetailsDialog(
     details = @draft.finish() catch _ { return }
     if other_problem is not none { return }
     on.save(details)
+    close()
+  }
+
+  fn close() {
+    taps.pause()
     on.close()
   }
 
-  <dialog.AlertDialog class="details" aria-label={title} on.close={on.close()}>
+  <dialog.AlertDialog class="details" aria-label={title} on.close={close()}>
     <form autocomplete="off" on.submit={submit()}>
       <h2>{title}</h2>
       <label>"Address" <input value={edit @draft.address}/></label>
@@ -50,7 +56,7 @@ pub view DetailsDialog(
         <p class="alert danger" role="alert">{problem}</p>
       }
       <footer>
-        <button type="button" on.click={on.close()}>"Cancel"</button>
+        <button type="button" on.click={close()}>"Cancel"</button>
         <button class="primary">{accept}</button>
       </footer>
     </form>

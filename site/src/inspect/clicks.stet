@@ -12,7 +12,7 @@ pub fn has_strayed(landed: PointerEvent, now: PointerEvent) -> Bool {
 // A double click that began on something else, such as a dialog, comes later than this after a pin.
 const longest_gap_ms = 600.0
 
-// `pinned_at` is the time of the last click, if that one pinned a bruise.
+// `pinned_at` is the time of the last click, if that one pinned a bruise or was skipped.
 pub type Clicks { pinned_at: F64? = none }
 
 pub fn Clicks.new() -> Clicks { Clicks {} }
@@ -27,3 +27,7 @@ pub fn Clicks.accept(edit self, event: PointerEvent, would_pin: Bool) -> Bool {
   @pinned_at = if is_meant and would_pin { event.time_stamp } else { none }
   is_meant
 }
+
+// For a tap that came too soon to be acted on. The browser may still count the next one with it,
+// and that one has to be pinned.
+pub fn Clicks.skip(edit self, event: PointerEvent) { @pinned_at = event.time_stamp }

@@ -63,3 +63,10 @@ test "a double click that began on a dialog leaves no pin under it" {
   expect clicks.accept(click(1, 0), true)
   expect not clicks.accept(click(2, 1500), true)
 }
+
+test "quick taps that begin too soon after a square is placed are pinned once the pause is over" {
+  var clicks = Clicks()
+  expect clicks.accept(click(1, 0), false)
+  clicks.skip(click(2, 280))
+  expect clicks.accept(click(3, 560), true)
+}

@@ -7,6 +7,7 @@ import ../rules/pitch { Pitch }
 import ../rules/slope { Facing, square_side }
 import ../rules/survey { Survey }
 import ../state/editor
+import ../state/taps
 import ./arrows { arrow_step }
 import ./clicks { is_finger_or_pen }
 
@@ -19,6 +20,8 @@ pub view CloseUp(survey: Survey, center: Point, pitch: Pitch, pattern_number: In
   // Where the keyboard's crosshair is.
   var aim = (0.0, 0.0)
 
+  var landed: PointerEvent? = none
+
   // A finger's click is where it landed, but its tap is where it lifts.
   var lifted: PointerEvent? = none
 
@@ -27,6 +30,8 @@ pub view CloseUp(survey: Survey, center: Point, pitch: Pitch, pattern_number: In
   }
 
   fn click(event: PointerEvent) {
+    if @landed.take() is some(landing) and taps.is_too_soon(landing) { return }
+
     // A double click mustn't erase two pins. Quick taps on nearby bruises can look like one too,
     // and those all have to be pinned.
     if event.click_count > 1 and editor.tool is :eraser { return }
@@ -54,6 +59,7 @@ pub view CloseUp(survey: Survey, center: Point, pitch: Pitch, pattern_number: In
     tabindex="0"
     role="button"
     aria-label="Close-up of the test square. The arrow keys aim, and Enter uses the tool."
+    on.pointerdown={@landed = event}
     on.pointerup={@lifted = if is_finger_or_pen(event) { event } else { none }}
     on.click={click(event)}
     on.keydown={press(event)}

@@ -132,8 +132,8 @@ test "a tap doesn't hold off the mouse, and neither a click nor a key holds off 
       click_close_up(tab, 0.3, 4.4)
     }
     "click" => {
-      tab.tap("Report")
-      tab.click("Inspect")
+      tab.tap("Hail")
+      for screen in ["Report", "Inspect"] { tab.click(screen) }
       tap_at(tab, css("#close-up"), 0.3, 4.4)
     }
     else => {

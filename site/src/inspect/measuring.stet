@@ -6,6 +6,7 @@ import ../rules/plans { Plan }
 import ../rules/size_draft { Refused, SizeDraft }
 import ../size_fields { SizeFields }
 import ../state/editor
+import ../state/taps
 
 pub view MeasureButton(roof: Inspection) {
   var is_open = false
@@ -44,6 +45,11 @@ view MeasureDialog(plan: Plan, start: SizeDraft, has_term: Bool, on.close) {
       return
     }
 
+    close()
+  }
+
+  fn close() {
+    taps.pause()
     on.close()
   }
 
@@ -56,7 +62,7 @@ view MeasureDialog(plan: Plan, start: SizeDraft, has_term: Bool, on.close) {
     }
   }
 
-  <dialog.AlertDialog class="measuring" aria-label="Measure the house" on.close={on.close()}>
+  <dialog.AlertDialog class="measuring" aria-label="Measure the house" on.close={close()}>
     <form autocomplete="off" on.input={@refusal = none} on.submit={submit()}>
       <h2>"Measure the house"</h2>
       <SizeFields plan={plan} draft={edit @draft}/>
@@ -66,7 +72,7 @@ view MeasureDialog(plan: Plan, start: SizeDraft, has_term: Bool, on.close) {
       </small>
       if @refusal is some(reason) { <p class="alert danger" role="alert">{reason}</p> }
       <footer>
-        <button type="button" on.click={on.close()}>"Cancel"</button>
+        <button type="button" on.click={close()}>"Cancel"</button>
         <button class="primary">"Save"</button>
       </footer>
     </form>

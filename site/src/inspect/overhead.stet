@@ -7,6 +7,7 @@ import ../rules/inspection { Inspection }
 import ../rules/layout { Layout, layout_of, lot_width }
 import ../rules/survey { Survey }
 import ../state/editor
+import ../state/taps
 import ./arrows { arrow_step }
 import ./clicks { Clicks, has_strayed, is_finger_or_pen }
 
@@ -61,7 +62,10 @@ pub view Overhead(roof: Inspection) {
     move(event)
     @released_at = point_of(event, @layout)
     is_only_pointer = @grip is some(held) and held.is_alone and held.press.id == event.id
-    if is_only_pointer and is_finger_or_pen(event) and not @has_dragged {
+    if @grip is some(held) and taps.is_too_soon(held.press) {
+      @released_at = none
+      @clicks.skip(event)
+    } else if is_only_pointer and is_finger_or_pen(event) and not @has_dragged {
       tap_unless_clicked(event)
     }
 

@@ -6,6 +6,7 @@ import ../rules/pitch { Pitch, parse_pitch }
 import ../rules/survey { Cause, Refusal, Survey }
 import ./notices
 import ./roofs
+import ./taps
 
 // It names its roof, so that another roof opens at its own first slope.
 data Choice { roof_id: Text = "", slope: Int = 0 }
@@ -93,6 +94,7 @@ pub fn place_square(wanted: Point) {
   change_survey(survey => {
     hits = survey.hits()
     survey.place_square(wanted)
+    if hits is none { taps.pause() }
     if hits is some(before) and survey.hits() is some(after) and before != after {
       notices.show("The square now holds {after.with_noun("hit")}, and not {before}.")
     }

@@ -1,5 +1,6 @@
 import ./editor
 import ./roofs
+import ./taps
 
 pub table Screen | label: Str {
   inspect        | "Inspect"
@@ -13,11 +14,13 @@ var wanted = Screen.inspect
 pub live current = if roofs.current is none { Screen.caseload } else { @wanted }
 
 pub fn inspect(roof_id: Str) {
+  taps.pause()
   roofs.open(roof_id)
   show(:inspect)
 }
 
 pub fn show(screen: Screen) {
+  if screen != @current { taps.pause() }
   editor.cancel_drag()
   @wanted = screen
   Window.scroll("html", 0, 0)
