@@ -1,6 +1,6 @@
 // Taps that come just after another has changed what's under the finger.
 import test_tabs { BrowserTab, css, open_blank_tab, wait }
-import ../helpers { click_close_up, tallies, tap_at }
+import ../helpers { click_close_up, enter_pitch, notices, tallies, tap_at }
 
 with test_tabs
 
@@ -48,6 +48,22 @@ test "a double tap anywhere on Cancel only closes the form" {
     expect tab.count(css("dialog")) == 0 and tab.texts(css("aside h2")) == ["North slope"]
     expect tab.count(css("#close-up .pin")) == 15 and tab.is_disabled("Undo")
   }
+}
+
+test "a double tap that dismisses a notice pins nothing under it" {
+  tab = example_on_touch_screen(844, 390)
+  enter_pitch(tab, "30")
+  dismiss = tab.bounding_box("Dismiss")
+  (x, y) = (dismiss.x + dismiss.width / 2.0, dismiss.y + dismiss.height / 2.0)
+
+  // This brings North, 15 ft down the drawing's 60, under the notice's button.
+  drawing = tab.bounding_box(css(".roof"))
+  tab.scroll_by("Dismiss", 0.0, drawing.y + drawing.height * 15.0 / 60.0 - y)
+  wait(1s)
+  double_tap(tab, x, y, 120ms)
+  expect notices(tab).is_empty() and pins(tab) == 15
+  tap_window(tab, x, y)
+  expect pins(tab) == 16
 }
 
 // Each way that a tap can put another picture under the finger.
