@@ -79,6 +79,7 @@ type Change =
   | save_measuring
   | place_by_button
   | place_on_drawing
+  | dismiss_notice
 
 // Uses the mouse to lead up to the change, and then taps. North has its square afterward.
 fn tap_to(tab: BrowserTab, change: Change) {
@@ -93,8 +94,10 @@ fn tap_to(tab: BrowserTab, change: Change) {
     :cancel_measuring => (["Measure"], "Cancel")
     :save_measuring => (["Measure"], "Save")
     :place_by_button | :place_on_drawing => (["Remove square"], "Place test square")
+    :dismiss_notice => ([], "Dismiss")
   }
 
+  if change is :dismiss_notice { enter_pitch(tab, "30") }
   for target in clicks { tab.click(target) }
   wait(1s)
   if change is :place_on_drawing { tap_at(tab, css(".roof"), 42.0, 17.0) } else { tab.tap(last) }

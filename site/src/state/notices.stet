@@ -1,5 +1,6 @@
 // The short messages that come and go over the page, one copy of each at a time.
 import widgets/toasts { Kind }
+import ./taps
 
 data Notice { key number: Int, text: Text, kind: Kind }
 
@@ -22,7 +23,13 @@ pub action show(text: Text, kind: Kind = :info) {
 fn forget(number: Int) { @showing.retain(notice => notice.number != number) }
 
 pub view Notices() {
-  <toasts.ToastList/>
+  // The list doesn't hear a click on a toast's ×, and it hears the lift before the page does.
+  fn lift(event: PointerEvent) {
+    taps.note_lift(event)
+    taps.pause()
+  }
+
+  <toasts.ToastList on.pointerup={lift(event)}/>
   for notice in @showing { <Toast notice={notice}/> }
 }
 
