@@ -47,3 +47,72 @@ test "after Enter has taken a pitch, Ctrl+Z takes back both the field and the sl
   tab.press("ctrl+z")
   expect tab.value(css("#pitch")) == "6" and callout(tab, 0) == "North · 6/12, Replace · 11 hits"
 }
+
+// The last two changes have to be a pin each, on the example's North.
+fn expect_keys_to_work(tab: BrowserTab) {
+  fields = [tab.value("Front"), tab.value(css("#pitch"))]
+  for (key, chosen) in [("w", "Wear"), ("f", "Foot damage"), ("e", "Eraser"), ("h", "Hail")] {
+    tab.press(key)
+    expect tool(tab) == chosen
+  }
+
+  for (key, counted) in [("shift+f", "13 2 1"), ("ctrl+z", "12 2 1"), ("ctrl+shift+z", "13 2 1")] {
+    tab.press(key)
+    expect tallies(tab) == counted and [tab.value("Front"), tab.value(css("#pitch"))] == fields
+  }
+}
+
+// Tab finds the controls, so one that's added later is tried too.
+test "the keys work from every control on Inspect, and from the pitch's field after Enter" {
+  set_time_limit(120s)
+  tab = open_tab("/")
+  tab.type("Front", "east")
+  for _ in 0..2 {
+    tab.press_in(css("#close-up"), "right")
+    tab.press("enter")
+  }
+
+  tab.focus("Inspect")
+  for _ in 0..40 {
+    if tab.is_focused(css("#pitch")) { tab.press("enter") }
+    expect_keys_to_work(tab)
+    if tab.is_focused("Remove square") { break }
+    tab.press("tab")
+  }
+
+  expect tab.is_focused("Remove square")
+}
+
+test "whatever pitch Enter takes, a second Enter pins nothing, and the keys work" {
+  tab = open_tab("/")
+  enter_pitch(tab, each("6", "7.5", "9/12", "0"))
+  for key in ["enter", "f"] { tab.press(key) }
+  expect tallies(tab) == "11 2 1" and tool(tab) == "Foot damage"
+}
+
+test "the arrow keys go through every front" {
+  tab = open_tab("/")
+  tab.focus("Front")
+  for (key, front) in [("up", "east"), ("up", "north"), ("end", "west"), ("up", "south")] {
+    tab.press(key)
+    expect tab.value("Front") == front and tab.is_focused("Front")
+  }
+}
+
+test "letters in an unfinished pitch choose no tool, even after one was taken or refused" {
+  tab = open_tab("/")
+  for pitch in ["few", "7", "few"] { enter_pitch(tab, pitch) }
+  expect notices(tab) == ["Enter a pitch from 0 to 24, such as 6 or 7.5."]
+  tab.press("w")
+  expect tool(tab) == "Hail" and callout(tab, 0) == "North · 7/12, Replace · 11 hits"
+}
+
+test "letters in a form choose no tool" {
+  tab = open_tab("/")
+  (form, field) = each((css("#terms"), "Insurer"), ("New roof", "Address"), ("Measure", "Length"))
+  tab.click(form)
+  tab.type(field, "few")
+  tab.press_in("Cancel", "w")
+  tab.click("Cancel")
+  expect tool(tab) == "Hail"
+}
