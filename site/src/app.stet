@@ -1,6 +1,5 @@
 import icons { Icon }
 import widgets/dialog
-import widgets/shortcuts
 import widgets/tabs
 import widgets/tooltips
 import ./caseload/new_roof { NewRoofButton }
@@ -27,12 +26,8 @@ claim never uses network
 live is_on_a_roof = screens.current is not :caseload
 
 view Page() {
-  var listener = shortcuts.Listener()
-
   fn press(event: KeyEvent) {
-    if @is_on_a_roof {
-      commands.run(@listener.press(event, commands.all) else return)
-    }
+    if @is_on_a_roof { commands.press(event) }
   }
 
   <div class="app" on.keydown={press(event)} on.pointerup={taps.note_lift(event)}>

@@ -3,9 +3,9 @@ import widgets/shortcuts { Command }
 import ./state/editor { Tool, tool_key }
 import ./state/roofs
 
-pub type Action = choose(Tool) | undo | redo
+type Action = choose(Tool) | undo | redo
 
-pub const all: List<Command<Action>> = [
+const all: List<Command<Action>> = [
   choosing(:pin(:hail)),
   choosing(:pin(:wear)),
   choosing(:pin(:foot)),
@@ -18,7 +18,10 @@ fn choosing(tool: Tool) -> Command<Action> {
   Command { id: :choose(tool), label: tool.label(), keys: tool_key(tool) }
 }
 
-pub fn run(chosen: Action) {
+var listener = shortcuts.Listener()
+
+pub fn press(event: KeyEvent) {
+  chosen = @listener.press(event, all) else return
   match chosen {
     :choose(tool) => editor.choose_tool(tool)
     :undo => roofs.undo()

@@ -1,6 +1,6 @@
 .pitch { display: grid; grid-template-columns: 9rem 1fr; gap: 1rem; min-height: 6.25rem }
 .input span { white-space: nowrap }
-.areas { display: grid; margin: 0.35rem 0 0; font-size: 0.8rem; line-height: 1.35 }
+.areas { display: grid; margin: 0.35rem 0 0; font-size: 0.8rem; line-height: 1.35; outline: none }
 .areas strong { color: var(--foreground) }
 .usual { display: grid; grid-template-columns: repeat(5, 1fr); gap: 0.375rem }
 .usual [aria-pressed="true"] { color: var(--primary-foreground); background: var(--primary) }

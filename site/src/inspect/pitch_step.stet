@@ -7,6 +7,12 @@ import ../state/editor
 const usual_pitches: List<Pitch> = [3.0, 4.0, 5.0, 6.0, 7.0, 8.0, 9.0, 10.0, 11.0, 12.0]
 
 pub view PitchStep(survey: Survey) {
+  // The field would keep the keys for the tools and Undo. The focus doesn't go to the close-up,
+  // where a second Enter would pin.
+  fn finish(text: Str) {
+    if editor.enter_pitch(text) { Window.focus("areas") }
+  }
+
   <div class="pitch">
     <div>
       <label>
@@ -18,12 +24,13 @@ pub view PitchStep(survey: Survey) {
             inputmode="decimal"
             autocomplete="off"
             value={survey.pitch.map(rise_text) else ""}
-            on.change={editor.enter_pitch(value)}
+            on.change={_ = editor.enter_pitch(value)}
+            on.keydown={if event.key == "Enter" { finish(value) }}
           />
           <span class="muted">"in 12"</span>
         </span>
       </label>
-      <p class="areas muted">
+      <p id="areas" class="areas muted" tabindex="-1">
         <span>"{survey.slope.overhead_area().with_commas()} sq ft from above"</span>
         if survey.true_area() is some(area) {
           <strong>"{area.with_commas()} sq ft true area"</strong>

@@ -1,4 +1,5 @@
 import icons { Icon }
+import ../commands
 import ../details_form { DetailsDialog }
 import ../rules/draft { Draft }
 import ../rules/inspection { Inspection }
@@ -49,11 +50,20 @@ view Heading(roof: Inspection) {
 }
 
 view FrontChoice(front: Facing) {
+  // A select takes letters as a text field does, to find an option. These all begin with F, which
+  // would only turn the house, so its letters go to the tools. It keeps the focus, for the arrows.
+  fn press(event: KeyEvent) {
+    if not event.in_text_field { return }
+    if event.key == "F" { event.prevent_default() }
+    commands.press(KeyEvent { ..event, in_text_field: false })
+  }
+
   <select
     aria-label="Front"
     data-tip="The way that the bottom of the drawing faces"
     value={front}
     on.change={roofs.change(roof => roof.face(value))}
+    on.keydown={press(event)}
   >
     for way in Facing.all { <option value={way.name}>"Front faces {way.name}"</option> }
   </select>

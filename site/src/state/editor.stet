@@ -48,13 +48,16 @@ pub fn select(slope: Int) {
   @choice = Choice { roof_id: roofs.open_id, slope }
 }
 
-pub fn enter_pitch(text: Str) {
+// Returns whether the slope now has that pitch.
+pub fn enter_pitch(text: Str) -> Bool {
   pitch = parse_pitch(text)
   if pitch is none and not text.is_blank() {
-    return notices.show("Enter a pitch from 0 to 24, such as 6 or 7.5.")
+    notices.show("Enter a pitch from 0 to 24, such as 6 or 7.5.")
+    return false
   }
 
   set_pitch(pitch)
+  roofs.current is some(roof) and roof.surveys[@selected].pitch == pitch
 }
 
 pub fn set_pitch(pitch: Pitch?) {
