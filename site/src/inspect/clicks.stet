@@ -1,5 +1,5 @@
-// Tells the clicks on the overhead drawing that were meant from drags, and from the rest of a
-// double click.
+// Tells the clicks on the drawing and the close-up that were meant from drags, and from the rest of
+// a double click.
 
 pub fn is_finger_or_pen(event: PointerEvent) -> Bool { event.touch or event.pen }
 
@@ -7,6 +7,15 @@ pub fn is_finger_or_pen(event: PointerEvent) -> Bool { event.touch or event.pen 
 pub fn has_strayed(landed: PointerEvent, now: PointerEvent) -> Bool {
   pixels = (now.x - landed.x).hypot(now.y - landed.y)
   if is_finger_or_pen(landed) { pixels >= 15.0 } else { pixels > 5.0 }
+}
+
+// A pointer since it landed. It's a drag once it has strayed, even if it comes back.
+pub type Stroke { pub readonly landing: PointerEvent, pub readonly is_drag: Bool = false }
+
+pub fn Stroke.new(landing: PointerEvent) -> Stroke { Stroke { landing } }
+
+pub fn Stroke.follow(edit self, now: PointerEvent) {
+  if now.id == @landing.id and has_strayed(@landing, now) { @is_drag = true }
 }
 
 // A double click that began on something else, such as a dialog, comes later than this after a pin.

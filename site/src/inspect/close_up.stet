@@ -9,7 +9,7 @@ import ../rules/survey { Survey }
 import ../state/editor
 import ../state/taps
 import ./arrows { arrow_step }
-import ./clicks { is_finger_or_pen }
+import ./clicks { Stroke, is_finger_or_pen }
 
 const side = in_feet(square_side)
 
@@ -20,7 +20,7 @@ pub view CloseUp(survey: Survey, center: Point, pitch: Pitch, pattern_number: In
   // Where the keyboard's crosshair is.
   var aim = (0.0, 0.0)
 
-  var landed: PointerEvent? = none
+  var stroke: Stroke? = none
 
   // A finger's click is where it landed, but its tap is where it lifts.
   var lifted: PointerEvent? = none
@@ -29,8 +29,17 @@ pub view CloseUp(survey: Survey, center: Point, pitch: Pitch, pattern_number: In
     editor.use_tool(survey.slope.point_at(center, offset, pitch))
   }
 
+  fn move(event: PointerEvent) {
+    if edit @stroke is some(stroke) { stroke.follow(event) }
+  }
+
+  fn release(event: PointerEvent) {
+    move(event)
+    @lifted = if is_finger_or_pen(event) { event } else { none }
+  }
+
   fn click(event: PointerEvent) {
-    if @landed.take() is some(landing) and taps.is_too_soon(landing) { return }
+    if @stroke.take() is some(ended) and (ended.is_drag or taps.is_too_soon(ended.landing)) { return }
 
     // A double click mustn't erase two pins. Quick taps on nearby bruises can look like one too,
     // and those all have to be pinned.
@@ -59,8 +68,9 @@ pub view CloseUp(survey: Survey, center: Point, pitch: Pitch, pattern_number: In
     tabindex="0"
     role="button"
     aria-label="Close-up of the test square. The arrow keys aim, and Enter uses the tool."
-    on.pointerdown={@landed = event}
-    on.pointerup={@lifted = if is_finger_or_pen(event) { event } else { none }}
+    on.pointerdown={@stroke = Stroke(event)}
+    on.pointermove={move(event)}
+    on.pointerup={release(event)}
     on.click={click(event)}
     on.keydown={press(event)}
   >

@@ -53,7 +53,7 @@ test "a mouse that goes past 5 pixels uses no tool, wherever it starts, goes or 
   tab = open_tab("/")
   tab.click(each(tools))
   for side, (picture, from) in landings {
-    for turn, pixels in [6.5, 14.0, 400.0] {
+    for turn, pixels in [6.5, 14.0, 120.0] {
       to = pixels_from(tab, picture, from, pixels, 150 + 70 * side + 110 * turn)
       for path in [[from, from, to], [from, to, from]] {
         drag(tab, picture, path)

@@ -9,7 +9,7 @@ import ../rules/survey { Survey }
 import ../state/editor
 import ../state/taps
 import ./arrows { arrow_step }
-import ./clicks { Clicks, has_strayed, is_finger_or_pen }
+import ./clicks { Clicks, Stroke, has_strayed, is_finger_or_pen }
 
 // A press that may turn into a drag. If it's on the square, `center` is where that was then.
 // `is_alone` is false for the second finger of a pinch.
@@ -23,6 +23,10 @@ pub view Overhead(roof: Inspection) {
   // A browser follows a drag with a click, which has to be ignored.
   var has_dragged = false
 
+  // A mouse that grips nothing may slip as it chooses a slope or places a square, but not as it
+  // uses a tool. Unlike a grip, this isn't ended by a key.
+  var stroke: Stroke? = none
+
   // A click's own position won't do. A browser moves a finger's click onto a control that's near
   // it, and so into the square from several feet outside.
   var released_at: Point? = none
@@ -35,8 +39,11 @@ pub view Overhead(roof: Inspection) {
     is_alone = @grip is none
     let_go()
     @has_dragged = false
-    is_on_square = @survey.square() is some(square) and square.has(point_of(event, @layout))
-    if event.button == 0 and (is_on_square or is_finger_or_pen(event)) {
+    @stroke = Stroke(event)
+    point = point_of(event, @layout)
+    is_on_square = @survey.square() is some(square) and square.has(point)
+    can_grip = is_on_square or is_by_a_pin(roof, @layout, point) or is_finger_or_pen(event)
+    if event.button == 0 and can_grip {
       @grip = Grip {
         press: event,
         center: if is_on_square { @survey.center } else { none },
@@ -47,6 +54,7 @@ pub view Overhead(roof: Inspection) {
 
   fn move(event: PointerEvent) {
     @hovered = point_of(event, @layout)
+    if edit @stroke is some(stroke) { stroke.follow(event) }
     held = @grip else return
     if event.id != held.press.id { return }
 
@@ -101,7 +109,8 @@ pub view Overhead(roof: Inspection) {
     slope = slope_at(roof, @layout, point) else return
     if slope != editor.selected { return editor.select(slope) }
     if not @survey.slope.outline.has(point) { return }
-    if @survey.center is none { editor.place_square(point) } else { editor.use_tool(point) }
+    if @survey.center is none { return editor.place_square(point) }
+    if @stroke is some(stroke) and not stroke.is_drag { editor.use_tool(point) }
   }
 
   // Any key ends a drag, since Escape should, and Undo could take the square away.
@@ -176,4 +185,10 @@ fn point_of(event: PointerEvent, layout: Layout) -> Point {
 fn slope_at(roof: Inspection, layout: Layout, point: Point) -> Int? {
   roof.surveys.find_where(it => it.slope.outline.has(point))
     else layout.labels.find_where(label => label.has(point))
+}
+
+// A pin is drawn well within two of the drawing's units, at any scale.
+fn is_by_a_pin(roof: Inspection, layout: Layout, point: Point) -> Bool {
+  reach = 2 * layout.unit
+  roof.surveys.any(it => it.pins.any(pin => pin.at.squared_distance(point) <= reach * reach))
 }
