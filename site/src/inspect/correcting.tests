@@ -2,7 +2,7 @@
 import test_tabs { BrowserTab, css, open_tab }
 import ../helpers {
   callout, choose_slope, click_close_up, click_roof, enter_pitch, notices, open_backup, pinned_at,
-  save_backup, start_gable, tallies,
+  save_backup, start_gable, start_roof, tallies,
 }
 
 with test_tabs
@@ -151,4 +151,62 @@ test "Undo and Redo put back the record exactly, after a square has slid" {
   expect tab.stored_file(record)?.text() == counted and tab.is_disabled("Undo")
   tab.click("Redo")
   expect tab.stored_file(record)?.text() == corrected and corrected != counted
+}
+
+const needs_square = "This slope has pins but no square. To change its pitch, put the square back or clear the pins first."
+
+test "with its square off, a slope that has pins keeps its pitch, and so its hits" {
+  set_time_limit(120s)
+  tab = open_tab("/")
+  start_roof(tab, "Gable", ["40", "30"])
+  enter_pitch(tab, "4")
+  tab.click("Place test square")
+  for south in [-4.5, 4.5] { click_close_up(tab, 0.0, south) }
+  tab.click("Remove square")
+  for pitch in ["9", "", "9/12"] {
+    if pitch == "9/12" { tab.click(pitch) } else { enter_pitch(tab, pitch) }
+    expect callout(tab, 0) == "North · 4/12, Unassessed" and tab.value(css("#pitch")) == "4"
+    expect notices(tab) == [needs_square]
+    tab.click("Dismiss")
+  }
+
+  // The last step is still the square's removal.
+  tab.click("Undo")
+  expect callout(tab, 0) == "North · 4/12, Replace · 2 hits"
+  tab.click("Redo")
+
+  tab.click("Place test square")
+  enter_pitch(tab, "9")
+  expect callout(tab, 0) == "North · 9/12, Replace · 2 hits"
+  for step in ["Remove square", "Clear pins"] { tab.click(step) }
+  enter_pitch(tab, "6")
+  expect callout(tab, 0) == "North · 6/12, Unassessed" and notices(tab).is_empty()
+}
+
+// A gable whose North is recorded like this, as the page wrote it when any pitch could be entered
+// with the square off.
+fn open_old_gable(north: Str) -> BrowserTab {
+  terms = `{"insurer":"Plains Mutual","thresholds":{"repair_from":1,"replace_from":2},"waste":10}`
+  details = `{"address":"9 Elm St","claim_number":"","inspected_on":"2027-03-01","terms":` + terms
+  tab = open_tab("/")
+  open_backup(
+    tab,
+    `{"roofs":[{"details":` + details + `},"plan":"gable","slopes":[` + north + `,{"pins":[]}]}]}`,
+  )
+  tab.click("9 Elm St")
+  tab
+}
+
+fn two_hail_pins(first_y: Int, second_y: Int) -> Text {
+  pins = [first_y, second_y].map(y => `{"at":{"x":48000,"y":` + "{y}" + `},"cause":"hail"}`)
+  `"pins":[` + pins.join(",") + "]"
+}
+
+test "an old backup's slope with pins, no square and no pitch can be given a pitch" {
+  tab = open_old_gable(`{` + two_hail_pins(21_000, 24_000) + `}`)
+  expect callout(tab, 0) == "North, Unassessed" and tab.count(css(".roof .pin")) == 2
+  enter_pitch(tab, "6")
+  expect callout(tab, 0) == "North · 6/12, Unassessed" and notices(tab).is_empty()
+  tab.click("Place test square")
+  expect callout(tab, 0) == "North · 6/12, Replace · 2 hits"
 }
