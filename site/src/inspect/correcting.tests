@@ -193,7 +193,7 @@ fn open_old_gable(north: Str) -> BrowserTab {
     tab,
     `{"roofs":[{"details":` + details + `},"plan":"gable","slopes":[` + north + `,{"pins":[]}]}]}`,
   )
-  tab.click("9 Elm St")
+  for target in ["Dismiss", "9 Elm St"] { tab.click(target) }
   tab
 }
 

@@ -121,6 +121,17 @@ pub fn Survey.set_pitch(edit self, pitch: Pitch?) {
     finding_for(self, thresholds) == finding_for(old self, thresholds)
   }
 
+  // Nor can it change what a square that's off will hold, wherever she puts it back.
+  claim if old @center is none and old @pitch is some(was) {
+    every center: Point {
+      every pin in @pins {
+        @pitch is some(now)
+          and is_in_square(pin.at, center, @slope.facing, now)
+            == is_in_square(pin.at, center, @slope.facing, was)
+      }
+    }
+  }
+
   // A square that still has room stays where it was, and only pins that would crowd are refused.
   claim if old @placement() is some(before) and pitch is some(wanted) {
     pins = (old self).carried_pins(before, Placement { ..before, pitch: wanted })
