@@ -39,7 +39,9 @@ pub view CloseUp(survey: Survey, center: Point, pitch: Pitch, pattern_number: In
   }
 
   fn click(event: PointerEvent) {
-    if @stroke.take() is some(ended) and (ended.is_drag or taps.is_too_soon(ended.landing)) { return }
+    if @stroke.take() is some(ended) and (ended.is_drag or taps.is_too_soon(ended.landing)) {
+      return
+    }
 
     // A double click mustn't erase two pins. Quick taps on nearby bruises can look like one too,
     // and those all have to be pinned.

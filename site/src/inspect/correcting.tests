@@ -123,20 +123,18 @@ test "two near hits are still two at the steepest pitch, and their roof opens ag
   expect tab.is_visible("2 roofs") and tab.count(css(".alert")) == 0
 }
 
-// With no square to hold them, pins that were 0.3 ft apart at 24/12 are 0.13 ft apart at 0/12.
+// These pins were 0.3 ft apart at 24/12, and are 0.13 ft apart at 0/12.
 test "a correction that would bring two pins too close is refused, and isn't a step of Undo" {
-  tab = counted_gable("24", 37.5, [(0.0, 0.0), (0.0, 0.3)])
-  tab.click("Remove square")
-  enter_pitch(tab, "0")
+  tab = open_old_gable(`{"pitch":0.0,` + two_hail_pins(22_500, 22_634) + `}`)
   tab.click("Place test square")
   before = places(tab)
   enter_pitch(tab, "12")
   expect notices(tab)
     == ["At that pitch, two pins would be too close to tell apart. Erase one first."]
-  expect callout(tab, 1) == "South · 0/12, Replace · 2 hits" and places(tab) == before
+  expect callout(tab, 0) == "North · 0/12, Replace · 2 hits" and places(tab) == before
   expect tab.value(css("#pitch")) == "0"
   tab.click("Undo")
-  expect callout(tab, 1) == "South · 0/12, Unassessed"
+  expect callout(tab, 0) == "North · 0/12, Unassessed"
 }
 
 test "Undo and Redo put back the record exactly, after a square has slid" {
@@ -153,7 +151,8 @@ test "Undo and Redo put back the record exactly, after a square has slid" {
   expect tab.stored_file(record)?.text() == corrected and corrected != counted
 }
 
-const needs_square = "This slope has pins but no square. To change its pitch, put the square back or clear the pins first."
+const needs_square =
+  "Another pitch could change the count. Put the square back or clear the pins first."
 
 test "with its square off, a slope that has pins keeps its pitch, and so its hits" {
   set_time_limit(120s)

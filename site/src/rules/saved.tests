@@ -38,17 +38,16 @@ test "a record that breaks a rule isn't restored" {
 }
 
 // At 24/12, a quarter of a foot up the slope looks like 0.1118 ft.
-test "the nearest pins that can be marked survive a lower pitch, and nearer ones are refused" {
+test "the nearest pins that can be marked are read at any pitch, and nearer ones are refused" {
   var roof = inspected(:gable, [0])
   roof.surveys[0].set_pitch(24.0)
   for y in [22.0, 22.112] { roof.surveys[0].mark(at(48.0, y), :hail) }
-  roof.surveys[0].remove_square()
-  roof.surveys[0].set_pitch(0.0)
-  roof.surveys[0].place_square(at(48.0, 22.5))
-  expect roof.surveys[0].hits() == 2
 
+  // An older record's pitch may have been lowered with the square off.
   var saved = SavedRoof.of(roof)
-  expect saved.restore() == roof
+  saved.slopes[0].pitch = 0.0
+  restored = saved.restore() else panic("it keeps the rules")
+  expect restored.surveys[0].hits() == 2 and SavedRoof.of(restored) == saved
   saved.slopes[0].pins[1].at.y -= 1
   expect saved.restore() is none
 }

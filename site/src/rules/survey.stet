@@ -22,6 +22,7 @@ pub type Refusal =
   | same_bruise
   | pitch_in_use
   | pins_too_close
+  | pins_need_square
 
 // `center` is the test square's. Only this file can change a Survey, so no handler can break these.
 pub type Survey {
@@ -50,9 +51,8 @@ pub spec fn has_room_at(slope: Slope, center: Point?, pitch: Pitch?) -> Bool {
   }
 }
 
-// No bruise is pinned twice. Two pins may have been made at another pitch, on a slope whose square
-// was then removed, so they're judged at the steepest, where they're farthest apart on the
-// shingles.
+// No bruise is pinned twice. Two pins in an older record may have been made at another pitch, so
+// they're judged at the steepest, where they're farthest apart on the shingles.
 pub spec fn are_separate(pins: [Pin], slope: Slope) -> Bool {
   every later in 0..pins.size {
     every earlier in 0..later { are_apart(pins[earlier].at, pins[later].at, slope) }
@@ -106,11 +106,15 @@ pub fn Survey.remove_square(edit self) {
 }
 
 // At a lower pitch the square takes up more of the drawing, so it may have to move off an edge. The
-// pins were placed by that square, so they go with it.
+// pins were placed by that square, so they go with it. With it off, they'd have nothing to go by.
 pub fn Survey.set_pitch(edit self, pitch: Pitch?) {
   claim if fails { identical(self, old self) } else { @pitch == pitch }
   claim @slope == old @slope and (@center is none) == (old @center is none)
-  claim if old @center is none { succeeds and @pins == old @pins }
+  claim if old @center is none {
+    @pins == old @pins
+      and succeeds == (@pins.is_empty() or old @pitch is none or pitch == old @pitch)
+  }
+
   claim if succeeds and old @placement() is some(before) and @placement() is some(after) {
     @pins == (old self).carried_pins(before, after)
   }
@@ -141,6 +145,8 @@ pub fn Survey.set_pitch(edit self, pitch: Pitch?) {
   }
 
   from = @placement() else {
+    is_correction = @pitch is not none and pitch != @pitch
+    if is_correction and not @pins.is_empty() { fail Refusal.pins_need_square }
     @pitch = pitch
     return
   }

@@ -105,13 +105,26 @@ test "a pitch that leaves no room for the square is refused" {
   expect survey.pitch == 9.0
 }
 
-test "with no square, a pitch leaves the pins where they are on the drawing" {
-  var survey = sampled(1)
-  survey.mark(at(12.0, 13.0), :wear)
+test "with a pin of any kind and no square, a pitch can't be changed or blanked" {
+  var survey = sampled(0)
+  survey.mark(at(each(12.0, 18.0), 13.0), each(Cause.all))
   survey.remove_square()
-  before = copy survey.pins
+  before = copy survey
+  pitch = each(some(Pitch.units(0)), some(Pitch.units(91)), some(Pitch.units(240)), none)
+  expect survey.set_pitch(pitch) fails Refusal.pins_need_square
+  survey.set_pitch(9.0)
+  expect survey == before
+  survey.clear_pins()
+  survey.set_pitch(pitch)
+  expect survey.pitch == pitch
+}
+
+test "a first pitch leaves an older record's pins where they are on the drawing" {
+  var survey = Survey(plain_slope(:south))
+  pin = Pin { at: at(12.0, 13.0), cause: :wear }
+  survey.add_pin(pin)
   survey.set_pitch(each(some(Pitch.units(0)), some(Pitch.units(240)), none))
-  expect survey.pins == before
+  expect survey.pins == [pin]
 }
 
 test "pins on the chalk line stay in, and those a hair past it stay out, between any two pitches" {
@@ -155,11 +168,8 @@ test "an outside pin that would land on the chimney is removed" {
 // The pins are 0.112 ft apart on the drawing, which is the least that a saved roof allows.
 test "a steeper pitch is refused for two pins that it would crowd" {
   var survey = sampled(0)
-  survey.set_pitch(24.0)
-  for y in [10.0, 10.112] { survey.mark(at(10.0, y), :hail) }
-  survey.remove_square()
   survey.set_pitch(0.0)
-  survey.place_square(at(10.0, 10.0))
+  for y in [10.0, 10.112] { survey.add_pin(Pin { at: at(10.0, y), cause: :hail }) }
   before = copy survey
   expect survey.set_pitch(3.0) fails Refusal.pins_too_close
   expect survey == before

@@ -58,8 +58,8 @@ test "at each term, the order is that of a roof lost throughout, or else that wi
   var ruined = inspected(plan, List.filled(size, 8))
   var lost = 0, total = 0
   for index, visit in visits[..size] {
-    if visit.hits is none { roof.surveys[index].remove_square() }
     roof.surveys[index].set_pitch(visit.pitch)
+    if visit.hits is none { roof.surveys[index].remove_square() }
     ruined.surveys[index].set_pitch(visit.pitch)
     area = roof.surveys[index].slope.true_area(visit.pitch)
     total += area

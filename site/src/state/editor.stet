@@ -140,4 +140,5 @@ table explain(refusal: Refusal) -> Str {
   :same_bruise    => "That bruise is already pinned."
   :pitch_in_use   => "A slope with a test square needs a pitch. Remove the square first."
   :pins_too_close => "At that pitch, two pins would be too close to tell apart. Erase one first."
+  :pins_need_square => "Another pitch could change the count. Put the square back or clear the pins first."
 }
