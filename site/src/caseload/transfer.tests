@@ -1,5 +1,5 @@
-import test_tabs { css, open_tab, wait }
-import ../helpers { callout, notices, open_backup, save_backup, start_gable }
+import test_tabs { BrowserTab, css, open_tab, wait }
+import ../helpers { callout, count_hits, notices, open_backup, save_backup, start_gable }
 import ../rules/samples { inspected }
 
 with test_tabs
@@ -65,6 +65,39 @@ test "an older version is marked in the list, the report and the CSV, and is add
   tab.reload()
   open_backup(tab, backup)
   expect tab.is_visible("2 roofs") and notices(tab) == ["0 roofs added, and 1 already here."]
+}
+
+fn browser_with_no_roofs(name: Str) -> BrowserTab {
+  tab = open_tab("/", browser: name)
+  for target in ["All roofs", "Delete {example}", "Delete"] { tab.click(target) }
+  tab
+}
+
+test "a roof that comes back from another browser with a mark isn't added again" {
+  set_time_limit(120s)
+  (a, b) = (browser_with_no_roofs("A"), browser_with_no_roofs("B"))
+  start_gable(a, "9 Elm St")
+  first = save_backup(a)
+  open_backup(b, first)
+  b.click("9 Elm St")
+  count_hits(b, "6", [2])
+  open_backup(b, first)
+  expect b.texts(css("tbody .open")) == ["9 Elm St", "9 Elm St (from backup)"]
+
+  open_backup(a, save_backup(b))
+  expect a.is_visible("1 roof added, and 1 already here.")
+  expect a.texts(css("tbody .open")) == ["9 Elm St", "9 Elm St (from backup)"]
+  for (address, north) in [
+    ("9 Elm St", "North, Unassessed"),
+    ("9 Elm St (from backup)", "North · 6/12, Replace · 2 hits"),
+  ] {
+    a.click(address)
+    expect callout(a, 0) == north
+    a.click("All roofs")
+  }
+
+  open_backup(b, save_backup(a))
+  expect b.is_visible("0 roofs added, and 2 already here.") and b.is_visible("2 roofs")
 }
 
 test "a marked address is edited like any other" {
