@@ -76,6 +76,24 @@ test "a backup that's opened twice adds nothing the second time" (
   expect additions(here + added.roofs, backup) == Additions {}
 }
 
+// What a roof is, whatever its marks.
+fn work_of(roof: Inspection) -> (Text, Int?) { (roof.details.claim_number, roof.surveys[0].hits()) }
+
+test "just the work that isn't here is added, whatever the marks on either side" (
+  before: List<Version>,
+  saved: List<Version>,
+) {
+  (here, backup) = (roofs_of(before), roofs_of(saved))
+  known = here.map(work_of)
+  added = additions(here, backup).roofs
+  expect added.map(work_of) == backup.map(work_of).filter(work => not known.has(work))
+
+  // So once two browsers have traded backups, there's nothing left to trade.
+  merged = here + added
+  traded = backup + additions(backup, merged).roofs
+  expect additions(merged, traded) == Additions {} and additions(traded, merged) == Additions {}
+}
+
 test "a roof that differs only in being measured is another version" {
   sample = inspected(:hip, [2])
   measured = inspected(:hip, [2], measured: Plan.hip.sample())
