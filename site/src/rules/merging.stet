@@ -12,7 +12,7 @@ pub fn additions(here: [Inspection], backup: [Inspection]) -> Additions {
 
   // One with no namesake here is added just as it was saved.
   claim every saved in backup {
-    has_namesake(here, saved) or has_copy(here, saved) or result.roofs.has(saved)
+    has_namesake(here, saved) or is_already_in(here, saved) or result.roofs.has(saved)
   }
 
   // Nothing comes in but the backup's own roofs, and none of those is left out.
@@ -20,12 +20,12 @@ pub fn additions(here: [Inspection], backup: [Inspection]) -> Additions {
     any saved in backup { is_copy_of(roof, saved) }
   }
 
-  claim every saved in backup { has_copy(here, saved) or has_copy(result.roofs, saved) }
+  claim every saved in backup { is_already_in(here, saved) or has_copy(result.roofs, saved) }
 
   // None that's here is added again, so opening the same backup twice is harmless.
-  claim result.roofs.size == backup.count(saved => not has_copy(here, saved))
+  claim result.roofs.size == backup.count(saved => not is_already_in(here, saved))
 
-  missing = backup.filter(saved => not has_copy(here, saved))
+  missing = backup.filter(saved => not is_already_in(here, saved))
   Additions {
     roofs: missing.map(saved => told_apart(saved, here)),
     marked: missing.count(saved => has_namesake(here, saved)),
@@ -52,6 +52,11 @@ fn has_namesake(roofs: [Inspection], roof: Inspection) -> Bool {
     other => other.details.address == roof.details.address
       and other.details.claim_number == roof.details.claim_number
   )
+}
+
+// Either may have more marks, since a roof can gain them in another browser and then come back.
+fn is_already_in(here: [Inspection], saved: Inspection) -> Bool {
+  has_copy(here, saved) or here.any(roof => is_copy_of(saved, roof))
 }
 
 fn has_copy(roofs: [Inspection], saved: Inspection) -> Bool {
