@@ -58,8 +58,8 @@ test "two tabs on different roofs each change only their own" {
 
 test "a pitch is shared only with the slopes that have none" {
   tab = open_tab("/")
-  tab.click("Remove square")
   enter_pitch(tab, "4")
+  tab.click("Remove square")
   tab.click("Use 4/12 for the 1 slope with no pitch")
   expect callout(tab, 5) == "Garage east · 4/12, Unassessed"
   expect callout(tab, 4) == "Garage west · 6/12, Repair · 6 hits"

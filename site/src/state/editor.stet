@@ -133,12 +133,12 @@ fn change_roof(make_change: fn(edit Inspection) fails Refusal) {
 }
 
 table explain(refusal: Refusal) -> Str {
-  :no_pitch       => "Enter this slope's pitch first. The square's shape depends on it."
-  :no_room        => "At that pitch, a test square doesn't fit on this slope."
-  :no_square      => "Place a test square on this slope first."
-  :off_slope      => "That spot isn't on this slope's shingles."
-  :same_bruise    => "That bruise is already pinned."
-  :pitch_in_use   => "A slope with a test square needs a pitch. Remove the square first."
-  :pins_too_close => "At that pitch, two pins would be too close to tell apart. Erase one first."
+  :no_pitch         => "Enter this slope's pitch first. The square's shape depends on it."
+  :no_room          => "At that pitch, a test square doesn't fit on this slope."
+  :no_square        => "Place a test square on this slope first."
+  :off_slope        => "That spot isn't on this slope's shingles."
+  :same_bruise      => "That bruise is already pinned."
+  :pitch_in_use     => "A slope with a test square needs a pitch. Remove the square first."
+  :pins_too_close   => "At that pitch, two pins would be too close to tell apart. Erase one first."
   :pins_need_square => "Another pitch could change the count. Put the square back or clear the pins first."
 }
