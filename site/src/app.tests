@@ -1,5 +1,5 @@
-import test_tabs { css, open_blank_tab, open_tab, wait }
-import ./helpers { choose_slope, click_close_up, start_gable }
+import test_tabs { css, open_tab, wait }
+import ./helpers { choose_slope, click_close_up, open_touch_tab, start_gable }
 
 with test_tabs
 
@@ -44,10 +44,7 @@ test "the roof is still there after a reload" {
 }
 
 test "every screen fits a phone" {
-  tab = open_blank_tab()
-  tab.add_touch_screen()
-  tab.resize(360, 740)
-  tab.visit("/")
+  tab = open_touch_tab(360, height: 740)
   for screen in ["Report", "All roofs", "Inspect"] {
     tab.tap(screen)
     expect not tab.overflows_horizontally(css("html"))

@@ -1,4 +1,15 @@
-import test_tabs { BrowserTab, css }
+import test_tabs { BrowserTab, css, open_blank_tab }
+
+pub const example_address = "418 Larkspur Lane (example)"
+
+// A first visit, in a window of this many pixels. It's tall enough by default to need no scrolling.
+pub fn open_touch_tab(width: Int, height: Int = 1400) -> BrowserTab {
+  tab = open_blank_tab()
+  tab.add_touch_screen()
+  tab.resize(width, height)
+  tab.visit("/")
+  tab
+}
 
 // Clicks the overhead drawing, at a point in feet.
 pub fn click_roof(tab: BrowserTab, x: F64, y: F64) { click_at(tab, css(".roof"), x, y) }
@@ -58,6 +69,21 @@ pub fn open_backup(tab: BrowserTab, text: Str) {
   tab.click("All roofs")
   tab.add_file("backup.json", "application/json", text.bytes)
   tab.type(css("input[type=file]"), "backup.json")
+}
+
+pub fn export_findings(tab: BrowserTab) -> Text {
+  tab.click("All roofs")
+  tab.click("Export findings")
+  tab.downloads().last()?.text() else panic("it was just exported")
+}
+
+// Exports the findings, and gives each of one roof's rows, with just the cells under these
+// headings.
+pub fn exported_cells(tab: BrowserTab, address: Str, headings: [Str]) -> List<Text> {
+  spreadsheet = export_findings(tab)
+  rows = spreadsheet.lines().map(line => line.split(',').list())
+  columns = headings.map(heading => rows[0].find(heading) else panic("no column is {heading}"))
+  rows.filter(row => row[0] == address).map(row => columns.map(column => row[column]).join(","))
 }
 
 pub fn start_gable(tab: BrowserTab, address: Str) { start_roof(tab, "Gable", [], address: address) }

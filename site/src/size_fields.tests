@@ -1,18 +1,9 @@
 import test_tabs { BrowserTab, css, open_tab }
-import ./helpers { areas, count_hits, order, start_roof, type_size }
+import ./helpers { areas, count_hits, exported_cells, order, start_roof, type_size }
 
 with test_tabs
 
 const south = " The front, at the bottom of the drawing, faces south."
-
-fn measured_column(tab: BrowserTab) -> List<Text> {
-  tab.click("All roofs")
-  tab.click("Export findings")
-  spreadsheet = tab.downloads()[0].text()
-  spreadsheet.lines()
-    .filter(line => line.starts_with("9 Elm"))
-    .map(line => Text(line.split(',').list()[13]))
-}
 
 test "a measured gable gets its own areas and order" {
   tab = open_tab("/")
@@ -27,7 +18,7 @@ test "a measured gable gets its own areas and order" {
       + "Drip edge 80 ft, Hip and ridge cap 41 ft, Spot repairs 8 shingles"
   expect tab.texts(css("#house"))
     == ["Measured from above, the house is 40.5 ft long and 27.5 ft wide.{south}"]
-  expect measured_column(tab) == ["yes", "yes"]
+  expect exported_cells(tab, "9 Elm St", ["Measured"]) == ["yes", "yes"]
 }
 
 test "left unmeasured, it gets a sample house's, and the report and the CSV say so" {
@@ -38,7 +29,7 @@ test "left unmeasured, it gets a sample house's, and the report and the CSV say 
   expect order(tab).starts_with("Tear-off 1,188 sq ft, Shingles 40 bundles,")
   expect tab.texts(css("#house"))
     == ["This roof hasn't been measured, so its areas and quantities are a sample house's.{south}"]
-  expect measured_column(tab) == ["no", "no"]
+  expect exported_cells(tab, "9 Elm St", ["Measured"]) == ["no", "no"]
 }
 
 test "a measured cross gable's order has its valleys" {

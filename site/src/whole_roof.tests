@@ -1,7 +1,7 @@
 import test_tabs { BrowserTab, css, open_tab }
 import ./helpers {
-  callout, choose_slope, count_hits, enter_pitch, open_backup, order, save_backup, set_term,
-  start_roof, type_size,
+  callout, choose_slope, count_hits, enter_pitch, exported_cells, open_backup, order, save_backup,
+  set_term, start_roof, type_size,
 }
 
 with test_tabs
@@ -24,14 +24,10 @@ fn share(tab: BrowserTab) -> Text {
   said.join("")
 }
 
-// The roof's row in All roofs, and each of its slopes' last three cells in the CSV.
+// The roof's row in All roofs, and then what the CSV says of each of its slopes.
 fn listed(tab: BrowserTab) -> List<Text> {
-  tab.click("All roofs")
-  tab.click("Export findings")
-  spreadsheet = tab.downloads().last()?.text() else panic("it was just exported")
-  rows = spreadsheet.lines().filter(line => line.starts_with("9 Elm St,"))
-  tab.texts(css("tbody tr")).filter(row => row.starts_with("9 Elm St"))
-    + rows.map(row => row.split(',').list()[12..].join(","))
+  slopes = exported_cells(tab, "9 Elm St", ["Finding", "Measured", "Whole roof"])
+  tab.texts(css("tbody tr")).filter(row => row.starts_with("9 Elm St")) + slopes
 }
 
 const elm = "9 Elm St Plains Mutual Mar 1, 2027"

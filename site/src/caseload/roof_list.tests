@@ -1,12 +1,10 @@
 import json
 import test_tabs { css, open_tab }
-import ../helpers { callout, choose_slope, start_gable }
+import ../helpers { callout, choose_slope, example_address, start_gable }
 import ../rules/samples { at, inspected }
 import ../rules/saved { SavedRoof }
 
 with test_tabs
-
-const example = "418 Larkspur Lane (example)"
 
 test "each roof is listed with its findings, and keeps its own thresholds" {
   tab = open_tab("/")
@@ -19,23 +17,23 @@ test "each roof is listed with its findings, and keeps its own thresholds" {
   tab.reload()
   tab.click("All roofs")
   expect tab.texts(css("tbody tr")) == [
-    "{example} HX-20417 Example Mutual Mar 1, 2027 1 2 3",
+    "{example_address} HX-20417 Example Mutual Mar 1, 2027 1 2 3",
     "9 Elm St Plains Mutual Mar 1, 2027 0 0 2",
   ]
   colored =
     ["replace", "repair", "unassessed"].map(name => tab.count(css("g[data-finding={name}]")))
   expect colored == [1, 2, 5]
-  tab.click(example)
+  tab.click(example_address)
   expect callout(tab, 2) == "South · 6/12, Repair · 4 hits"
 }
 
 test "deleting asks first, and the example doesn't come back by itself" {
   tab = open_tab("/")
   tab.click("All roofs")
-  tab.click("Delete {example}")
+  tab.click("Delete {example_address}")
   tab.click("Cancel")
   expect tab.is_visible("1 roof")
-  tab.click("Delete {example}")
+  tab.click("Delete {example_address}")
   tab.click("Delete")
   tab.reload()
   expect tab.is_visible("0 roofs") and tab.is_disabled("Report")
@@ -47,7 +45,7 @@ test "deleting takes the roof that was named, and not the open one" {
   tab = open_tab("/")
   start_gable(tab, "9 Elm St")
   tab.click("All roofs")
-  tab.click("Delete {example}")
+  tab.click("Delete {example_address}")
   tab.click("Delete")
   tab.reload()
   tab.click("All roofs")
@@ -58,7 +56,7 @@ test "a tab whose roof is deleted elsewhere falls back to the list" {
   first = open_tab("/")
   second = open_tab("/")
   second.click("All roofs")
-  second.click("Delete {example}")
+  second.click("Delete {example_address}")
   second.click("Delete")
   expect first.is_visible("0 roofs")
 }

@@ -1,15 +1,17 @@
 import test_tabs { BrowserTab, css, open_tab, wait }
-import ../helpers { callout, count_hits, notices, open_backup, save_backup, start_gable }
+import ../helpers {
+  callout, count_hits, example_address, export_findings, notices, open_backup, save_backup,
+  start_gable,
+}
 import ../rules/samples { inspected }
 
 with test_tabs
 
 test "the spreadsheet has a row for each slope, and no counts for an unassessed one" {
   tab = open_tab("/")
-  tab.click("All roofs")
-  tab.click("Export findings")
-  roof = "418 Larkspur Lane (example),HX-20417,Example Mutual,2027-03-01,3,8"
-  lines = tab.downloads()[0].text().lines().map(line => copy line)
+  spreadsheet = export_findings(tab)
+  roof = "{example_address},HX-20417,Example Mutual,2027-03-01,3,8"
+  lines = spreadsheet.lines()
   expect lines.size == 7
   expect lines[0].ends_with(
     "Hits to repair,Hits to replace,Slope,Pitch in 12,True sq ft,Hail,Wear,Foot,Finding,Measured,Whole roof"
@@ -22,15 +24,14 @@ test "a backup adds what's missing, and overwrites nothing" {
   tab = open_tab("/")
   start_gable(tab, "9 Elm St")
   backup = save_backup(tab)
-  tab.click("418 Larkspur Lane (example)")
+  tab.click(example_address)
   tab.click("Clear pins")
   open_backup(tab, backup)
   expect tab.is_visible("1 roof added, and 1 already here.")
   expect tab.texts(css("tbody tr > :nth-child(5)")).sorted() == ["0", "1", "2"]
 }
 
-const example = "418 Larkspur Lane (example)"
-const marked = "418 Larkspur Lane (example) (from backup)"
+const marked = "{example_address} (from backup)"
 
 test "an older version is marked in the list, the report and the CSV, and is added only once" {
   tab = open_tab("/")
@@ -43,19 +44,18 @@ test "an older version is marked in the list, the report and the CSV, and is add
     "1 roof was marked “(from backup)”, for having another's address and claim number.",
   ]
   expect tab.texts(css("tbody tr")) == [
-    "{example} HX-20417 Example Mutual Mar 1, 2027 1 2 1",
+    "{example_address} HX-20417 Example Mutual Mar 1, 2027 1 2 1",
     "{marked} HX-20417 Example Mutual Mar 1, 2027 2 2 1",
   ]
 
-  tab.click("Export findings")
   terms = "HX-20417,Example Mutual,2027-03-01,3,8"
-  spreadsheet = tab.downloads()[1].text()
+  spreadsheet = export_findings(tab)
   expect spreadsheet.lines().filter(line => line.contains(",North,")) == [
-    "{example},{terms},North,6.0,859,0,0,0,No action,no,no",
+    "{example_address},{terms},North,6.0,859,0,0,0,No action,no,no",
     "{marked},{terms},North,6.0,859,11,2,1,Replace,no,no",
   ]
 
-  for (address, finding) in [(example, "No action"), (marked, "Replace")] {
+  for (address, finding) in [(example_address, "No action"), (marked, "Replace")] {
     tab.click(address)
     tab.click("Report")
     expect tab.texts(css("h1")) == [address] and tab.texts(css("#findings .finding"))[0] == finding
@@ -69,7 +69,7 @@ test "an older version is marked in the list, the report and the CSV, and is add
 
 fn browser_with_no_roofs(name: Str) -> BrowserTab {
   tab = open_tab("/", browser: name)
-  for target in ["All roofs", "Delete {example}", "Delete"] { tab.click(target) }
+  for target in ["All roofs", "Delete {example_address}", "Delete"] { tab.click(target) }
   tab
 }
 
@@ -113,7 +113,7 @@ test "a marked address is edited like any other" {
   tab.click("Save")
   tab.reload()
   tab.click("All roofs")
-  expect tab.texts(css("tbody .open")) == [example, "418 Larkspur Lane, first visit"]
+  expect tab.texts(css("tbody .open")) == [example_address, "418 Larkspur Lane, first visit"]
 }
 
 test "an old backup doesn't take the place of the roof that's being worked on" {
@@ -133,12 +133,12 @@ test "an old backup doesn't take the place of the roof that's being worked on" {
 test "a backup that's opened with no roof in hand waits in the list" {
   tab = open_tab("/")
   backup = save_backup(tab)
-  tab.click("Delete 418 Larkspur Lane (example)")
+  tab.click("Delete {example_address}")
   tab.click("Delete")
   tab.reload()
   open_backup(tab, backup)
   expect tab.is_visible("1 roof") and tab.is_disabled("Report")
-  tab.click("418 Larkspur Lane (example)")
+  tab.click(example_address)
   expect callout(tab, 0) == "North · 6/12, Replace · 11 hits"
 }
 

@@ -1,5 +1,5 @@
-import test_tabs { BrowserTab, css, open_blank_tab, open_tab }
-import ../helpers { open_backup, save_backup, tap_at }
+import test_tabs { BrowserTab, css, open_tab }
+import ../helpers { open_backup, open_touch_tab, save_backup, tap_at }
 import ../rules/exports { write_backup }
 import ../rules/measurements { Measurements, Wing }
 import ../rules/samples { inspected }
@@ -16,10 +16,7 @@ fn small() -> Inspection {
 }
 
 fn on_a_phone(roof: Inspection) -> BrowserTab {
-  tab = open_blank_tab()
-  tab.add_touch_screen()
-  tab.resize(390, 844)
-  tab.visit("/")
+  tab = open_touch_tab(390, height: 844)
   open_backup(tab, write_backup([roof]))
   tab.click("9 Elm St")
   tab

@@ -1,8 +1,8 @@
 // Correcting the pitch of a slope whose square has already been counted.
 import test_tabs { BrowserTab, css, open_tab }
 import ../helpers {
-  callout, choose_slope, click_close_up, click_roof, enter_pitch, notices, open_backup, pinned_at,
-  save_backup, start_gable, start_roof, tallies,
+  callout, choose_slope, click_close_up, click_roof, enter_pitch, example_address, notices,
+  open_backup, pinned_at, save_backup, start_gable, start_roof, tallies,
 }
 
 with test_tabs
@@ -78,10 +78,10 @@ test "a corrected slope is the same after a reload, and from a backup" {
     tab.reload()
   } else {
     backup = save_backup(tab)
-    tab.click("Delete 418 Larkspur Lane (example)")
+    tab.click("Delete {example_address}")
     tab.click("Delete")
     open_backup(tab, backup)
-    tab.click("418 Larkspur Lane (example)")
+    tab.click(example_address)
   }
 
   expect_north_as_counted(tab, "24")

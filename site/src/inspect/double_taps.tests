@@ -1,16 +1,10 @@
 // Taps that come just after another has changed what's under the finger.
-import test_tabs { BrowserTab, css, open_blank_tab, wait }
-import ../helpers { click_close_up, enter_pitch, notices, tallies, tap_at }
+import test_tabs { BrowserTab, css, wait }
+import ../helpers {
+  click_close_up, enter_pitch, example_address, notices, open_touch_tab, tallies, tap_at,
+}
 
 with test_tabs
-
-fn example_on_touch_screen(width: Int, height: Int) -> BrowserTab {
-  tab = open_blank_tab()
-  tab.add_touch_screen()
-  tab.resize(width, height)
-  tab.visit("/")
-  tab
-}
 
 // Taps whatever is at this place in the window. A dialog leaves nothing else to aim by.
 fn tap_window(tab: BrowserTab, x: F64, y: F64) {
@@ -27,7 +21,7 @@ fn double_tap(tab: BrowserTab, x: F64, y: F64, gap: Duration) {
 }
 
 test "a double tap on a roof opens it unchanged, and a tap a second later pins" {
-  tab = example_on_touch_screen(1180, 750)
+  tab = open_touch_tab(1180, height: 750)
   tab.tap("All roofs")
   wait(1s)
   double_tap(tab, 316.0, 316.0, each(60ms, 250ms))
@@ -38,7 +32,7 @@ test "a double tap on a roof opens it unchanged, and a tap a second later pins" 
 
 test "a double tap anywhere on Cancel only closes the form" {
   set_time_limit(120s)
-  tab = example_on_touch_screen(844, 390)
+  tab = open_touch_tab(844, height: 390)
   for (across, down) in [(0.1, 0.2), (0.9, 0.2), (0.5, 0.5), (0.1, 0.8), (0.9, 0.8)] {
     tab.tap(css("#terms"))
     wait(1s)
@@ -51,7 +45,7 @@ test "a double tap anywhere on Cancel only closes the form" {
 }
 
 test "a double tap that dismisses a notice pins nothing under it" {
-  tab = example_on_touch_screen(844, 390)
+  tab = open_touch_tab(844, height: 390)
   enter_pitch(tab, "30")
   dismiss = tab.bounding_box("Dismiss")
   (x, y) = (dismiss.x + dismiss.width / 2.0, dismiss.y + dismiss.height / 2.0)
@@ -84,8 +78,8 @@ type Change =
 // Uses the mouse to lead up to the change, and then taps. North has its square afterward.
 fn tap_to(tab: BrowserTab, change: Change) {
   (clicks, last): (List<Text>, Text) = match change {
-    :open_roof => (["All roofs"], example)
-    :open_example => (["All roofs", "Delete {example}", "Delete"], "Open the example")
+    :open_roof => (["All roofs"], example_address)
+    :open_example => (["All roofs", "Delete {example_address}", "Delete"], "Open the example")
     :leave_report => (["Report"], "Inspect")
     :leave_list => (["All roofs"], "Inspect")
     :cancel_new_roof => (["New roof"], "Cancel")
@@ -103,8 +97,6 @@ fn tap_to(tab: BrowserTab, change: Change) {
   if change is :place_on_drawing { tap_at(tab, css(".roof"), 42.0, 17.0) } else { tab.tap(last) }
 }
 
-const example = "418 Larkspur Lane (example)"
-
 // Free spots on North, one on each picture.
 const spots = [(".roof", 44.0, 15.0), ("#close-up", 0.3, 4.4)]
 
@@ -112,7 +104,7 @@ fn pins(tab: BrowserTab) -> Int { tab.count(css("#close-up .pin")) }
 
 test "after any such tap, both pictures ignore taps for half a second, and then take each one" {
   set_time_limit(120s)
-  tab = example_on_touch_screen(1180, 750)
+  tab = open_touch_tab(1180, height: 750)
   tap_to(tab, each(Change.all))
   for pause in [0ms, 450ms] {
     wait(pause)
@@ -130,7 +122,7 @@ test "after any such tap, both pictures ignore taps for half a second, and then 
 }
 
 test "a tap just after a roof is started doesn't choose a slope" {
-  tab = example_on_touch_screen(1180, 750)
+  tab = open_touch_tab(1180, height: 750)
   tab.tap("New roof")
   tab.type("Address", "9 Elm St")
   tab.click("Use Example Mutual: 3 / 8 / 12%")
@@ -144,7 +136,7 @@ test "a tap just after a roof is started doesn't choose a slope" {
 }
 
 test "a tap doesn't hold off the mouse, and neither a click nor a key holds off a tap" {
-  tab = example_on_touch_screen(1180, 750)
+  tab = open_touch_tab(1180, height: 750)
   match each("tap", "click", "key") {
     "tap" => {
       tap_to(tab, :leave_report)

@@ -1,5 +1,7 @@
 import test_tabs { BrowserTab, css, open_tab }
-import ../helpers { callout, enter_pitch, open_backup, save_backup }
+import ../helpers {
+  callout, enter_pitch, example_address, exported_cells, open_backup, save_backup,
+}
 
 with test_tabs
 
@@ -60,13 +62,9 @@ test "facing east, the example has its new names everywhere, and the same order"
   expect tab.texts(css("#materials tbody tr")) == order
   expect tab.is_visible("These quantities leave out what's unassessed: Garage north.")
 
-  tab.click("All roofs")
-  tab.click("Export findings")
-  spreadsheet = tab.downloads()[0].text()
-  rows = spreadsheet.lines()[1..].map(line => line.split(',').list()[6..10].join(" "))
-  expect rows == [
-    "West 6.0 859 11", "North 6.0 286 1", "East 6.0 698 4", "South 6.0 286 9",
-    "Garage south 6.0 268 6", "Garage north   ",
+  expect exported_cells(tab, example_address, ["Slope", "Pitch in 12", "True sq ft", "Hail"]) == [
+    "West,6.0,859,11", "North,6.0,286,1", "East,6.0,698,4", "South,6.0,286,9",
+    "Garage south,6.0,268,6", "Garage north,,,",
   ]
 }
 
@@ -78,7 +76,7 @@ test "a backup's roof that faces another way is another version" {
   tab.type("Front", "south")
   open_backup(tab, backup)
   expect tab.is_visible("1 roof added, and 0 already here.")
-  tab.click("418 Larkspur Lane (example) (from backup)")
+  tab.click("{example_address} (from backup)")
   expect tab.value("Front") == "east" and callout(tab, 0) == "West · 6/12, Replace · 11 hits"
 }
 

@@ -1,17 +1,9 @@
 // Taps that slip, on the example's North square, which has 11 hits.
 import math
-import test_tabs { BrowserTab, css, open_blank_tab, wait }
-import ../helpers { choose_slope, notices, pinned_at, tallies }
+import test_tabs { BrowserTab, css, wait }
+import ../helpers { choose_slope, notices, open_touch_tab, pinned_at, tallies }
 
 with test_tabs
-
-fn example_on_touch_screen(width: Int) -> BrowserTab {
-  tab = open_blank_tab()
-  tab.add_touch_screen()
-  tab.resize(width, 1400)
-  tab.visit("/")
-  tab
-}
 
 // Puts a finger on a picture at a point in its feet, slides it by some pixels, and lifts it.
 // Returns the point where it lifted.
@@ -33,13 +25,13 @@ fn has_square_moved(tab: BrowserTab) -> Bool {
 }
 
 test "a tap that slips 8 or 12 pixels pins a hit, and leaves the square" {
-  tab = example_on_touch_screen(390)
+  tab = open_touch_tab(390)
   _ = slide(tab, ".roof", (42.0, 15.0), (each(8.0, 12.0), 0.0))
   expect tallies(tab) == "12 2 1" and not has_square_moved(tab)
 }
 
 test "a finger that slides 20 pixels moves the square, and the page gives both counts" {
-  tab = example_on_touch_screen(390)
+  tab = open_touch_tab(390)
   _ = slide(tab, ".roof", (42.0, 15.0), (20.0, 0.0))
   expect has_square_moved(tab) and tab.count(css("#close-up .pin")) == 15
   expect notices(tab) == ["The square now holds 7 hits, and not 11."]
@@ -55,7 +47,7 @@ const landings = [(".roof", (42.0, 17.0)), ("#close-up", (1.0, 1.0)), (".roof", 
 
 test "a finger that stays under 15 pixels pins where it lifts, whichever way it slips" {
   set_time_limit(120s)
-  tab = example_on_touch_screen(each(390, 1024))
+  tab = open_touch_tab(each(390, 1024))
   tab.tap("Clear pins")
   for turn, pixels in [3.0, 6.0, 10.0, 14.0, 14.9] {
     for side, (picture, from) in landings {
@@ -71,7 +63,7 @@ test "a finger that stays under 15 pixels pins where it lifts, whichever way it 
 
 test "a finger that goes farther pins nothing, and drags the square if it landed there" {
   set_time_limit(120s)
-  tab = example_on_touch_screen(390)
+  tab = open_touch_tab(390)
   for turn, pixels in [15.1, 16.0, 21.0, 40.0] {
     _ = slide(tab, ".roof", (52.0, 17.0), toward(45 + 90 * turn, pixels))
     expect tab.is_disabled("Undo")
@@ -82,7 +74,7 @@ test "a finger that goes farther pins nothing, and drags the square if it landed
 }
 
 test "a finger that strays and comes back hasn't tapped" {
-  tab = example_on_touch_screen(390)
+  tab = open_touch_tab(390)
   x = each(42.0, 52.0)
   tab.finger_down(css(".roof"), x, 15.0)
   for east in [6.0, 0.0] { tab.finger_move(css(".roof"), x + east, 15.0) }
@@ -94,14 +86,14 @@ test "a finger that strays and comes back hasn't tapped" {
 // A phone may send no click after a slip of 12 pixels. A test's tab does, unless a thumb is resting
 // somewhere else.
 test "a tap that the browser sends no click for is pinned all the same" {
-  tab = example_on_touch_screen(390)
+  tab = open_touch_tab(390)
   tab.finger_down(css("h1"), 5.0, 5.0, finger: 2)
   _ = slide(tab, ".roof", (42.0, 15.0), (2.0, 0.0))
   expect tallies(tab) == "12 2 1"
 }
 
 test "such a tap first enters a pitch that's been typed, on its own slope" {
-  tab = example_on_touch_screen(390)
+  tab = open_touch_tab(390)
   tab.type(css("#pitch"), "4.5")
   tab.finger_down(css("h1"), 5.0, 5.0, finger: 2)
   _ = slide(tab, ".roof", (78.0, 15.0), (2.0, 0.0))
@@ -112,7 +104,7 @@ test "such a tap first enters a pitch that's been typed, on its own slope" {
 }
 
 test "two fingers at once on the drawing pin nothing" {
-  tab = example_on_touch_screen(390)
+  tab = open_touch_tab(390)
   tab.finger_down(css(".roof"), 42.0, 15.0, finger: 1)
   tab.finger_down(css(".roof"), 52.0, 15.0, finger: 2)
   for finger in each([1, 2], [2, 1]) {
@@ -124,7 +116,7 @@ test "two fingers at once on the drawing pin nothing" {
 }
 
 test "one tap of the eraser takes one pin" {
-  tab = example_on_touch_screen(390)
+  tab = open_touch_tab(390)
   _ = slide(tab, ".roof", (42.0, 15.0), (0.0, 0.0))
   _ = slide(tab, ".roof", (42.5, 15.0), (0.0, 0.0))
   tab.tap("Eraser")
@@ -133,7 +125,7 @@ test "one tap of the eraser takes one pin" {
 }
 
 test "a mouse that moves 8 pixels still drags the square" {
-  tab = example_on_touch_screen(390)
+  tab = open_touch_tab(390)
   tab.point_at(css(".roof"), 42.0, 15.0)
   tab.pointer_down()
   tab.point_at(css(".roof"), 42.0 + 8.0 * 96.0 / tab.bounding_box(css(".roof")).width, 15.0)

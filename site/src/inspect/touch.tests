@@ -1,14 +1,11 @@
-import test_tabs { BrowserTab, css, open_blank_tab }
-import ../helpers { choose_slope, pinned_at, tap_at }
+import test_tabs { BrowserTab, css }
+import ../helpers { choose_slope, open_touch_tab, pinned_at, tap_at }
 
 with test_tabs
 
 // The square is on a 9/12 slope that faces east, and runs from (61, 38) to (69, 48).
 fn square_on_touch_screen(width: Int) -> BrowserTab {
-  tab = open_blank_tab()
-  tab.add_touch_screen()
-  tab.resize(width, 1400)
-  tab.visit("/")
+  tab = open_touch_tab(width)
   choose_slope(tab, "Garage east")
   tab.click("9/12")
   tab.click("Place test square")

@@ -4,7 +4,6 @@ import ./geometry { Patch, Point, foot }
 import ./inspection { Details, Inspection, Terms }
 import ./measurements { Feet, Measurements, Wing }
 import ./outline { Outline }
-import ./pitch { Pitch }
 import ./plans { Plan }
 import ./slope { Facing, Fixture, Slope }
 import ./survey { Survey }
@@ -22,6 +21,9 @@ pub fn plain_slope(facing: Facing) -> Slope {
 
 pub fn at(x: F64, y: F64) -> Point { Point.from_feet(x, y) }
 
+// A whole number of feet across or down a sample's drawing, on the house or near it.
+pub type NearHouse = Int where 10 <= it <= 80
+
 // A 9/12 slope whose square runs from (5, 6) to (15, 14), with up to 20 hail pins in it.
 pub fn sampled(hits: Int) -> Survey {
   var survey = Survey(plain_slope(:south))
@@ -31,13 +33,8 @@ pub fn sampled(hits: Int) -> Survey {
   survey
 }
 
-// A roof with this many hits on each slope. It's repaired from 3 and replaced from 8.
-pub fn inspected(
-  plan: Plan,
-  hits: [Int],
-  measured: Measurements? = none,
-  pitch: Pitch = 9.0,
-) -> Inspection {
+// A roof at 9/12 with this many hits on each slope. It's repaired from 3 and replaced from 8.
+pub fn inspected(plan: Plan, hits: [Int], measured: Measurements? = none) -> Inspection {
   thresholds = Thresholds { repair_from: 3, replace_from: 8 }
   terms = Terms { insurer: "Plains Mutual", thresholds, waste: 10 }
   inspected_on = time.Date.of(2027, 3, 1) else panic("that's a date")
@@ -48,7 +45,7 @@ pub fn inspected(
   )
   for index, count in hits {
     edit survey = roof.surveys[index]
-    survey.set_pitch(pitch)
+    survey.set_pitch(9.0)
     survey.place_square(survey.slope.outline.bounds().center)
     center = survey.center else panic("the square was just placed")
     for hit in 0..count {

@@ -1,8 +1,7 @@
-import ./samples { at, inspected }
+import ./samples { NearHouse, at, inspected }
 import ./survey { Cause }
 
-type Feet = Int where 10 <= it <= 80
-type Step = pitch(Pitch?) | place(Feet, Feet) | mark(i8, i8, Cause) | lift
+type Step = pitch(Pitch?) | place(NearHouse, NearHouse) | mark(i8, i8, Cause) | lift
 
 fn take_step(edit survey: Survey, step: Step) {
   match step {

@@ -1,5 +1,5 @@
 import ./plans { Plan }
-import ./samples { at, inspected, plain_slope, sampled }
+import ./samples { NearHouse, at, inspected, plain_slope, sampled }
 
 test "a square needs a pitch, and a pin needs a square" {
   var survey = Survey(plain_slope(:south))
@@ -211,12 +211,10 @@ type Steps = Int where -3 <= it <= 3
 type Hair = Int where -2 <= it <= 2
 data Bruise { east: Steps, south: Steps, hair: (Hair, Hair), cause: Cause }
 
-type Feet = Int where 10 <= it <= 80
-
 test "a correction keeps each pin's cause, place and side of the line, or it was off the shingles" (
   plan: Plan,
   slope: u8,
-  wanted: (Feet, Feet),
+  wanted: (NearHouse, NearHouse),
   first: Pitch,
   bruises: List<Bruise>,
   corrections: (Pitch, Pitch),
