@@ -1,3 +1,4 @@
+import math
 import test_tabs { BrowserTab, css, open_blank_tab }
 
 pub const example_address = "418 Larkspur Lane (example)"
@@ -11,22 +12,65 @@ pub fn open_touch_tab(width: Int, height: Int = 1400) -> BrowserTab {
   tab
 }
 
-// Clicks the overhead drawing, at a point in feet.
-pub fn click_roof(tab: BrowserTab, x: F64, y: F64) { click_at(tab, css(".roof"), x, y) }
+// The two pictures that take clicks and taps. A point on the drawing is in feet from its top left
+// corner, and one in the close-up is in true feet from the square's center.
+pub table Picture | target: Text     | feet_across: F64 {
+  drawing         | css(".roof")     | 96.0
+  close_up        | css("#close-up") | 13.0
+}
 
-// Clicks the close-up, in true feet from the square's center.
-pub fn click_close_up(tab: BrowserTab, x: F64, y: F64) { click_at(tab, css("#close-up"), x, y) }
+pub fn feet_per_pixel(tab: BrowserTab, picture: Picture) -> F64 {
+  picture.feet_across / tab.bounding_box(picture.target).width
+}
 
-fn click_at(tab: BrowserTab, target: Str, x: F64, y: F64) {
-  tab.point_at(target, x, y)
-  tab.pointer_down()
+// The point that's this many pixels from another, at an angle clockwise from the right.
+pub fn pixels_from(
+  tab: BrowserTab,
+  picture: Picture,
+  from: (F64, F64),
+  pixels: F64,
+  degrees: Int = 0,
+) -> (F64, F64) {
+  feet = pixels * feet_per_pixel(tab, picture)
+  angle = F64(degrees) * math.pi / 180.0
+  (from.0 + feet * angle.cos(), from.1 + feet * angle.sin())
+}
+
+// Presses the mouse at the first of these points, and takes it through the rest without letting go.
+pub fn begin_drag(tab: BrowserTab, picture: Picture, path: [(F64, F64)]) {
+  for index, (x, y) in path {
+    tab.point_at(picture.target, x, y)
+    if index == 0 { tab.pointer_down() }
+  }
+}
+
+pub fn drag(tab: BrowserTab, picture: Picture, path: [(F64, F64)]) {
+  begin_drag(tab, picture, path)
   tab.pointer_up()
 }
 
-// Touches the overhead drawing or the close-up with a finger, at a point in its feet.
-pub fn tap_at(tab: BrowserTab, target: Str, x: F64, y: F64) {
-  tab.finger_down(target, x, y)
+pub fn click_roof(tab: BrowserTab, x: F64, y: F64) { drag(tab, :drawing, [(x, y)]) }
+
+pub fn click_close_up(tab: BrowserTab, x: F64, y: F64) { drag(tab, :close_up, [(x, y)]) }
+
+pub fn tap_at(tab: BrowserTab, picture: Picture, x: F64, y: F64) {
+  tab.finger_down(picture.target, x, y)
   tab.finger_up()
+}
+
+// The selected square's left, top, width and height on the drawing, in feet.
+pub fn square(tab: BrowserTab, selector: Str = ".handle") -> Text {
+  ["x", "y", "width", "height"]
+    .map(name => {
+      number = tab.attribute(css(selector), name)?.to_float() else panic("a square has a {name}")
+      number.to_fixed(1)
+    })
+    .join(" ")
+}
+
+// Whether the example's North square is anywhere but where it began.
+pub fn has_square_moved(tab: BrowserTab) -> Bool {
+  ["x", "y"].map(name => tab.attribute(css(".handle"), name) else "") != ["37", "12.528"]
 }
 
 pub fn choose_slope(tab: BrowserTab, name: Str) { tab.click(css(".slopes strong", text: name)) }

@@ -59,7 +59,7 @@ test "the largest and smallest houses are drawn whole and to scale, on a phone a
 test "on the largest house, a tap places a square where it lands, which a reload and a backup keep" {
   tab = on_a_phone(large())
   tab.tap("6/12")
-  tap_at(tab, css(".roof"), 76.0, 39.0)
+  tap_at(tab, :drawing, 76.0, 39.0)
   square = ["x", "y"].map(name => tab.attribute(css(".handle"), name)?.to_float() else 0.0)
   expect (square[0] + 5.0 - 76.0).abs() < 1.2 and (square[1] + 4.472 - 39.0).abs() < 1.2
 

@@ -1,7 +1,7 @@
 // Taps that come just after another has changed what's under the finger.
 import test_tabs { BrowserTab, css, wait }
 import ../helpers {
-  click_close_up, enter_pitch, example_address, notices, open_touch_tab, tallies, tap_at,
+  Picture, click_close_up, enter_pitch, example_address, notices, open_touch_tab, tallies, tap_at,
 }
 
 with test_tabs
@@ -10,7 +10,8 @@ with test_tabs
 fn tap_window(tab: BrowserTab, x: F64, y: F64) {
   front = css(if tab.count(css("dialog")) > 0 { "dialog" } else { "html" })
   corner = tab.bounding_box(front)
-  tap_at(tab, front, x - corner.x, y - corner.y)
+  tab.finger_down(front, x - corner.x, y - corner.y)
+  tab.finger_up()
 }
 
 fn double_tap(tab: BrowserTab, x: F64, y: F64, gap: Duration) {
@@ -94,11 +95,11 @@ fn tap_to(tab: BrowserTab, change: Change) {
   if change is :dismiss_notice { enter_pitch(tab, "30") }
   for target in clicks { tab.click(target) }
   wait(1s)
-  if change is :place_on_drawing { tap_at(tab, css(".roof"), 42.0, 17.0) } else { tab.tap(last) }
+  if change is :place_on_drawing { tap_at(tab, :drawing, 42.0, 17.0) } else { tab.tap(last) }
 }
 
 // Free spots on North, one on each picture.
-const spots = [(".roof", 44.0, 15.0), ("#close-up", 0.3, 4.4)]
+const spots = [(Picture.drawing, 44.0, 15.0), (Picture.close_up, 0.3, 4.4)]
 
 fn pins(tab: BrowserTab) -> Int { tab.count(css("#close-up .pin")) }
 
@@ -108,13 +109,16 @@ test "after any such tap, both pictures ignore taps for half a second, and then 
   tap_to(tab, each(Change.all))
   for pause in [0ms, 450ms] {
     wait(pause)
-    for (picture, x, y) in spots[..] + [(".roof", 78.0, 15.0)] { tap_at(tab, css(picture), x, y) }
+    for (picture, x, y) in spots[..] + [(Picture.drawing, 78.0, 15.0)] {
+      tap_at(tab, picture, x, y)
+    }
+
     expect tab.texts(css("aside h2")) == ["North slope"] and pins(tab) == 15
   }
 
   wait(60ms)
   for (picture, x, y) in spots {
-    for east in [0.0, 1.0] { tap_at(tab, css(picture), x + east, y) }
+    for east in [0.0, 1.0] { tap_at(tab, picture, x + east, y) }
   }
 
   wait(1s)
@@ -129,7 +133,7 @@ test "a tap just after a roof is started doesn't choose a slope" {
   wait(1s)
   tab.tap("Start inspecting")
   for slope in ["North slope", "South slope"] {
-    tap_at(tab, css(".roof"), 48.0, 40.0)
+    tap_at(tab, :drawing, 48.0, 40.0)
     wait(1s)
     expect tab.texts(css("aside h2")) == [slope]
   }
@@ -145,12 +149,12 @@ test "a tap doesn't hold off the mouse, and neither a click nor a key holds off 
     "click" => {
       tab.tap("Hail")
       for screen in ["Report", "Inspect"] { tab.click(screen) }
-      tap_at(tab, css("#close-up"), 0.3, 4.4)
+      tap_at(tab, :close_up, 0.3, 4.4)
     }
     else => {
       tab.tap("Measure")
       tab.press("escape")
-      tap_at(tab, css("#close-up"), 0.3, 4.4)
+      tap_at(tab, :close_up, 0.3, 4.4)
     }
   }
 

@@ -1,26 +1,15 @@
 // A mouse that moves while it's pressed, on the example's North.
-import math
-import test_tabs { BrowserTab, css, open_tab }
-import ../helpers { callout, choose_slope, tallies }
+import test_tabs { css, open_tab }
+import ../helpers { Picture, callout, choose_slope, drag, pixels_from, tallies }
 
 with test_tabs
-
-// Presses the mouse at the first of these points, in the picture's feet, and lets go at the last.
-fn drag(tab: BrowserTab, picture: Str, path: [(F64, F64)]) {
-  for index, (x, y) in path {
-    tab.point_at(css(picture), x, y)
-    if index == 0 { tab.pointer_down() }
-  }
-
-  tab.pointer_up()
-}
 
 const tools = ["Hail", "Wear", "Foot damage", "Eraser"]
 
 test "trying to drag a pin changes nothing, with any tool" {
   set_time_limit(120s)
   (picture, from, to) =
-    each(("#close-up", (2.2, 1.4), (3.2, 1.4)), (".roof", (48.1, 15.0), (44.0, 15.0)))
+    each((Picture.close_up, (2.2, 1.4), (3.2, 1.4)), (Picture.drawing, (48.1, 15.0), (44.0, 15.0)))
   tab = open_tab("/")
   for tool in tools {
     tab.click(tool)
@@ -29,23 +18,12 @@ test "trying to drag a pin changes nothing, with any tool" {
   }
 }
 
-fn pixels_from(
-  tab: BrowserTab,
-  picture: Str,
-  from: (F64, F64),
-  pixels: F64,
-  degrees: Int,
-) -> (F64, F64) {
-  feet =
-    pixels * (if picture == ".roof" { 96.0 } else { 13.0 }) / tab.bounding_box(css(picture)).width
-  angle = F64(degrees) * math.pi / 180.0
-  (from.0 + feet * angle.cos(), from.1 + feet * angle.sin())
-}
-
 // A pin and a free spot on each picture. Those on the drawing are outside the square.
 const landings = [
-  ("#close-up", (2.2, 1.4)), ("#close-up", (0.3, 4.4)), (".roof", (48.1, 15.0)),
-  (".roof", (52.0, 17.0)),
+  (Picture.close_up, (2.2, 1.4)),
+  (Picture.close_up, (0.3, 4.4)),
+  (Picture.drawing, (48.1, 15.0)),
+  (Picture.drawing, (52.0, 17.0)),
 ]
 
 test "a mouse that goes past 5 pixels uses no tool, wherever it starts, goes or ends" {
@@ -54,7 +32,7 @@ test "a mouse that goes past 5 pixels uses no tool, wherever it starts, goes or 
   tab.click(each(tools))
   for side, (picture, from) in landings {
     for turn, pixels in [6.5, 14.0, 120.0] {
-      to = pixels_from(tab, picture, from, pixels, 150 + 70 * side + 110 * turn)
+      to = pixels_from(tab, picture, from, pixels, degrees: 150 + 70 * side + 110 * turn)
       for path in [[from, from, to], [from, to, from]] {
         drag(tab, picture, path)
         expect tab.is_disabled("Undo")
@@ -65,11 +43,11 @@ test "a mouse that goes past 5 pixels uses no tool, wherever it starts, goes or 
 }
 
 test "a click that slips 4 pixels is pinned, even just after a drag" {
-  (picture, from) = each(("#close-up", (0.3, 4.4)), (".roof", (44.0, 15.0)))
+  (picture, from) = each((Picture.close_up, (0.3, 4.4)), (Picture.drawing, (44.0, 15.0)))
   tab = open_tab("/")
-  drag(tab, "#close-up", [(2.2, 1.4), (3.2, 1.4)])
-  drag(tab, ".roof", [(48.1, 15.0), (44.0, 15.0)])
-  drag(tab, picture, [from, pixels_from(tab, picture, from, 4.0, 0)])
+  drag(tab, :close_up, [(2.2, 1.4), (3.2, 1.4)])
+  drag(tab, :drawing, [(48.1, 15.0), (44.0, 15.0)])
+  drag(tab, picture, [from, pixels_from(tab, picture, from, 4.0)])
   expect tallies(tab) == "12 2 1"
 }
 
@@ -86,10 +64,10 @@ test "a drag that a key has ended before it began pins nothing" {
 test "a mouse that slips still chooses a slope and places a square, unless it's dragging a pin" {
   tab = open_tab("/")
   tab.click("Remove square")
-  drag(tab, ".roof", [(48.1, 15.0), (44.0, 15.0)])
+  drag(tab, :drawing, [(48.1, 15.0), (44.0, 15.0)])
   expect callout(tab, 0) == "North · 6/12, Unassessed"
-  drag(tab, ".roof", [(52.0, 17.0), (42.0, 17.0)])
+  drag(tab, :drawing, [(52.0, 17.0), (42.0, 17.0)])
   expect callout(tab, 0) == "North · 6/12, Replace · 11 hits"
-  drag(tab, ".roof", [(66.0, 45.0), (66.0, 48.0)])
+  drag(tab, :drawing, [(66.0, 45.0), (66.0, 48.0)])
   expect tab.texts(css("aside h2")) == ["Garage east slope"]
 }

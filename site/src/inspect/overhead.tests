@@ -1,23 +1,9 @@
 import test_tabs { BrowserTab, css, open_tab, wait }
-import ../helpers { callout, choose_slope, click_roof, enter_pitch, notices, start_gable, tallies }
+import ../helpers {
+  begin_drag, callout, choose_slope, click_roof, enter_pitch, notices, square, start_gable, tallies,
+}
 
 with test_tabs
-
-// The selected square's left, top, width and height, in feet.
-fn square(tab: BrowserTab, selector: Str = ".handle") -> Text {
-  ["x", "y", "width", "height"]
-    .map(name => {
-      number = tab.attribute(css(selector), name)?.to_float() else panic("a square has a {name}")
-      number.to_fixed(1)
-    })
-    .join(" ")
-}
-
-fn begin_drag(tab: BrowserTab, x: F64, y: F64) {
-  tab.point_at(css(".roof"), 42.0, 17.0)
-  tab.pointer_down()
-  tab.point_at(css(".roof"), x, y)
-}
 
 test "a square waits for a pitch, and then lands where its preview was" {
   tab = open_tab("/")
@@ -34,7 +20,7 @@ test "a square waits for a pitch, and then lands where its preview was" {
 
 test "a square that's dragged off its slope stops at the edge, and leaves its pins behind" {
   tab = open_tab("/")
-  begin_drag(tab, 0.5, 0.5)
+  begin_drag(tab, :drawing, [(42.0, 17.0), (0.5, 0.5)])
   expect callout(tab, 0) == "North · 6/12, No action · 0 hits"
   tab.pointer_up()
 
@@ -47,7 +33,7 @@ test "a square that's dragged off its slope stops at the edge, and leaves its pi
 
 test "a square that's dropped on another slope stays on its own" {
   tab = open_tab("/")
-  begin_drag(tab, 42.0, 35.0)
+  begin_drag(tab, :drawing, [(42.0, 17.0), (42.0, 35.0)])
   tab.pointer_up()
   expect square(tab) == "37.0 16.1 10.0 8.9"
   expect tab.is_visible("North slope")
@@ -55,7 +41,7 @@ test "a square that's dropped on another slope stays on its own" {
 
 test "Escape puts a dragged square back" {
   tab = open_tab("/")
-  begin_drag(tab, 32.0, 15.0)
+  begin_drag(tab, :drawing, [(42.0, 17.0), (32.0, 15.0)])
   tab.press("escape")
   tab.point_at(css(".roof"), 33.0, 15.0)
   tab.pointer_up()
@@ -65,7 +51,7 @@ test "Escape puts a dragged square back" {
 
 test "a square that's still being dragged doesn't reach the report" {
   tab = open_tab("/")
-  begin_drag(tab, 0.5, 0.5)
+  begin_drag(tab, :drawing, [(42.0, 17.0), (0.5, 0.5)])
   expect callout(tab, 0) == "North · 6/12, No action · 0 hits"
   tab.fire_event("Report", "click")
   expect tab.is_visible("Hail damage report")

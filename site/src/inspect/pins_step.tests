@@ -1,6 +1,7 @@
 import test_tabs { BrowserTab, css, open_tab }
 import ../helpers {
-  callout, choose_slope, click_close_up, click_roof, enter_pitch, start_gable, tallies,
+  callout, choose_slope, click_close_up, click_roof, drag, enter_pitch, feet_per_pixel, start_gable,
+  tallies,
 }
 
 with test_tabs
@@ -94,10 +95,7 @@ test "neither a double click that places a square nor a drag leaves a pin" {
   tab.click("Remove square")
   tab.point_at(css(".roof"), 66.0, 45.0)
   tab.double_click(css(".roof"))
-  tab.point_at(css(".roof"), 66.0, 43.0)
-  tab.pointer_down()
-  tab.point_at(css(".roof"), 66.0, 46.0)
-  tab.pointer_up()
+  drag(tab, :drawing, [(66.0, 43.0), (66.0, 46.0)])
   expect tab.count(css("#close-up .pin")) == 0 and tallies(tab) == "0 0 0"
 }
 
@@ -151,10 +149,9 @@ test "the close-up stretches the roof as it does the pins" {
   // From above, the slope is 16 by 32 ft, and the square's center is 5 ft from its eave.
   square = tab.bounding_box(css("#close-up .line"))
   slope = tab.bounding_box(css("#close-up .surface"))
-  pixels_per_foot = tab.bounding_box(css("#close-up")).width / 13.0
+  pixel = feet_per_pixel(tab, :close_up)
   to_center = square.x + square.width / 2.0 - slope.x
-  feet =
-    [slope.width, slope.height, to_center].map(pixels => (pixels / pixels_per_foot).to_fixed(2))
+  feet = [slope.width, slope.height, to_center].map(pixels => (pixels * pixel).to_fixed(2))
   expect feet == ["20.00", "32.00", "6.25"]
 }
 

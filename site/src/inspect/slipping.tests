@@ -1,18 +1,24 @@
 // Taps that slip, on the example's North square, which has 11 hits.
-import math
 import test_tabs { BrowserTab, css, wait }
-import ../helpers { choose_slope, notices, open_touch_tab, pinned_at, tallies }
+import ../helpers {
+  Picture, choose_slope, drag, has_square_moved, notices, open_touch_tab, pinned_at, pixels_from,
+  tallies,
+}
 
 with test_tabs
 
 // Puts a finger on a picture at a point in its feet, slides it by some pixels, and lifts it.
 // Returns the point where it lifted.
-fn slide(tab: BrowserTab, picture: Str, from: (F64, F64), pixels: (F64, F64)) -> (F64, F64) {
-  feet = if picture == ".roof" { 96.0 } else { 13.0 }
-  pixel = feet / tab.bounding_box(css(picture)).width
-  to = (from.0 + pixels.0 * pixel, from.1 + pixels.1 * pixel)
-  tab.finger_down(css(picture), from.0, from.1)
-  tab.finger_move(css(picture), to.0, to.1)
+fn slide(
+  tab: BrowserTab,
+  picture: Picture,
+  from: (F64, F64),
+  pixels: F64,
+  degrees: Int = 0,
+) -> (F64, F64) {
+  to = pixels_from(tab, picture, from, pixels, degrees: degrees)
+  tab.finger_down(picture.target, from.0, from.1)
+  tab.finger_move(picture.target, to.0, to.1)
   tab.finger_up()
 
   // That's time enough for a tap that the browser sent no click for, or for one to count twice.
@@ -20,30 +26,25 @@ fn slide(tab: BrowserTab, picture: Str, from: (F64, F64), pixels: (F64, F64)) ->
   to
 }
 
-fn has_square_moved(tab: BrowserTab) -> Bool {
-  ["x", "y"].map(name => tab.attribute(css(".handle"), name) else "") != ["37", "12.528"]
-}
-
 test "a tap that slips 8 or 12 pixels pins a hit, and leaves the square" {
   tab = open_touch_tab(390)
-  _ = slide(tab, ".roof", (42.0, 15.0), (each(8.0, 12.0), 0.0))
+  _ = slide(tab, :drawing, (42.0, 15.0), each(8.0, 12.0))
   expect tallies(tab) == "12 2 1" and not has_square_moved(tab)
 }
 
 test "a finger that slides 20 pixels moves the square, and the page gives both counts" {
   tab = open_touch_tab(390)
-  _ = slide(tab, ".roof", (42.0, 15.0), (20.0, 0.0))
+  _ = slide(tab, :drawing, (42.0, 15.0), 20.0)
   expect has_square_moved(tab) and tab.count(css("#close-up .pin")) == 15
   expect notices(tab) == ["The square now holds 7 hits, and not 11."]
 }
 
-fn toward(degrees: Int, pixels: F64) -> (F64, F64) {
-  angle = F64(degrees) * math.pi / 180.0
-  (pixels * angle.cos(), pixels * angle.sin())
-}
-
 // The last of these lands outside the square. At 6/12, a foot of the drawing is 1.118 going south.
-const landings = [(".roof", (42.0, 17.0)), ("#close-up", (1.0, 1.0)), (".roof", (52.0, 17.0))]
+const landings = [
+  (Picture.drawing, (42.0, 17.0)),
+  (Picture.close_up, (1.0, 1.0)),
+  (Picture.drawing, (52.0, 17.0)),
+]
 
 test "a finger that stays under 15 pixels pins where it lifts, whichever way it slips" {
   set_time_limit(120s)
@@ -51,8 +52,8 @@ test "a finger that stays under 15 pixels pins where it lifts, whichever way it 
   tab.tap("Clear pins")
   for turn, pixels in [3.0, 6.0, 10.0, 14.0, 14.9] {
     for side, (picture, from) in landings {
-      (x, y) = slide(tab, picture, from, toward(72 * turn + 120 * side, pixels))
-      (east, south) = if picture == ".roof" { (x - 42.0, (y - 17.0) * 1.118) } else { (x, y) }
+      (x, y) = slide(tab, picture, from, pixels, degrees: 72 * turn + 120 * side)
+      (east, south) = if picture is :drawing { (x - 42.0, (y - 17.0) * 1.118) } else { (x, y) }
       expect not has_square_moved(tab) and tab.count(css("#close-up .pin")) == 1
       pin = pinned_at(tab, 0)
       expect (pin.0 - east).hypot(pin.1 - south) <= 0.01
@@ -65,9 +66,9 @@ test "a finger that goes farther pins nothing, and drags the square if it landed
   set_time_limit(120s)
   tab = open_touch_tab(390)
   for turn, pixels in [15.1, 16.0, 21.0, 40.0] {
-    _ = slide(tab, ".roof", (52.0, 17.0), toward(45 + 90 * turn, pixels))
+    _ = slide(tab, :drawing, (52.0, 17.0), pixels, degrees: 45 + 90 * turn)
     expect tab.is_disabled("Undo")
-    _ = slide(tab, ".roof", (42.0, 17.0), toward(45 + 90 * turn, pixels))
+    _ = slide(tab, :drawing, (42.0, 17.0), pixels, degrees: 45 + 90 * turn)
     expect has_square_moved(tab) and tab.count(css("#close-up .pin")) == 15
     tab.tap("Undo")
   }
@@ -88,7 +89,7 @@ test "a finger that strays and comes back hasn't tapped" {
 test "a tap that the browser sends no click for is pinned all the same" {
   tab = open_touch_tab(390)
   tab.finger_down(css("h1"), 5.0, 5.0, finger: 2)
-  _ = slide(tab, ".roof", (42.0, 15.0), (2.0, 0.0))
+  _ = slide(tab, :drawing, (42.0, 15.0), 2.0)
   expect tallies(tab) == "12 2 1"
 }
 
@@ -96,7 +97,7 @@ test "such a tap first enters a pitch that's been typed, on its own slope" {
   tab = open_touch_tab(390)
   tab.type(css("#pitch"), "4.5")
   tab.finger_down(css("h1"), 5.0, 5.0, finger: 2)
-  _ = slide(tab, ".roof", (78.0, 15.0), (2.0, 0.0))
+  _ = slide(tab, :drawing, (78.0, 15.0), 2.0)
   expect tab.texts(css("aside h2")) == ["East slope"] and tab.value(css("#pitch")) == "6"
   tab.finger_up(finger: 2)
   choose_slope(tab, "North")
@@ -117,18 +118,15 @@ test "two fingers at once on the drawing pin nothing" {
 
 test "one tap of the eraser takes one pin" {
   tab = open_touch_tab(390)
-  _ = slide(tab, ".roof", (42.0, 15.0), (0.0, 0.0))
-  _ = slide(tab, ".roof", (42.5, 15.0), (0.0, 0.0))
+  _ = slide(tab, :drawing, (42.0, 15.0), 0.0)
+  _ = slide(tab, :drawing, (42.5, 15.0), 0.0)
   tab.tap("Eraser")
-  _ = slide(tab, ".roof", (40.0, 15.0), (8.0, 0.0))
+  _ = slide(tab, :drawing, (40.0, 15.0), 8.0)
   expect tallies(tab) == "12 2 1"
 }
 
 test "a mouse that moves 8 pixels still drags the square" {
   tab = open_touch_tab(390)
-  tab.point_at(css(".roof"), 42.0, 15.0)
-  tab.pointer_down()
-  tab.point_at(css(".roof"), 42.0 + 8.0 * 96.0 / tab.bounding_box(css(".roof")).width, 15.0)
-  tab.pointer_up()
+  drag(tab, :drawing, [(42.0, 15.0), pixels_from(tab, :drawing, (42.0, 15.0), 8.0)])
   expect has_square_moved(tab) and notices(tab) == ["The square now holds 10 hits, and not 11."]
 }

@@ -1,5 +1,5 @@
 import test_tabs { BrowserTab, css }
-import ../helpers { choose_slope, open_touch_tab, pinned_at, tap_at }
+import ../helpers { Picture, choose_slope, feet_per_pixel, open_touch_tab, pinned_at, tap_at }
 
 with test_tabs
 
@@ -14,7 +14,7 @@ fn square_on_touch_screen(width: Int) -> BrowserTab {
 
 test "hail that's tapped just outside the square isn't a hit" {
   tab = square_on_touch_screen(390)
-  tap_at(tab, css(".roof"), 65.0, 49.0)
+  tap_at(tab, :drawing, 65.0, 49.0)
   expect tab.count(css("#close-up .pin")) == 1
   expect tab.texts(css(".tools b")) == ["0", "0", "0"]
 }
@@ -31,9 +31,9 @@ test "a pin goes where the finger was, on either picture and at any size" {
   tab = square_on_touch_screen(width)
 
   // A pixel of the overhead drawing, in true feet up the slope.
-  pixel = 1.25 * 96.0 / tab.bounding_box(css(".roof")).width
+  pixel = 1.25 * feet_per_pixel(tab, :drawing)
   for (east, south) in spots {
-    taps = [(css(".roof"), 65.0 + east / 1.25, 43.0 + south), (css("#close-up"), east, south)]
+    taps = [(Picture.drawing, 65.0 + east / 1.25, 43.0 + south), (Picture.close_up, east, south)]
     for (picture, x, y) in taps {
       tap_at(tab, picture, x, y)
       expect tab.count(css("#close-up .pin")) == 1
@@ -46,6 +46,6 @@ test "a pin goes where the finger was, on either picture and at any size" {
 
 test "a tap on the next slope chooses it, however near the square is" {
   tab = square_on_touch_screen(390)
-  tap_at(tab, css(".roof"), 59.3, 45.0)
+  tap_at(tab, :drawing, 59.3, 45.0)
   expect tab.texts(css("aside h2")) == ["Garage west slope"]
 }
