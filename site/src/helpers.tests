@@ -1,5 +1,5 @@
 import math
-import test_tabs { BrowserTab, css, open_blank_tab }
+import test_tabs { BrowserTab, css, open_blank_tab, open_tab }
 
 pub const example_address = "418 Larkspur Lane (example)"
 
@@ -71,6 +71,15 @@ pub fn square(tab: BrowserTab, selector: Str = ".handle") -> Text {
 // Whether the example's North square is anywhere but where it began.
 pub fn has_square_moved(tab: BrowserTab) -> Bool {
   ["x", "y"].map(name => tab.attribute(css(".handle"), name) else "") != ["37", "12.528"]
+}
+
+// The example, with a square on Garage east at 9/12. That runs from (62, 40) to (70, 50).
+pub fn fresh_square() -> BrowserTab {
+  tab = open_tab("/")
+  choose_slope(tab, "Garage east")
+  tab.click("9/12")
+  click_roof(tab, 66.0, 45.0)
+  tab
 }
 
 pub fn choose_slope(tab: BrowserTab, name: Str) { tab.click(css(".slopes strong", text: name)) }

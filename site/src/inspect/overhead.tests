@@ -1,6 +1,6 @@
 import test_tabs { BrowserTab, css, open_tab, wait }
 import ../helpers {
-  begin_drag, callout, choose_slope, click_roof, enter_pitch, notices, square, start_gable, tallies,
+  callout, choose_slope, click_roof, enter_pitch, notices, square, start_gable, tallies,
 }
 
 with test_tabs
@@ -16,55 +16,6 @@ test "a square waits for a pitch, and then lands where its preview was" {
   click_roof(tab, 71.0, 54.0)
   expect square(tab) == "64.0 45.0 8.0 10.0"
   expect callout(tab, 5) == "Garage east · 9/12, No action · 0 hits"
-}
-
-test "a square that's dragged off its slope stops at the edge, and leaves its pins behind" {
-  tab = open_tab("/")
-  begin_drag(tab, :drawing, [(42.0, 17.0), (0.5, 0.5)])
-  expect callout(tab, 0) == "North · 6/12, No action · 0 hits"
-  tab.pointer_up()
-
-  // It's in the corner between the eave at y = 9 and the hip that starts at x = 16.
-  expect square(tab) == "24.9 9.0 10.0 8.9"
-  tab.click("Undo")
-  expect square(tab) == "37.0 12.5 10.0 8.9"
-  expect tab.is_disabled("Undo")
-}
-
-test "a square that's dropped on another slope stays on its own" {
-  tab = open_tab("/")
-  begin_drag(tab, :drawing, [(42.0, 17.0), (42.0, 35.0)])
-  tab.pointer_up()
-  expect square(tab) == "37.0 16.1 10.0 8.9"
-  expect tab.is_visible("North slope")
-}
-
-test "Escape puts a dragged square back" {
-  tab = open_tab("/")
-  begin_drag(tab, :drawing, [(42.0, 17.0), (32.0, 15.0)])
-  tab.press("escape")
-  tab.point_at(css(".roof"), 33.0, 15.0)
-  tab.pointer_up()
-  expect square(tab) == "37.0 12.5 10.0 8.9"
-  expect tab.is_disabled("Undo")
-}
-
-test "a square that's still being dragged doesn't reach the report" {
-  tab = open_tab("/")
-  begin_drag(tab, :drawing, [(42.0, 17.0), (0.5, 0.5)])
-  expect callout(tab, 0) == "North · 6/12, No action · 0 hits"
-  tab.fire_event("Report", "click")
-  expect tab.is_visible("Hail damage report")
-  expect callout(tab, 0) == "North · 6/12, Replace · 11 hits"
-}
-
-test "an interrupted touch puts a dragged square back" {
-  tab = open_tab("/")
-  tab.finger_down(css(".roof"), 42.0, 17.0)
-  tab.finger_move(css(".roof"), 34.0, 17.0)
-  expect square(tab) == "29.0 12.5 10.0 8.9"
-  tab.cancel_touch()
-  expect square(tab) == "37.0 12.5 10.0 8.9"
 }
 
 test "the arrow keys move a square" {

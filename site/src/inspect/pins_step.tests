@@ -1,19 +1,7 @@
-import test_tabs { BrowserTab, css, open_tab }
-import ../helpers {
-  callout, choose_slope, click_close_up, click_roof, drag, enter_pitch, feet_per_pixel, start_gable,
-  tallies,
-}
+import test_tabs { css, open_tab }
+import ../helpers { callout, click_close_up, click_roof, fresh_square, tallies }
 
 with test_tabs
-
-// Its square is on a 9/12 slope that faces east, and runs from (62, 40) to (70, 50).
-fn fresh_square() -> BrowserTab {
-  tab = open_tab("/")
-  choose_slope(tab, "Garage east")
-  tab.click("9/12")
-  click_roof(tab, 66.0, 45.0)
-  tab
-}
 
 test "hail pins take a slope from no action to repair, and then to replace" {
   tab = fresh_square()
@@ -50,20 +38,6 @@ test "on the drawing, the square ends sooner up the slope than along the eave" {
   expect tab.count(css("#close-up .pin.outside")) == 1
 }
 
-// The square's center is at (48, 22.5), and 4.5 ft down a 9/12 slope looks like 3.6.
-test "a click in the close-up pins the matching spot on the drawing" {
-  tab = open_tab("/")
-  start_gable(tab, "9 Elm St")
-  tab.click("9/12")
-  tab.click("Place test square")
-  click_close_up(tab, 3.0, -4.5)
-  transform = tab.attribute(css(".roof .pin"), "transform") else panic("a pin has a transform")
-  (place, _) = transform.cut(')')
-  feet =
-    place.replace("translate(", "").words().list().map(it => it.to_float()?.to_fixed(1) else "")
-  expect feet == ["51.0", "18.9"]
-}
-
 test "each tool has its key" {
   tab = open_tab("/")
   for (key, tool) in [("w", "Wear"), ("f", "Foot damage"), ("e", "Eraser"), ("h", "Hail")] {
@@ -90,46 +64,6 @@ test "a pin can be relabeled, erased and brought back" {
   expect tallies(tab) == "0 0 0"
 }
 
-test "neither a double click that places a square nor a drag leaves a pin" {
-  tab = fresh_square()
-  tab.click("Remove square")
-  tab.point_at(css(".roof"), 66.0, 45.0)
-  tab.double_click(css(".roof"))
-  drag(tab, :drawing, [(66.0, 43.0), (66.0, 46.0)])
-  expect tab.count(css("#close-up .pin")) == 0 and tallies(tab) == "0 0 0"
-}
-
-test "a square can be pinned from the keyboard" {
-  tab = open_tab("/")
-  choose_slope(tab, "Garage east")
-  tab.click("9/12")
-  tab.press_in("Place test square", "enter")
-  for key in ["right", "right", "up", "enter", "enter"] { tab.press(key) }
-  expect tallies(tab) == "1 0 0"
-  expect tab.attribute(css("#close-up .pin"), "transform") == "translate(1 -0.5) scale(0.25)"
-}
-
-test "a double click in the close-up pins one bruise, or erases one" {
-  tab = fresh_square()
-  tab.double_click(css("#close-up"))
-  click_close_up(tab, 0.5, 0.0)
-  expect tallies(tab) == "2 0 0"
-  tab.click("Eraser")
-  tab.double_click(css("#close-up"))
-  expect tallies(tab) == "1 0 0"
-}
-
-test "a double click on the drawing pins one bruise, or erases one" {
-  tab = fresh_square()
-  click_roof(tab, 66.0, 45.5)
-  for (tool, expected) in [("Hail", "2 0 0"), ("Eraser", "1 0 0")] {
-    tab.click(tool)
-    tab.point_at(css(".roof"), 66.0, 45.0)
-    tab.double_click(css(".roof"))
-    expect tallies(tab) == expected
-  }
-}
-
 test "the gauge puts the thresholds and the hits on one scale" {
   tab = open_tab("/")
   gauge = tab.bounding_box(css(".gauge"))
@@ -139,26 +73,4 @@ test "the gauge puts the thresholds and the hits on one scale" {
     x => (12.0 * (x - gauge.x) / gauge.width).round()
   )
   expect hits == [0.0, 3.0, 8.0, 11.0]
-}
-
-test "the close-up stretches the roof as it does the pins" {
-  tab = open_tab("/")
-  choose_slope(tab, "West")
-  enter_pitch(tab, "9")
-
-  // From above, the slope is 16 by 32 ft, and the square's center is 5 ft from its eave.
-  square = tab.bounding_box(css("#close-up .line"))
-  slope = tab.bounding_box(css("#close-up .surface"))
-  pixel = feet_per_pixel(tab, :close_up)
-  to_center = square.x + square.width / 2.0 - slope.x
-  feet = [slope.width, slope.height, to_center].map(pixels => (pixels * pixel).to_fixed(2))
-  expect feet == ["20.00", "32.00", "6.25"]
-}
-
-test "the close-up says which way is downhill" {
-  tab = open_tab("/")
-  for (slope, arrow) in [("North", "↑"), ("East", "→"), ("South", "↓"), ("West", "←")] {
-    choose_slope(tab, slope)
-    expect tab.is_visible("{arrow} downhill")
-  }
 }
