@@ -1,5 +1,5 @@
 import test_tabs { css, open_tab, wait }
-import ./helpers { choose_slope, click_close_up, open_touch_tab, start_gable }
+import ./helpers { callout, choose_slope, click_close_up, open_touch_tab, order, start_gable }
 
 with test_tabs
 
@@ -53,6 +53,19 @@ test "every screen fits a phone" {
   expect tab.bounding_box(css(".app > header")).height < 60.0
   tab.tap("New roof")
   expect not tab.overflows_horizontally(css("dialog"))
+}
+
+// README.md takes a newcomer through these steps.
+test "three hits on the example's last slope are repaired, and join the order" {
+  tab = open_tab("/")
+  choose_slope(tab, "Garage east")
+  for step in ["9/12", "Place test square"] { tab.click(step) }
+  for east in [-2.0, 0.0, 2.0] { click_close_up(tab, east, 1.0) }
+  expect callout(tab, 5) == "Garage east · 9/12, Repair · 3 hits"
+  tab.click("Report")
+  expect order(tab)
+    == "Tear-off 1,145 sq ft, Shingles 39 bundles, Underlayment 4 rolls, Starter strip 96 ft, "
+      + "Drip edge 96 ft, Hip and ridge cap 104 ft, Spot repairs 54 shingles"
 }
 
 // Each side is 56 by 18.75 ft at 9/12, so there are 10.5 squares to replace and 10.5 to repair.

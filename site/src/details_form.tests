@@ -59,6 +59,16 @@ test "a blank date, threshold or waste is asked for" {
   expect tab.texts(css("dialog .alert")) == [message]
 }
 
+test "a blank insurer and claim number are left out of the report, and the terms can be copied" {
+  tab = open_tab("/")
+  tab.click(css("#terms"))
+  for field in ["Insurer", "Claim number"] { tab.type(field, "") }
+  for step in ["Save", "Report"] { tab.click(step) }
+  expect tab.texts(css(".facts dt")) == ["Inspected", "Thresholds"]
+  tab.click("New roof")
+  expect tab.texts(css(".earlier button")) == ["Use Unnamed insurer: 3 / 8 / 12%"]
+}
+
 test "the largest threshold, and the first and last dates, survive a reload" {
   date = each("1000-01-01", "9999-12-31")
   tab = open_tab("/")

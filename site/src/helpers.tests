@@ -97,6 +97,9 @@ pub fn callout(tab: BrowserTab, slope: Int) -> Text {
 // The hail, wear and foot pins that are inside the square.
 pub fn tallies(tab: BrowserTab) -> Text { tab.texts(css(".tools b")).join(" ") }
 
+// How many pins the selected slope has, in its square or out.
+pub fn pin_count(tab: BrowserTab) -> Int { tab.count(css("#close-up .pin")) }
+
 // Where a pin is in the close-up, in true feet from the square's center.
 pub fn pinned_at(tab: BrowserTab, index: Int) -> (F64, F64) {
   // The first group in the close-up is its ground, and the rest are pins.

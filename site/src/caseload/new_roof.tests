@@ -1,5 +1,5 @@
 import test_tabs { css, open_tab }
-import ../helpers { callout, choose_slope, enter_pitch, start_gable }
+import ../helpers { callout, choose_slope, enter_pitch, start_gable, type_size }
 
 with test_tabs
 
@@ -28,6 +28,31 @@ test "thresholds are never assumed, but an earlier roof's can be copied" {
   tab.click("Start inspecting")
   expect tab.is_visible("Repair from 3 hits, replace from 8")
   expect tab.texts(css(".slopes strong")) == ["North", "South", "Wing west", "Wing east"]
+}
+
+test "the form says nothing until it's sent, and then gives each mistake in turn as she types" {
+  tab = open_tab("/")
+  tab.click("New roof")
+  type_size(tab, ["11", "30"])
+  alert = css("dialog .alert")
+  expect tab.count(alert) == 0
+  tab.click("Start inspecting")
+  expect tab.texts(alert) == ["Enter the roof's address."]
+  tab.type("Address", "9 Elm St")
+  expect tab.texts(alert) == ["Enter both of the insurer's thresholds."]
+  tab.click("Use Example Mutual: 3 / 8 / 12%")
+  expect tab.texts(alert) == ["The length has to be from 12 to 120 ft."]
+  tab.type("Length", "12")
+  expect tab.count(alert) == 0
+}
+
+test "a form that's abandoned starts over, but on the drawing that was last chosen" {
+  tab = open_tab("/")
+  tab.click("New roof")
+  tab.type("Claim number", "HX-1")
+  for step in ["Cross gable", "Start inspecting", "Cancel", "New roof"] { tab.click(step) }
+  expect tab.value("Claim number") == "" and tab.count(css("dialog .alert")) == 0
+  expect tab.name_of(css(".plans [aria-pressed=true]")) == "Cross gable"
 }
 
 test "terms are copied whole, and changing the copy leaves the first roof's alone" {

@@ -1,6 +1,7 @@
 import test_tabs { css, open_tab }
 import ../helpers {
-  choose_slope, click_close_up, enter_pitch, feet_per_pixel, start_gable, tallies,
+  choose_slope, click_close_up, drag, enter_pitch, feet_per_pixel, pin_count, pinned_at,
+  start_gable, tallies,
 }
 
 with test_tabs
@@ -27,6 +28,30 @@ test "a square can be pinned from the keyboard" {
   for key in ["right", "right", "up", "enter", "enter"] { tab.press(key) }
   expect tallies(tab) == "1 0 0"
   expect tab.attribute(css("#close-up .pin"), "transform") == "translate(1 -0.5) scale(0.25)"
+}
+
+test "the keyboard reaches 1.5 ft past the line, and a pin on the line counts" {
+  tab = open_tab("/")
+  tab.focus(css("#close-up"))
+  for (arrow, presses, east, counted) in [
+    ("right", 20, 6.5, "11 2 1"), ("left", 3, 5.0, "12 2 1"),
+  ] {
+    pins = pin_count(tab)
+    for _ in 0..presses { tab.press(arrow) }
+    tab.press("space")
+    expect pin_count(tab) == pins + 1 and pinned_at(tab, pins) == (east, 0.0)
+    expect tallies(tab) == counted
+  }
+}
+
+// A screen reader may send one.
+test "a click that comes with no press pins in the close-up, and not on the drawing" {
+  tab = open_tab("/")
+  drag(tab, :close_up, [(2.2, 1.4), (3.2, 1.4)])
+  tab.fire_event(css(".handle"), "click")
+  expect pin_count(tab) == 15
+  tab.fire_event(css("#close-up"), "click")
+  expect pin_count(tab) == 16
 }
 
 test "the close-up stretches the roof as it does the pins" {

@@ -2,14 +2,14 @@
 import test_tabs { BrowserTab, css, open_tab }
 import ../helpers {
   callout, choose_slope, click_close_up, click_roof, enter_pitch, example_address, notices,
-  open_backup, pinned_at, save_backup, start_gable, start_roof, tallies,
+  open_backup, pin_count, pinned_at, save_backup, start_gable, start_roof, tallies,
 }
 
 with test_tabs
 
 // Where each pin is in the close-up.
 fn places(tab: BrowserTab) -> List<(F64, F64)> {
-  List.filled_by(tab.count(css("#close-up .pin")), index => pinned_at(tab, index))
+  List.filled_by(pin_count(tab), index => pinned_at(tab, index))
 }
 
 fn expect_places(tab: BrowserTab, wanted: [(F64, F64)]) {

@@ -1,7 +1,7 @@
 import test_tabs { BrowserTab, css, open_tab }
 import ../helpers {
-  areas, callout, choose_slope, click_close_up, click_roof, enter_pitch, notices, order, pinned_at,
-  save_backup, start_roof, type_size,
+  areas, callout, choose_slope, click_close_up, click_roof, enter_pitch, notices, order, pin_count,
+  pinned_at, save_backup, start_roof, type_size,
 }
 
 with test_tabs
@@ -66,13 +66,31 @@ test "a narrower house slides the square up its slope, and drops the pin that's 
   measure(tab, ["56", "22"])
   expect notices(tab) == ["1 pin was removed for landing off a slope. No count has changed."]
   expect tab.attribute(css(".handle"), "y") == "26.999"
-  expect tab.count(css("#close-up .pin")) == 1 and pinned_at(tab, 0) == pins[0]
+  expect pin_count(tab) == 1 and pinned_at(tab, 0) == pins[0]
   expect callout(tab, 1) == "South · 0/12, Repair · 1 hit" and tab.is_visible("616 sq ft true area")
 
   tab.click("Undo")
   expect [pinned_at(tab, 0), pinned_at(tab, 1)] == pins
   tab.click("Measure")
   expect tab.value("Width") == "30"
+}
+
+test "a pitch and a measurement each say how many pins they removed, and keep the hit" {
+  tab = open_tab("/")
+  start_roof(tab, "Gable", ["56", "22"])
+  choose_slope(tab, "South")
+  for step in ["12/12", "Place test square"] { tab.click(step) }
+  for (east, south) in [(0.0, 0.0), (-1.0, 6.0), (1.0, 6.0)] { click_close_up(tab, east, south) }
+
+  enter_pitch(tab, "0")
+  expect notices(tab)
+    == ["2 pins were removed for landing off this slope's shingles, outside the square."]
+  expect callout(tab, 1) == "South · 0/12, Repair · 1 hit" and pin_count(tab) == 1
+
+  for step in ["Dismiss", "Undo"] { tab.click(step) }
+  measure(tab, ["56", "16"])
+  expect notices(tab) == ["2 pins were removed for landing off a slope. No count has changed."]
+  expect callout(tab, 1) == "South · 12/12, Repair · 1 hit" and pin_count(tab) == 1
 }
 
 test "a wing's distance can be corrected up to a foot from the far end" {

@@ -3,7 +3,7 @@
 import test_tabs { css, open_tab }
 import ../helpers {
   Picture, begin_drag, callout, choose_slope, click_close_up, click_roof, drag, fresh_square,
-  has_square_moved, notices, open_touch_tab, pixels_from, square, tallies,
+  has_square_moved, notices, open_touch_tab, pin_count, pixels_from, square, tallies,
 }
 
 with test_tabs
@@ -12,6 +12,20 @@ test "a mouse that moves 8 pixels still drags the square" {
   tab = open_touch_tab(390)
   drag(tab, :drawing, [(42.0, 15.0), pixels_from(tab, :drawing, (42.0, 15.0), 8.0)])
   expect has_square_moved(tab) and notices(tab) == ["The square now holds 10 hits, and not 11."]
+}
+
+test "a drag from inside the square moves it, even from a pin, and even if Shift is pressed" {
+  (x, y, presses_shift) = each((44.2, 18.25, false), (42.0, 17.0, true))
+  tab = open_tab("/")
+  begin_drag(tab, :drawing, [(x, y), (x + 1.0, y)])
+  if presses_shift { tab.key_down("shift") }
+  tab.point_at(css(".roof"), x + 2.0, y)
+  tab.pointer_up()
+  if presses_shift { tab.key_up("shift") }
+  expect square(tab) == "39.0 12.5 10.0 8.9" and pin_count(tab) == 15 and tallies(tab) == "10 1 1"
+  expect notices(tab) == ["The square now holds 10 hits, and not 11."]
+  tab.click("Undo")
+  expect tallies(tab) == "11 2 1" and tab.is_disabled("Undo")
 }
 
 test "a square that's dragged off its slope stops at the edge, and leaves its pins behind" {
@@ -128,7 +142,7 @@ test "neither a double click that places a square nor a drag leaves a pin" {
   tab.point_at(css(".roof"), 66.0, 45.0)
   tab.double_click(css(".roof"))
   drag(tab, :drawing, [(66.0, 43.0), (66.0, 46.0)])
-  expect tab.count(css("#close-up .pin")) == 0 and tallies(tab) == "0 0 0"
+  expect pin_count(tab) == 0 and tallies(tab) == "0 0 0"
 }
 
 test "a double click in the close-up pins one bruise, or erases one" {

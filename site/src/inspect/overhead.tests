@@ -1,9 +1,26 @@
 import test_tabs { BrowserTab, css, open_tab, wait }
 import ../helpers {
-  callout, choose_slope, click_roof, enter_pitch, notices, square, start_gable, tallies,
+  callout, choose_slope, click_roof, enter_pitch, notices, pin_count, square, start_gable, tallies,
 }
 
 with test_tabs
+
+test "a label chooses its slope, and no click that's off the shingles pins anything" {
+  tab = open_tab("/")
+  click_roof(tab, 81.0, 50.0)
+  expect tab.texts(css("aside h2")) == ["Garage east slope"]
+
+  // These are North's label, twice, and then the lawn.
+  for (x, y) in [(48.0, 5.0), (48.0, 5.0), (10.0, 50.0)] {
+    click_roof(tab, x, y)
+    expect tab.texts(css("aside h2")) == ["North slope"] and notices(tab).is_empty()
+  }
+
+  // This is the chimney.
+  click_roof(tab, 60.0, 20.0)
+  expect notices(tab) == ["That spot isn't on this slope's shingles."]
+  expect pin_count(tab) == 15 and tab.is_disabled("Undo")
+}
 
 test "a square waits for a pitch, and then lands where its preview was" {
   tab = open_tab("/")
@@ -23,6 +40,22 @@ test "the arrow keys move a square" {
   tab.press_in(css(".handle"), "right")
   tab.press("shift+up")
   expect square(tab) == "37.5 12.4 10.0 8.9"
+}
+
+test "Undo goes back 200 steps, and no farther" {
+  set_time_limit(120s)
+  tab = open_tab("/")
+  tab.focus(css(".handle"))
+  for nudge in 0..201 {
+    tab.press(if nudge % 2 == 0 { "shift+right" } else { "shift+left" })
+  }
+
+  for _ in 0..200 {
+    expect tab.is_enabled("Undo")
+    tab.click("Undo")
+  }
+
+  expect tab.is_disabled("Undo") and square(tab) == "37.1 12.5 10.0 8.9"
 }
 
 fn hail(tab: BrowserTab) -> Int { tallies(tab).cut(' ').0.to_int() else panic("it's a number") }

@@ -2,8 +2,8 @@
 // example's North square has 11 hits. state/taps.tests has the taps that come too soon.
 import test_tabs { BrowserTab, css, open_tab, wait }
 import ../helpers {
-  Picture, choose_slope, feet_per_pixel, has_square_moved, notices, open_touch_tab, pinned_at,
-  pixels_from, square, tallies, tap_at,
+  Picture, choose_slope, feet_per_pixel, has_square_moved, notices, open_touch_tab, pin_count,
+  pinned_at, pixels_from, square, tallies, tap_at,
 }
 
 with test_tabs
@@ -20,7 +20,7 @@ fn square_on_touch_screen(width: Int) -> BrowserTab {
 test "hail that's tapped just outside the square isn't a hit" {
   tab = square_on_touch_screen(390)
   tap_at(tab, :drawing, 65.0, 49.0)
-  expect tab.count(css("#close-up .pin")) == 1
+  expect pin_count(tab) == 1
   expect tab.texts(css(".tools b")) == ["0", "0", "0"]
 }
 
@@ -41,7 +41,7 @@ test "a pin goes where the finger was, on either picture and at any size" {
     taps = [(Picture.drawing, 65.0 + east / 1.25, 43.0 + south), (Picture.close_up, east, south)]
     for (picture, x, y) in taps {
       tap_at(tab, picture, x, y)
-      expect tab.count(css("#close-up .pin")) == 1
+      expect pin_count(tab) == 1
       pin = pinned_at(tab, 0)
       expect (pin.0 - east).abs() <= pixel and (pin.1 - south).abs() <= pixel
       tab.tap("Clear pins")
@@ -83,7 +83,7 @@ test "a tap that slips 8 or 12 pixels pins a hit, and leaves the square" {
 test "a finger that slides 20 pixels moves the square, and the page gives both counts" {
   tab = open_touch_tab(390)
   _ = slide(tab, :drawing, (42.0, 15.0), 20.0)
-  expect has_square_moved(tab) and tab.count(css("#close-up .pin")) == 15
+  expect has_square_moved(tab) and pin_count(tab) == 15
   expect notices(tab) == ["The square now holds 7 hits, and not 11."]
 }
 
@@ -102,7 +102,7 @@ test "a finger that stays under 15 pixels pins where it lifts, whichever way it 
     for side, (picture, from) in landings {
       (x, y) = slide(tab, picture, from, pixels, degrees: 72 * turn + 120 * side)
       (east, south) = if picture is :drawing { (x - 42.0, (y - 17.0) * 1.118) } else { (x, y) }
-      expect not has_square_moved(tab) and tab.count(css("#close-up .pin")) == 1
+      expect not has_square_moved(tab) and pin_count(tab) == 1
       pin = pinned_at(tab, 0)
       expect (pin.0 - east).hypot(pin.1 - south) <= 0.01
       tab.tap("Clear pins")
@@ -117,7 +117,7 @@ test "a finger that goes farther pins nothing, and drags the square if it landed
     _ = slide(tab, :drawing, (52.0, 17.0), pixels, degrees: 45 + 90 * turn)
     expect tab.is_disabled("Undo")
     _ = slide(tab, :drawing, (42.0, 17.0), pixels, degrees: 45 + 90 * turn)
-    expect has_square_moved(tab) and tab.count(css("#close-up .pin")) == 15
+    expect has_square_moved(tab) and pin_count(tab) == 15
     tab.tap("Undo")
   }
 }
@@ -147,6 +147,16 @@ test "a tap that the browser sends no click for is pinned all the same" {
   tab = open_touch_tab(390)
   tab.finger_down(css("h1"), 5.0, 5.0, finger: 2)
   _ = slide(tab, :drawing, (42.0, 15.0), 2.0)
+  expect tallies(tab) == "12 2 1"
+}
+
+test "such a tap isn't lost if another finger lands while it waits for the click" {
+  tab = open_touch_tab(390)
+  tab.finger_down(css("h1"), 5.0, 5.0, finger: 2)
+  tap_at(tab, :drawing, 42.0, 15.0)
+  expect tallies(tab) == "11 2 1"
+  tab.finger_down(css(".roof"), 52.0, 17.0)
+  wait(1s)
   expect tallies(tab) == "12 2 1"
 }
 

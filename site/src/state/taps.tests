@@ -1,7 +1,8 @@
 // Taps that come just after another has changed what's under the finger.
 import test_tabs { BrowserTab, css, wait }
 import ../helpers {
-  Picture, click_close_up, enter_pitch, example_address, notices, open_touch_tab, tallies, tap_at,
+  Picture, click_close_up, enter_pitch, example_address, notices, open_touch_tab, pin_count,
+  tallies, tap_at,
 }
 
 with test_tabs
@@ -41,7 +42,7 @@ test "a double tap anywhere on Cancel only closes the form" {
     cancel = tab.bounding_box("Cancel")
     double_tap(tab, cancel.x + across * cancel.width, cancel.y + down * cancel.height, 120ms)
     expect tab.count(css("dialog")) == 0 and tab.texts(css("aside h2")) == ["North slope"]
-    expect tab.count(css("#close-up .pin")) == 15 and tab.is_disabled("Undo")
+    expect pin_count(tab) == 15 and tab.is_disabled("Undo")
   }
 }
 
@@ -56,9 +57,9 @@ test "a double tap that dismisses a notice pins nothing under it" {
   tab.scroll_by("Dismiss", 0.0, drawing.y + drawing.height * 15.0 / 60.0 - y)
   wait(1s)
   double_tap(tab, x, y, 120ms)
-  expect notices(tab).is_empty() and pins(tab) == 15
+  expect notices(tab).is_empty() and pin_count(tab) == 15
   tap_window(tab, x, y)
-  expect pins(tab) == 16
+  expect pin_count(tab) == 16
 }
 
 // Each way that a tap can put another picture under the finger.
@@ -101,8 +102,6 @@ fn tap_to(tab: BrowserTab, change: Change) {
 // Free spots on North, one on each picture.
 const spots = [(Picture.drawing, 44.0, 15.0), (Picture.close_up, 0.3, 4.4)]
 
-fn pins(tab: BrowserTab) -> Int { tab.count(css("#close-up .pin")) }
-
 test "after any such tap, both pictures ignore taps for half a second, and then take each one" {
   set_time_limit(120s)
   tab = open_touch_tab(1180, height: 750)
@@ -113,7 +112,7 @@ test "after any such tap, both pictures ignore taps for half a second, and then 
       tap_at(tab, picture, x, y)
     }
 
-    expect tab.texts(css("aside h2")) == ["North slope"] and pins(tab) == 15
+    expect tab.texts(css("aside h2")) == ["North slope"] and pin_count(tab) == 15
   }
 
   wait(60ms)
@@ -122,7 +121,7 @@ test "after any such tap, both pictures ignore taps for half a second, and then 
   }
 
   wait(1s)
-  expect pins(tab) == 19
+  expect pin_count(tab) == 19
 }
 
 test "a tap just after a roof is started doesn't choose a slope" {
