@@ -1,7 +1,6 @@
 // Tells the clicks on the drawing and the close-up that were meant from drags, and from the rest of
 // a double click.
-
-pub fn is_finger_or_pen(event: PointerEvent) -> Bool { event.touch or event.pen }
+import ../state/taps { is_finger_or_pen }
 
 // Whether a pointer has gone too many pixels from where it landed for that to be a click or a tap.
 pub fn has_strayed(landed: PointerEvent, now: PointerEvent) -> Bool {

@@ -7,9 +7,9 @@ import ../rules/pitch { Pitch }
 import ../rules/slope { Facing, square_side }
 import ../rules/survey { Survey }
 import ../state/editor
-import ../state/taps
+import ../state/taps { is_finger_or_pen }
 import ./arrows { arrow_step }
-import ./clicks { Stroke, is_finger_or_pen }
+import ./clicks { Stroke }
 
 const side = in_feet(square_side)
 

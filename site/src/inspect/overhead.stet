@@ -1,15 +1,12 @@
 // The overhead drawing, as something to work on.
 import browser
-import ../drawing/roof { RoofDrawing }
-import ../drawing/shapes { OutlineShape, PatchShape }
-import ../rules/geometry { Patch, Point, in_feet }
+import ../rules/geometry { Point, in_feet }
 import ../rules/inspection { Inspection }
 import ../rules/layout { Layout, layout_of, lot_width }
-import ../rules/survey { Survey }
 import ../state/editor
-import ../state/taps
-import ./arrows { arrow_step }
-import ./clicks { Clicks, Stroke, has_strayed, is_finger_or_pen }
+import ../state/taps { is_finger_or_pen }
+import ./clicks { Clicks, Stroke, has_strayed }
+import ./targets { NextStep, Targets }
 
 // A press that may turn into a drag. If it's on the square, `center` is where that was then.
 // `is_alone` is false for the second finger of a pinch.
@@ -33,7 +30,6 @@ pub view Overhead(roof: Inspection) {
 
   live layout = layout_of(roof.plan, roof.measured)
   live survey = roof.surveys[editor.selected]
-  live ghost = if @hovered is some(point) { square_if_clicked(@survey, point) } else { none }
 
   fn press(event: PointerEvent) {
     is_alone = @grip is none
@@ -124,56 +120,10 @@ pub view Overhead(roof: Inspection) {
       on.pointerleave={@hovered = none}
       on.click={click(event)}
     >
-      <RoofDrawing roof={roof} class="editing" role="group" aria-label="Overhead drawing">
-        for index, other in roof.surveys key index {
-          <OutlineShape outline={other.slope.outline} class="target"/>
-          <PatchShape patch={@layout.labels[index]} class="target"/>
-        }
-        <OutlineShape outline={@survey.slope.outline} class="selected"/>
-        if @ghost is some(ghost) { <PatchShape patch={ghost} class="preview"/> }
-        if @survey.square() is some(square) { <Handle square={square}/> }
-      </RoofDrawing>
+      <Targets roof={roof} layout={@layout} hovered={@hovered}/>
     </div>
-    <figcaption>{next_step(@survey, roof.name_of(@survey), editor.tool)}</figcaption>
+    <NextStep roof={roof}/>
   </figure>
-}
-
-view Handle(square: Patch) {
-  fn nudge(event: KeyEvent) {
-    (east, south) = arrow_step(event) else return
-    event.prevent_default()
-    center = square.center
-    editor.place_square(Point.from_feet(in_feet(center.x) + east, in_feet(center.y) + south))
-  }
-
-  <PatchShape
-    patch={square}
-    class="handle"
-    tabindex="0"
-    role="application"
-    aria-label="Test square. The arrow keys move it."
-    on.keydown={nudge(event)}
-  />
-}
-
-fn next_step(survey: Survey, name: Str, tool: editor.Tool) -> Text {
-  if survey.is_too_small() {
-    return "The {name} slope is too small for a test square. Click another slope."
-  }
-
-  if survey.pitch is none {
-    return "Enter the {name} slope's pitch, or click another slope."
-  }
-
-  if survey.center is none { return "Click the {name} slope to place its test square." }
-  task = if tool is :pin(cause) { "pin {cause.label.lower_ascii()}" } else { "erase a pin" }
-  "Click in the square or its close-up to {task}. Drag the square to move it, or click another slope."
-}
-
-fn square_if_clicked(take survey: Survey, point: Point) -> Patch? {
-  if survey.center is not none or not survey.slope.outline.has(point) { return none }
-  survey.place_square(point) catch _ { return none }
-  survey.square()
 }
 
 fn point_of(event: PointerEvent, layout: Layout) -> Point {

@@ -95,9 +95,12 @@ pub fn measure(size: Measurements) {
 
 pub fn place_square(wanted: Point) {
   change_survey(survey => {
-    hits = survey.hits()
+    (is_new, hits) = (survey.center is none, survey.hits())
     survey.place_square(wanted)
-    if hits is none { taps.pause() }
+
+    // A new square brings up the close-up, and makes the next tap on its slope a pin.
+    if is_new { taps.pause() }
+
     if hits is some(before) and survey.hits() is some(after) and before != after {
       notices.show("The square now holds {after.with_noun("hit")}, and not {before}.")
     }

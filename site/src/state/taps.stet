@@ -1,6 +1,5 @@
 // A tap can put the drawing or the close-up under the finger, where the rest of a double tap would
 // pin a bruise that she never saw. So after such a tap, they ignore taps for a moment.
-import ../inspect/clicks { is_finger_or_pen }
 
 const pause_ms = 500.0
 
@@ -8,6 +7,9 @@ const pause_ms = 500.0
 // a mouse or a key has been used.
 var last_tap: F64? = none
 var paused_at: F64? = none
+
+// What either of these does is a tap, and what a mouse does is a click.
+pub fn is_finger_or_pen(event: PointerEvent) -> Bool { event.touch or event.pen }
 
 pub fn note_lift(lift: PointerEvent) {
   @last_tap = if is_finger_or_pen(lift) { lift.time_stamp } else { none }
