@@ -9,7 +9,8 @@ import ../rules/survey { Survey }
 import ../state/editor
 import ../state/taps { is_finger_or_pen }
 import ./arrows { arrow_step }
-import ./clicks { Stroke }
+import ./double_clicks { is_meant_in_close_up }
+import ./press { Press }
 
 const side = in_feet(square_side)
 
@@ -20,39 +21,24 @@ pub view CloseUp(survey: Survey, center: Point, pitch: Pitch, pattern_number: In
   // Where the keyboard's crosshair is.
   var aim = (0.0, 0.0)
 
-  var stroke: Stroke? = none
-
-  // A finger's click is where it landed, but its tap is where it lifts.
-  var lifted: PointerEvent? = none
+  var press = Press()
 
   fn use_tool_at(offset: (F64, F64)) {
     editor.use_tool(survey.slope.point_at(center, offset, pitch))
   }
 
-  fn move(event: PointerEvent) {
-    if edit @stroke is some(stroke) { stroke.follow(event) }
-  }
-
-  fn release(event: PointerEvent) {
-    move(event)
-    @lifted = if is_finger_or_pen(event) { event } else { none }
-  }
-
   fn click(event: PointerEvent) {
-    if @stroke.take() is some(ended) and (ended.is_drag or taps.is_too_soon(ended.landing)) {
-      return
-    }
+    // A screen reader's click may have no press, and mustn't be judged by the last one.
+    ended = replace(edit @press, Press())
+    if ended.gesture is not :click or not is_meant_in_close_up(event, editor.tool) { return }
 
-    // A double click mustn't erase two pins. Quick taps on nearby bruises can look like one too,
-    // and those all have to be pinned.
-    if event.click_count > 1 and editor.tool is :eraser { return }
-
-    spot = @lifted.take() else event
+    // A finger's click is where it landed, but its tap is where it lifts.
+    spot = if ended.waiting_lift is some(lift) and is_finger_or_pen(lift) { lift } else { event }
     @aim = ((spot.x / spot.width * 2.0 - 1.0) * reach, (spot.y / spot.height * 2.0 - 1.0) * reach)
     use_tool_at(@aim)
   }
 
-  fn press(event: KeyEvent) {
+  fn press_key(event: KeyEvent) {
     if arrow_step(event) is some((east, south)) {
       event.prevent_default()
       @aim = ((@aim.0 + east).clamp(-reach, reach), (@aim.1 + south).clamp(-reach, reach))
@@ -70,11 +56,11 @@ pub view CloseUp(survey: Survey, center: Point, pitch: Pitch, pattern_number: In
     tabindex="0"
     role="button"
     aria-label="Close-up of the test square. The arrow keys aim, and Enter uses the tool."
-    on.pointerdown={@stroke = Stroke(event)}
-    on.pointermove={move(event)}
-    on.pointerup={release(event)}
+    on.pointerdown={@press.land(event, :spot)}
+    on.pointermove={@press.move(event)}
+    on.pointerup={@press.lift(event, taps.is_too_soon)}
     on.click={click(event)}
-    on.keydown={press(event)}
+    on.keydown={press_key(event)}
   >
     <g
       class="ground"

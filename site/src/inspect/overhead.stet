@@ -1,121 +1,101 @@
-// The overhead drawing, as something to work on.
+// What a press on the overhead drawing does. press.stet says how it's followed.
 import browser
 import ../rules/geometry { Point, in_feet }
 import ../rules/inspection { Inspection }
 import ../rules/layout { Layout, layout_of, lot_width }
 import ../state/editor
 import ../state/taps { is_finger_or_pen }
-import ./clicks { Clicks, Stroke, has_strayed }
+import ./double_clicks { DrawingClicks }
+import ./press { Grip, Press }
 import ./targets { NextStep, Targets }
 
-// A press that may turn into a drag. If it's on the square, `center` is where that was then.
-// `is_alone` is false for the second finger of a pinch.
-data Grip { press: PointerEvent, center: Point?, is_alone: Bool }
-
 pub view Overhead(roof: Inspection) {
-  var grip: Grip? = none
+  var press = Press()
+  var clicks = DrawingClicks()
   var hovered: Point? = none
-  var clicks = Clicks()
-
-  // A browser follows a drag with a click, which has to be ignored.
-  var has_dragged = false
-
-  // A mouse that grips nothing may slip as it chooses a slope or places a square, but not as it
-  // uses a tool. Unlike a grip, this isn't ended by a key.
-  var stroke: Stroke? = none
-
-  // A click's own position won't do. A browser moves a finger's click onto a control that's near
-  // it, and so into the square from several feet outside.
-  var released_at: Point? = none
 
   live layout = layout_of(roof.plan, roof.measured)
   live survey = roof.surveys[editor.selected]
 
-  fn press(event: PointerEvent) {
-    is_alone = @grip is none
-    let_go()
-    @has_dragged = false
-    @stroke = Stroke(event)
-    point = point_of(event, @layout)
-    is_on_square = @survey.square() is some(square) and square.has(point)
-    can_grip = is_on_square or is_by_a_pin(roof, @layout, point) or is_finger_or_pen(event)
-    if event.button == 0 and can_grip {
-      @grip = Grip {
-        press: event,
-        center: if is_on_square { @survey.center } else { none },
-        is_alone,
-      }
-    }
+  fn land(event: PointerEvent) {
+    editor.cancel_drag()
+    @press.land(event, grip_of(event))
+  }
+
+  // A mouse grips nothing on bare shingles, so it may slip as it chooses a slope or places a
+  // square.
+  fn grip_of(landing: PointerEvent) -> Grip {
+    if landing.button != 0 { return :nothing }
+    point = point_of(landing, @layout)
+    if @survey.square() is some(square) and square.has(point) { return :square(square.center) }
+    if is_finger_or_pen(landing) or is_by_a_pin(roof, @layout, point) { :spot } else { :nothing }
   }
 
   fn move(event: PointerEvent) {
-    @hovered = point_of(event, @layout)
-    if edit @stroke is some(stroke) { stroke.follow(event) }
-    held = @grip else return
-    if event.id != held.press.id { return }
-
-    if has_strayed(held.press, event) { @has_dragged = true }
-
-    (from, to) = (point_of(held.press, @layout), point_of(event, @layout))
-    if @has_dragged and held.center is some(center) {
+    to = point_of(event, @layout)
+    @hovered = to
+    @press.move(event)
+    if @press.grip is :square(center) and @press.dragged_from(event) is some(landing) {
+      from = point_of(landing, @layout)
       editor.drag_square(center.moved(to.x - from.x, to.y - from.y))
     }
   }
 
-  fn release(event: PointerEvent) {
+  fn lift(event: PointerEvent) {
     move(event)
-    @released_at = point_of(event, @layout)
-    is_only_pointer = @grip is some(held) and held.is_alone and held.press.id == event.id
-    if @grip is some(held) and taps.is_too_soon(held.press) {
-      @released_at = none
-      @clicks.skip(event)
-    } else if is_only_pointer and is_finger_or_pen(event) and not @has_dragged {
-      tap_unless_clicked(event)
-    }
+    @press.lift(event, taps.is_too_soon)
+
+    // The browser may count the next tap with one that came too soon, and that has to be pinned.
+    if @press.gesture is :too_soon { @clicks.allow_quick_tap_after(event) }
+    if @press.is_lone_tap(event) { tap_unless_clicked(event) }
 
     editor.drop_square()
     let_go()
   }
 
+  fn let_go() {
+    @press.let_go()
+    editor.cancel_drag()
+  }
+
   // A phone sends no click for a tap that lingers, or that slips by more than about 8 pixels. If it
   // does send one, that goes first, since only a click says whether it's half of a double.
-  action tap_unless_clicked(lift: PointerEvent) {
+  action tap_unless_clicked(event: PointerEvent) {
     restart if running
 
     await sleep(100ms)
-    if @released_at is none { return }
+    if @press.waiting_lift is none { return }
 
     // As a click would, this enters a pitch that's still being typed.
     if document.active_element is some(focused) { focused.blur() }
     await next_draw()
-    click(lift)
-  }
-
-  fn let_go() {
-    @grip = none
-    editor.cancel_drag()
+    click(event)
   }
 
   fn click(event: PointerEvent) {
-    point = @released_at.take() else return
-    is_on_sampled_slope = @survey.center is not none and @survey.slope.outline.has(point)
-    would_pin = is_on_sampled_slope and editor.tool is :pin(_)
-    if @has_dragged or not @clicks.accept(event, would_pin) { return }
+    // A click's own position won't do. A browser moves a finger's click onto a control that's near
+    // it, and so into the square from several feet outside.
+    point = point_of(@press.take_lift() else return, @layout)
+    if @press.gesture is :drag | :too_soon { return }
+
+    is_on_slope = @survey.slope.outline.has(point)
+    would_pin = is_on_slope and @survey.center is not none and editor.tool is :pin(_)
+    if not @clicks.accept(event, would_pin) { return }
 
     slope = slope_at(roof, @layout, point) else return
     if slope != editor.selected { return editor.select(slope) }
-    if not @survey.slope.outline.has(point) { return }
+    if not is_on_slope { return }
     if @survey.center is none { return editor.place_square(point) }
-    if @stroke is some(stroke) and not stroke.is_drag { editor.use_tool(point) }
+    if @press.gesture is :click { editor.use_tool(point) }
   }
 
   // Any key ends a drag, since Escape should, and Undo could take the square away.
   <figure on.keydown={if event.key != "Shift" { let_go() }}>
     <div
       role="presentation"
-      on.pointerdown={press(event)}
+      on.pointerdown={land(event)}
       on.pointermove={move(event)}
-      on.pointerup={release(event)}
+      on.pointerup={lift(event)}
       on.pointercancel={let_go()}
       on.pointerleave={@hovered = none}
       on.click={click(event)}

@@ -4,25 +4,8 @@ fn click(count: Int, ms: Int) -> PointerEvent {
   PointerEvent { click_count: count, time_stamp: F64(ms), touch: true }
 }
 
-// Nor does it have a pen, or land on exact pixels.
-test "a finger or a pen strays at 15 pixels, and a mouse past 5" {
-  (touch, pen, last_still, first_strayed) = each(
-    (true, false, (9.0, 11.99), (9.0, 12.0)),
-    (false, true, (9.0, 11.99), (9.0, 12.0)),
-    (false, false, (3.0, 4.0), (3.0, 4.01)),
-  )
-  landed = PointerEvent { x: 100.0, y: 50.0, touch, pen }
-  strayed = [last_still, first_strayed].map(((east, south)) => has_strayed(landed, PointerEvent {
-    ..landed,
-    x: 100.0 - east,
-    y: 50.0 + south,
-  }))
-
-  expect strayed == [false, true]
-}
-
 test "two bruises that are tapped quickly are both pinned" {
-  var clicks = Clicks()
+  var clicks = DrawingClicks()
   expect clicks.accept(click(1, 0), true)
   expect clicks.accept(click(2, 150), true)
 }
@@ -34,7 +17,7 @@ type Gap = Int where 0 <= it <= 500
 data Tap { gap: Gap, is_joined: Bool }
 
 test "every tap is pinned, however the browser groups them" (taps: List<Tap>) {
-  var clicks = Clicks(), count = 0, ms = 0
+  var clicks = DrawingClicks(), count = 0, ms = 0
   for tap in taps {
     count = if tap.is_joined { count + 1 } else { 1 }
     ms += tap.gap
@@ -44,7 +27,7 @@ test "every tap is pinned, however the browser groups them" (taps: List<Tap>) {
 
 test "the rest of a double or triple click neither starts pinning nor does anything else" {
   (first_pins, rest_would_pin) = each((false, true), (true, false), (false, false))
-  var clicks = Clicks()
+  var clicks = DrawingClicks()
   expect clicks.accept(click(1, 0), true)
   expect clicks.accept(click(1, 100), first_pins)
   expect not clicks.accept(click(2, 200), rest_would_pin)
@@ -53,20 +36,26 @@ test "the rest of a double or triple click neither starts pinning nor does anyth
 
 // A slip of three pixels is enough to make it another bruise.
 test "a mouse's double click pins only once, however fast it is" (gap: Gap) {
-  var clicks = Clicks()
+  var clicks = DrawingClicks()
   expect clicks.accept(PointerEvent { ..click(1, 0), touch: false }, true)
   expect not clicks.accept(PointerEvent { ..click(2, gap), touch: false }, true)
 }
 
 test "a double click that began on a dialog leaves no pin under it" {
-  var clicks = Clicks()
+  var clicks = DrawingClicks()
   expect clicks.accept(click(1, 0), true)
   expect not clicks.accept(click(2, 1500), true)
 }
 
 test "quick taps that begin too soon after a square is placed are pinned once the pause is over" {
-  var clicks = Clicks()
+  var clicks = DrawingClicks()
   expect clicks.accept(click(1, 0), false)
-  clicks.skip(click(2, 280))
+  clicks.allow_quick_tap_after(click(2, 280))
   expect clicks.accept(click(3, 560), true)
+}
+
+test "in the close-up, the rest of a double click may pin, but not erase" {
+  for tool in [Tool.pin(:hail), :eraser] { expect is_meant_in_close_up(click(1, 0), tool) }
+  expect is_meant_in_close_up(click(2, 150), :pin(:hail))
+  expect not is_meant_in_close_up(click(2, 150), :eraser)
 }
