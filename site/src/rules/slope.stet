@@ -160,6 +160,9 @@ pub spec fn spacing_of(a: Point, b: Point, facing: Facing, pitch: Pitch) -> Int 
   along * along * 120 * 120 + up * up * (120 * 120 + pitch.units * pitch.units)
 }
 
+// What `spacing_of` gives for two points that are this many thousandths of a foot apart.
+pub spec fn spacing_for(distance: Int) -> Int { distance * distance * 120 * 120 }
+
 pub fn Slope.spacing(self, a: Point, b: Point, pitch: Pitch) -> Int {
   claim result == spacing_of(a, b, @facing, pitch)
 

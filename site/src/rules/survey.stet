@@ -3,7 +3,7 @@ import ./finding { Thresholds, finding_for }
 import ./geometry { Length, Patch, Point, foot }
 import ./pitch { Pitch, run, steepest }
 import ./placing { nearest_place }
-import ./slope { Placement, Slope, is_in_square, is_on_shingles, spacing_of }
+import ./slope { Placement, Slope, is_in_square, is_on_shingles, spacing_for, spacing_of }
 
 part survey/correcting, survey/measuring, survey/marking, survey/counting
 
@@ -62,8 +62,10 @@ pub spec fn are_separate(pins: [Pin], slope: Slope) -> Bool {
   }
 }
 
+// Whether two points are at least 0.25 ft apart on the shingles at 24/12. Its numbers are written
+// out, so that a slip in the code's constants can't change it too.
 pub spec fn are_apart(a: Point, b: Point, slope: Slope) -> Bool {
-  spacing_of(a, b, slope.facing, 24.0) >= 250 * 250 * 120 * 120
+  spacing_of(a, b, slope.facing, 24.0) >= spacing_for(250)
 }
 
 pub fn Survey.new(take slope: Slope, pitch: Pitch? = none) -> Survey { Survey { slope, pitch } }

@@ -1,19 +1,9 @@
 // Entering a slope's pitch, or correcting it.
 part of survey
 
-// At a lower pitch the square takes up more of the drawing, so it may have to move off an edge. The
-// pins were placed by that square, so they go with it. With it off, they'd have nothing to go by.
 pub fn Survey.set_pitch(edit self, pitch: Pitch?) {
   claim if fails { identical(self, old self) } else { @pitch == pitch }
   claim @slope == old @slope and (@center is none) == (old @center is none)
-  claim if old @center is none {
-    @pins == old @pins
-      and succeeds == (@pins.is_empty() or old @pitch is none or pitch == old @pitch)
-  }
-
-  claim if succeeds and old @placement() is some(before) and @placement() is some(after) {
-    @pins == (old self).carried_pins(before, after)
-  }
 
   // She counted in a real chalk square, so no pitch can change her tallies or the finding.
   claim every cause: Cause { @count_inside(cause) == (old self).count_inside(cause) }
@@ -21,36 +11,75 @@ pub fn Survey.set_pitch(edit self, pitch: Pitch?) {
     finding_for(self, thresholds) == finding_for(old self, thresholds)
   }
 
-  // Nor can it change what a square that's off will hold, wherever she puts it back.
-  claim if old @center is none and old @pitch is some(was) {
-    every center: Point {
-      every pin in @pins {
-        @pitch is some(now)
-          and is_in_square(pin.at, center, @slope.facing, now)
-            == is_in_square(pin.at, center, @slope.facing, was)
-      }
+  // The rest depends on whether the square is in place. Each rule is spelled out above its code.
+  claim if old @center is none {
+    follows_rule_with_square_off(old self, pitch, succeeds, self)
+  }
+
+  claim if old @placement() is some(from) {
+    follows_rule_with_square_on(old self, from, pitch, succeeds, self)
+  }
+
+  if @placement() is some(from) {
+    @set_pitch_with_square_on(from, pitch else fail Refusal.pitch_in_use)
+  } else {
+    @set_pitch_with_square_off(pitch)
+  }
+}
+
+// With the square off, the pins have nothing to go by. So they stay, and a pitch is refused just
+// when it would replace the one that they were pinned at.
+spec fn follows_rule_with_square_off(
+  before: Survey,
+  wanted: Pitch?,
+  is_taken: Bool,
+  after: Survey,
+) -> Bool {
+  after.pins == before.pins
+    and is_taken == (after.pins.is_empty() or before.pitch is none or wanted == before.pitch)
+    and if before.pitch is some(was) { after.holds_the_same_pins_as_at(was) }
+}
+
+// Wherever she puts the square back, it will hold just the pins that it would have at pitch `was`.
+spec fn Survey.holds_the_same_pins_as_at(self, was: Pitch) -> Bool {
+  every center: Point {
+    every pin in @pins {
+      @pitch is some(now)
+        and is_in_square(pin.at, center, @slope.facing, now)
+          == is_in_square(pin.at, center, @slope.facing, was)
     }
   }
+}
 
-  // A square that still has room stays where it was, and only pins that would crowd are refused.
-  claim if old @placement() is some(before) and pitch is some(wanted) {
-    pins = (old self).carried_pins(before, Placement { ..before, pitch: wanted })
-    if @slope.has_room_for(@slope.square_at(before.center, wanted)) {
-      @center == before.center and succeeds == are_separate(pins, @slope)
+fn Survey.set_pitch_with_square_off(edit self, pitch: Pitch?) {
+  proved require @center is none
+
+  is_correction = @pitch is not none and pitch != @pitch
+  if is_correction and not @pins.is_empty() { fail Refusal.pins_need_square }
+  @pitch = pitch
+}
+
+// The pins were placed by the square, so they go with it. A square that still has room stays where
+// it was, and then only pins that would crowd are refused.
+spec fn follows_rule_with_square_on(
+  before: Survey,
+  from: Placement,
+  wanted: Pitch?,
+  is_taken: Bool,
+  after: Survey,
+) -> Bool {
+  (if is_taken and after.placement() is some(to) { after.pins == before.carried_pins(from, to) })
+    and if wanted is some(pitch) and has_room_at(after.slope, from.center, pitch) {
+      pins = before.carried_pins(from, Placement { ..from, pitch })
+      after.center == from.center and is_taken == are_separate(pins, after.slope)
     }
-  }
+}
 
-  from = @placement() else {
-    is_correction = @pitch is not none and pitch != @pitch
-    if is_correction and not @pins.is_empty() { fail Refusal.pins_need_square }
-    @pitch = pitch
-    return
-  }
-
-  known = pitch else fail Refusal.pitch_in_use
-  center = checked_place(@slope, known, from.center)
+// At a lower pitch the square takes up more of the drawing, so it may have to move off an edge.
+fn Survey.set_pitch_with_square_on(edit self, from: Placement, pitch: Pitch) {
+  center = checked_place(@slope, pitch, from.center)
   var corrected = Survey { slope: @slope, pitch, center }
-  for pin in @carried_pins(from, Placement { center, pitch: known }) {
+  for pin in @carried_pins(from, Placement { center, pitch }) {
     corrected.add_pin(pin) catch _ { fail Refusal.pins_too_close }
   }
 

@@ -66,7 +66,7 @@ pub fn Survey.clear_pins(edit self) {
 pub spec fn Survey.has_no_pin_within(self, reach: Int, at: Point) -> Bool {
   pitch = @pitch else return true
   every pin in @pins {
-    spacing_of(pin.at, at, @slope.facing, pitch) >= reach * reach * 120 * 120
+    spacing_of(pin.at, at, @slope.facing, pitch) >= spacing_for(reach)
   }
 }
 
@@ -91,9 +91,9 @@ fn Survey.pin_near(self, at: Point, reach: Length) -> Int? {
     invariant if found is some(best) {
       0 <= best < index
         and nearest == spacing_of(@pins[best].at, at, @slope.facing, pitch)
-        and nearest < reach * reach * 120 * 120
+        and nearest < spacing_for(reach)
     } else {
-      nearest == reach * reach * 120 * 120
+      nearest == spacing_for(reach)
     }
 
     spacing = @slope.spacing(pin.at, at, pitch)

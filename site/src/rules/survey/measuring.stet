@@ -56,6 +56,8 @@ fn slide(from: Point?, to: Point?) -> (Int, Int) {
   if from is some(a) and to is some(b) { (b.x - a.x, b.y - a.y) } else { (0, 0) }
 }
 
+// `Point.moved` won't do, since it stops a point at the edge of the coordinates' range. The proofs
+// above need every pin to go exactly as far as the square does.
 fn Pin.shifted(self, east: Int, south: Int) -> Pin {
   claim result.cause == @cause and result.at.x - @at.x == east and result.at.y - @at.y == south
 
