@@ -1,6 +1,7 @@
 // The dialog for a roof's address and its insurer's terms.
 import widgets/dialog
 import ./rules/draft { Draft }
+import ./rules/forms { reason_against }
 import ./rules/inspection { Details, Terms }
 import ./state/roofs
 import ./state/taps
@@ -19,7 +20,7 @@ pub view DetailsDialog(
   var last_start = start
   var has_tried = false
 
-  live problem: Text? = if @draft.problem() is some(own) { own.message } else { other_problem }
+  live problem = reason_against(() => @draft.finish()) else other_problem
 
   // Otherwise, saving would put back what another tab has changed since the form was opened.
   task follow_other_tabs {

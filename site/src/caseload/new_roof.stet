@@ -2,6 +2,7 @@ import icons { Icon }
 import ../details_form { DetailsDialog }
 import ../rules/draft { Draft }
 import ../drawing/thumbnail { Thumbnail }
+import ../rules/forms { reason_against }
 import ../rules/inspection { Details, Inspection }
 import ../rules/plans { Plan }
 import ../rules/size_draft { SizeDraft }
@@ -33,7 +34,7 @@ pub view NewRoofButton() {
       title="New roof"
       accept="Start inspecting"
       start={draft}
-      other_problem={@size.problem(@plan)}
+      other_problem={reason_against(() => @size.finish(@plan))}
       on.save={start(value)}
       on.close={@draft = none}
     >

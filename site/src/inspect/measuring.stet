@@ -1,9 +1,10 @@
 // Measuring a roof that has been started, or correcting its measurements.
 import icons { Icon }
 import widgets/dialog
+import ../rules/forms { Refused }
 import ../rules/inspection { Inspection, NoRoom }
 import ../rules/plans { Plan }
-import ../rules/size_draft { Refused, SizeDraft }
+import ../rules/size_draft { SizeDraft }
 import ../size_fields { SizeFields }
 import ../state/editor
 import ../state/taps

@@ -1,6 +1,7 @@
 // A roof's details and its insurer's terms, while they're being typed.
 import time
 import ./finding { Threshold, Thresholds }
+import ./forms { Refused }
 import ./inspection { Details, Terms, Waste, WholeRoofTerm }
 
 // The form's fields, any of which may be half filled.
@@ -63,15 +64,6 @@ pub fn Draft.follow(edit self, before: Draft, after: Draft) {
   if @whole_roof_from == before.whole_roof_from { @whole_roof_from = after.whole_roof_from }
 }
 
-pub table Problem | message: Str {
-  no_address      | "Enter the roof's address."
-  no_date         | "Enter the date of the inspection."
-  no_threshold    | "Enter both of the insurer's thresholds."
-  crossed         | "The threshold to repair can't be above the one to replace."
-  no_waste        | "Enter the waste, even if it's 0."
-  whole_roof      | "“Whole roof from” has to be a whole number from 1 to 100, or blank."
-}
-
 pub fn Draft.finish(self) -> Details {
   // No number is assumed, swapped or put right. Each is the one that the adjuster entered.
   claim if succeeds {
@@ -84,14 +76,19 @@ pub fn Draft.finish(self) -> Details {
     or (@whole_roof_from.trim().to_int() is some(term) and 1 <= term <= 100)
   claim succeeds == (are_in_order and has_the_rest and is_term_allowed)
 
-  if @address.is_blank() { fail Problem.no_address }
-  inspected_on = @inspected_on else fail Problem.no_date
-  repair_from = @repair_from else fail Problem.no_threshold
-  replace_from = @replace_from else fail Problem.no_threshold
-  if repair_from > replace_from { fail Problem.crossed }
-  waste = @waste else fail Problem.no_waste
+  if @address.is_blank() { fail Refused { reason: "Enter the roof's address." } }
+  inspected_on = @inspected_on else fail Refused { reason: "Enter the date of the inspection." }
+  (some(repair_from), some(replace_from)) = (@repair_from, @replace_from)
+    else fail Refused { reason: "Enter both of the insurer's thresholds." }
+  if repair_from > replace_from {
+    fail Refused { reason: "The threshold to repair can't be above the one to replace." }
+  }
+
+  waste = @waste else fail Refused { reason: "Enter the waste, even if it's 0." }
   whole_roof_from = parse_term(@whole_roof_from)
-  if whole_roof_from is none and not @whole_roof_from.is_blank() { fail Problem.whole_roof }
+  if whole_roof_from is none and not @whole_roof_from.is_blank() {
+    fail Refused { reason: "“Whole roof from” has to be a whole number from 1 to 100, or blank." }
+  }
 
   thresholds = Thresholds { repair_from, replace_from }
   terms = Terms { insurer: @insurer.trim(), thresholds, waste, whole_roof_from }
@@ -99,8 +96,3 @@ pub fn Draft.finish(self) -> Details {
 }
 
 fn parse_term(text: Str) -> WholeRoofTerm? { WholeRoofTerm.of(try text.trim().to_int()) }
-
-pub fn Draft.problem(self) -> Problem? {
-  _ = @finish() catch found { return found }
-  none
-}

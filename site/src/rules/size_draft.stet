@@ -1,4 +1,5 @@
 // A house's measurements, while they're being typed.
+import ./forms { Refused }
 import ./measurements { Fault, Feet, Measurements, Wing, feet_text }
 import ./plans { Plan }
 
@@ -9,8 +10,6 @@ pub data SizeDraft {
   reach: Text = "",
   distance: Text = "",
 }
-
-pub data Refused { reason: Text }
 
 pub fn SizeDraft.of(measured: Measurements?) -> SizeDraft {
   size = measured else return SizeDraft {}
@@ -73,11 +72,6 @@ spec fn SizeDraft.says(self, size: Measurements) -> Bool {
 fn SizeDraft.is_blank(self, plan: Plan) -> Bool {
   is_wing_blank = @wing_width.is_blank() and @reach.is_blank() and @distance.is_blank()
   @length.is_blank() and @width.is_blank() and (plan.wing is none or is_wing_blank)
-}
-
-pub fn SizeDraft.problem(self, plan: Plan) -> Text? {
-  _ = @finish(plan) catch refused { return refused.reason }
-  none
 }
 
 fn entered(text: Str, name: Str) -> Feet {
