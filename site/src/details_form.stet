@@ -1,70 +1,42 @@
-// The dialog for a roof's address and its insurer's terms.
-import widgets/dialog
+// The form for a roof's address and its insurer's terms.
+import ./form_dialog { FollowOtherTabs, FormDialog }
 import ./rules/draft { Draft }
 import ./rules/forms { reason_against }
-import ./rules/inspection { Details, Terms }
+import ./rules/inspection { Terms }
 import ./state/roofs
-import ./state/taps
 
-// `children` are any more fields about the roof, and `other_problem` is what's wrong with those.
-pub view DetailsDialog(
-  title: Str,
-  accept: Str,
-  start: Draft,
-  other_problem: Text? = none,
-  children: view(),
-  on.save: Details,
-  on.close,
-) {
-  var draft = start
-  var last_start = start
-  var has_tried = false
+// Edits the open roof's, which are `saved`.
+pub view DetailsDialog(saved: Draft, on.close) {
+  var draft = saved
 
-  live problem = reason_against(() => @draft.finish()) else other_problem
-
-  // Otherwise, saving would put back what another tab has changed since the form was opened.
-  task follow_other_tabs {
-    restart on start
-
-    @draft.follow(@last_start, start)
-    @last_start = start
+  fn save() -> Bool {
+    details = @draft.finish() catch _ { return false }
+    roofs.change(roof => roof.details = copy details)
+    true
   }
 
-  fn submit() {
-    @has_tried = true
-    details = @draft.finish() catch _ { return }
-    if other_problem is not none { return }
-    on.save(details)
-    close()
-  }
-
-  fn close() {
-    taps.pause()
-    on.close()
-  }
-
-  <dialog.AlertDialog class="details" aria-label={title} on.close={close()}>
-    <form autocomplete="off" on.submit={submit()}>
-      <h2>{title}</h2>
-      <label>"Address" <input value={edit @draft.address}/></label>
-      <div class="fields">
-        <label>"Claim number" <input value={edit @draft.claim_number}/></label>
-        <label>"Inspected on" <input type="date" value={edit @draft.inspected_on}/></label>
-      </div>
-      children()
-      <TermsFields draft={edit @draft}/>
-      if @has_tried and @problem is some(problem) {
-        <p class="alert danger" role="alert">{problem}</p>
-      }
-      <footer>
-        <button type="button" on.click={close()}>"Cancel"</button>
-        <button class="primary">{accept}</button>
-      </footer>
-    </form>
-  </dialog.AlertDialog>
+  <FormDialog
+    title="Details and thresholds"
+    is_tall={true}
+    problem={reason_against(() => @draft.finish())}
+    save={save}
+    on.close={on.close()}
+  >
+    <FollowOtherTabs saved={saved} draft={edit @draft}/>
+    <AddressFields draft={edit @draft}/>
+    <TermsFields draft={edit @draft}/>
+  </FormDialog>
 }
 
-view TermsFields(edit draft: Draft) {
+pub view AddressFields(edit draft: Draft) {
+  <label>"Address" <input value={edit @draft.address}/></label>
+  <div class="fields">
+    <label>"Claim number" <input value={edit @draft.claim_number}/></label>
+    <label>"Inspected on" <input type="date" value={edit @draft.inspected_on}/></label>
+  </div>
+}
+
+pub view TermsFields(edit draft: Draft) {
   <label>"Insurer" <input value={edit @draft.insurer}/></label>
   <div class="fields numbers">
     <label>"Hits to repair" <input inputmode="numeric" value={edit @draft.repair_from}/></label>

@@ -39,13 +39,7 @@ view Heading(roof: Inspection) {
     </button>
   </header>
   if @is_editing {
-    <DetailsDialog
-      title="Details and thresholds"
-      accept="Save"
-      start={Draft.of(details)}
-      on.save={roofs.change(roof => roof.details = copy value)}
-      on.close={@is_editing = false}
-    />
+    <DetailsDialog saved={Draft.of(details)} on.close={@is_editing = false}/>
   }
 }
 

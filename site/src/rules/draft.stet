@@ -1,7 +1,7 @@
 // A roof's details and its insurer's terms, while they're being typed.
 import time
 import ./finding { Threshold, Thresholds }
-import ./forms { Refused }
+import ./forms { FormDraft, Refused }
 import ./inspection { Details, Terms, Waste, WholeRoofTerm }
 
 // The form's fields, any of which may be half filled.
@@ -48,20 +48,21 @@ pub fn Draft.use_terms(edit self, terms: Terms) {
   @whole_roof_from = terms.whole_roof_from.map(term => "{term}") else ""
 }
 
-// Takes in a change to the saved details, in each field that the adjuster hasn't changed here.
-pub fn Draft.follow(edit self, before: Draft, after: Draft) {
-  // An untouched form catches up in every field, and with nothing to take in, none is changed.
-  claim if old self == before { self == after }
-  claim if before == after { self == old self }
+pub Draft is FormDraft {
+  fn follow(edit self, before: Draft, after: Draft) {
+    // An untouched form catches up in every field, and with nothing to take in, none is changed.
+    claim if old self == before { self == after }
+    claim if before == after { self == old self }
 
-  if @address == before.address { @address = after.address }
-  if @claim_number == before.claim_number { @claim_number = after.claim_number }
-  if @inspected_on == before.inspected_on { @inspected_on = after.inspected_on }
-  if @insurer == before.insurer { @insurer = after.insurer }
-  if @repair_from == before.repair_from { @repair_from = after.repair_from }
-  if @replace_from == before.replace_from { @replace_from = after.replace_from }
-  if @waste == before.waste { @waste = after.waste }
-  if @whole_roof_from == before.whole_roof_from { @whole_roof_from = after.whole_roof_from }
+    if @address == before.address { @address = after.address }
+    if @claim_number == before.claim_number { @claim_number = after.claim_number }
+    if @inspected_on == before.inspected_on { @inspected_on = after.inspected_on }
+    if @insurer == before.insurer { @insurer = after.insurer }
+    if @repair_from == before.repair_from { @repair_from = after.repair_from }
+    if @replace_from == before.replace_from { @replace_from = after.replace_from }
+    if @waste == before.waste { @waste = after.waste }
+    if @whole_roof_from == before.whole_roof_from { @whole_roof_from = after.whole_roof_from }
+  }
 }
 
 pub fn Draft.finish(self) -> Details {

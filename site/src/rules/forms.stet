@@ -1,5 +1,11 @@
 // What the drafts of the forms have in common.
 
+// A form's fields, while they're being typed.
+pub trait FormDraft {
+  // Takes in a change to what's saved, in each field that the adjuster hasn't changed here.
+  follow(edit self, before: Self, after: Self) uses nothing
+}
+
 // `reason` is the sentence that the form shows.
 pub data Refused { reason: Text }
 

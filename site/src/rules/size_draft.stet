@@ -1,5 +1,5 @@
 // A house's measurements, while they're being typed.
-import ./forms { Refused }
+import ./forms { FormDraft, Refused }
 import ./measurements { Fault, Feet, Measurements, Wing, feet_text }
 import ./plans { Plan }
 
@@ -22,16 +22,17 @@ pub fn SizeDraft.of(measured: Measurements?) -> SizeDraft {
   }
 }
 
-// Takes in a change to the saved measurements, in each field that she hasn't changed here.
-pub fn SizeDraft.follow(edit self, before: SizeDraft, after: SizeDraft) {
-  claim if old self == before { self == after }
-  claim if before == after { self == old self }
+pub SizeDraft is FormDraft {
+  fn follow(edit self, before: SizeDraft, after: SizeDraft) {
+    claim if old self == before { self == after }
+    claim if before == after { self == old self }
 
-  if @length == before.length { @length = after.length }
-  if @width == before.width { @width = after.width }
-  if @wing_width == before.wing_width { @wing_width = after.wing_width }
-  if @reach == before.reach { @reach = after.reach }
-  if @distance == before.distance { @distance = after.distance }
+    if @length == before.length { @length = after.length }
+    if @width == before.width { @width = after.width }
+    if @wing_width == before.wing_width { @wing_width = after.wing_width }
+    if @reach == before.reach { @reach = after.reach }
+    if @distance == before.distance { @distance = after.distance }
+  }
 }
 
 // Returns none if she has left it all blank. A wing's fields count only on a drawing that has one.
