@@ -12,20 +12,27 @@ pub fn additions(here: [Inspection], backup: [Inspection]) -> Additions {
 
   // One with no namesake here is added just as it was saved.
   claim every saved in backup {
-    has_namesake(here, saved) or is_already_in(here, saved) or result.roofs.has(saved)
+    has_namesake(here, saved) or is_already_here(here, saved) or result.roofs.has(saved)
   }
 
   // Nothing comes in but the backup's own roofs, and none of those is left out.
   claim every roof in result.roofs {
-    any saved in backup { is_copy_of(roof, saved) }
+    any saved in backup { only_gains_marks(saved, roof) }
   }
 
-  claim every saved in backup { is_already_in(here, saved) or has_copy(result.roofs, saved) }
+  claim every saved in backup {
+    is_already_here(here, saved) or any roof in result.roofs { only_gains_marks(saved, roof) }
+  }
 
   // None that's here is added again, so opening the same backup twice is harmless.
-  claim result.roofs.size == backup.count(saved => not is_already_in(here, saved))
+  claim result.roofs.size == backup.count(saved => not is_already_here(here, saved))
 
-  missing = backup.filter(saved => not is_already_in(here, saved))
+  known = here.map(without_marks)
+  prove every saved in backup {
+    known.has(without_marks(saved)) == is_already_here(here, saved)
+  }
+
+  missing = backup.filter(saved => not known.has(without_marks(saved)))
   Additions {
     roofs: missing.map(saved => told_apart(saved, here)),
     marked: missing.count(saved => has_namesake(here, saved)),
@@ -34,12 +41,12 @@ pub fn additions(here: [Inspection], backup: [Inspection]) -> Additions {
 
 // One mark may not be enough, if another version has already come from a backup.
 fn told_apart(saved: Inspection, here: [Inspection]) -> Inspection {
-  claim is_copy_of(result, saved) and not has_namesake(here, result)
+  claim only_gains_marks(saved, result) and not has_namesake(here, result)
   claim if not has_namesake(here, saved) { result == saved }
 
   var roof = saved
   while has_namesake(here, roof) {
-    invariant is_copy_of(roof, saved)
+    invariant only_gains_marks(saved, roof)
 
     roof.details.address.add(mark)
   }
@@ -54,26 +61,44 @@ fn has_namesake(roofs: [Inspection], roof: Inspection) -> Bool {
   )
 }
 
-// Either may have more marks, since a roof can gain them in another browser and then come back.
-fn is_already_in(here: [Inspection], saved: Inspection) -> Bool {
-  has_copy(here, saved) or here.any(roof => is_copy_of(saved, roof))
+fn without_marks(roof: Inspection) -> Inspection {
+  claim only_gains_marks(result, roof) and not result.details.address.ends_with(mark)
+
+  Inspection {
+    ..roof,
+    details: Details { ..roof.details, address: unmarked(roof.details.address) },
+  }
 }
 
-fn has_copy(roofs: [Inspection], saved: Inspection) -> Bool {
-  roofs.any(roof => is_copy_of(roof, saved))
+fn unmarked(address: Str) -> Str {
+  claim address_only_gains_marks(result, address) and not result.ends_with(mark)
+
+  var rest = address
+  while rest.strip_suffix(mark) is some(shorter) {
+    invariant every start: Str {
+      if address_only_gains_marks(start, rest) { address_only_gains_marks(start, address) }
+    }
+
+    rest = shorter
+  }
+
+  rest
 }
 
-// Whether `roof` is `saved`, with nothing changed but for any marks after its address.
-fn is_copy_of(roof: Inspection, saved: Inspection) -> Bool {
-  is_marked_form(roof.details.address, saved.details.address)
-    and Details { ..roof.details, address: saved.details.address } == saved.details
-    and roof.plan == saved.plan
-    and roof.measured == saved.measured
-    and roof.front == saved.front
-    and roof.surveys == saved.surveys
+// Marks are ignored on both sides, since a roof can gain them in another browser and then come
+// back.
+spec fn is_already_here(here: [Inspection], saved: Inspection) -> Bool {
+  any roof in here { without_marks(roof) == without_marks(saved) }
 }
 
-fn is_marked_form(address: Str, original: Str) -> Bool {
-  address == original
-    or (address.strip_suffix(mark) is some(rest) and is_marked_form(rest, original))
+// Whether nothing has changed from `before` to `after`, but for any more marks on the address.
+spec fn only_gains_marks(before: Inspection, after: Inspection) -> Bool {
+  details = Details { ..before.details, address: after.details.address }
+  after == Inspection { ..before, details }
+    and address_only_gains_marks(before.details.address, after.details.address)
+}
+
+spec fn address_only_gains_marks(before: Str, after: Str) -> Bool {
+  after == before
+    or (after.strip_suffix(mark) is some(rest) and address_only_gains_marks(before, rest))
 }
