@@ -76,6 +76,10 @@ view Marks(survey: Survey, pin_radius: F64) {
   }
 }
 
+// This name just fills a label beside the longest pitch, as in "Garage west · 10.5/12". A longer
+// one, such as "Garage south", gets smaller type.
+const longest_full_size_name = "Garage west"
+
 // It's drawn 14 by 5, and scaled to fill `plate`.
 view Callout(plate: Patch, name: Str, survey: Survey, outcome: Outcome) {
   at = plate.center
@@ -86,7 +90,7 @@ view Callout(plate: Patch, name: Str, survey: Survey, outcome: Outcome) {
   <g
     class="callout"
     class.with-rest={is_with_rest}
-    class.long={name.size > "Garage west".size}
+    class.long={name.size > longest_full_size_name.size}
     transform="translate({in_feet(at.x)} {in_feet(at.y)}) scale({in_feet(plate.half_width) / 7.0})"
   >
     <rect class="plate" x="-7" y="-2.5" width="14" height="5" rx="0.8"/>

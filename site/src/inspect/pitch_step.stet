@@ -1,7 +1,8 @@
 // The field for a slope's pitch, and what that pitch does to the drawing's measurements.
 import math
-import ../rules/pitch { Pitch, pitch_text, radians, rise_text, slope_factor }
+import ../rules/pitch { Pitch, pitch_text, radians, slope_factor }
 import ../rules/survey { Survey }
+import ../rules/tenths { tenths_text }
 import ../state/editor
 
 const usual_pitches: List<Pitch> = [3.0, 4.0, 5.0, 6.0, 7.0, 8.0, 9.0, 10.0, 11.0, 12.0]
@@ -23,7 +24,7 @@ pub view PitchStep(survey: Survey) {
             aria-label="Pitch"
             inputmode="decimal"
             autocomplete="off"
-            value={survey.pitch.map(rise_text) else ""}
+            value={survey.pitch.map(tenths_text) else ""}
             on.change={_ = editor.enter_pitch(value)}
             on.keydown={if event.key == "Enter" { finish(value) }}
           />

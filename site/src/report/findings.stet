@@ -2,7 +2,7 @@ import fields
 import extra/data_table { column }
 import ../rules/inspection { Inspection }
 import ../rules/pitch { pitch_text }
-import ../rules/survey { Cause, Survey }
+import ../rules/survey { Survey }
 import ../verdict { Outcome, Verdict, outcome_of, reason }
 
 data SlopeRow {
@@ -26,16 +26,12 @@ fn row_for(roof: Inspection, survey: Survey) -> SlopeRow {
     slope: roof.name_of(survey),
     pitch: survey.pitch.map(pitch_text) else unknown,
     area: survey.true_area().map(area => "{area.with_commas()} sq ft") else unknown,
-    hail: tally(survey, :hail),
-    wear: tally(survey, :wear),
-    foot: tally(survey, :foot),
+    hail: survey.tally(:hail).map(count => "{count}") else unknown,
+    wear: survey.tally(:wear).map(count => "{count}") else unknown,
+    foot: survey.tally(:foot).map(count => "{count}") else unknown,
     finding: outcome_of(roof, survey),
     basis: reason(roof, survey),
   }
-}
-
-fn tally(survey: Survey, cause: Cause) -> Text {
-  if survey.center is none { unknown } else { "{survey.count_inside(cause)}" }
 }
 
 pub view FindingsTable(roof: Inspection) {

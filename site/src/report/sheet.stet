@@ -5,9 +5,10 @@ import extra/zoomable { Zoomable }
 import ../drawing/roof { RoofDrawing }
 import ../drawing/shapes { PinIcon }
 import ../rules/inspection { Details, Inspection }
-import ../rules/measurements { Wing, feet_text }
+import ../rules/measurements { Wing }
 import ../rules/size_draft { wing_noun }
 import ../rules/survey { Cause }
+import ../rules/tenths { tenths_text }
 import ../rules/whole_roof { is_replaced_whole }
 import ../share { Share }
 import ../verdict { Outcome, outcome_of, thresholds_text }
@@ -64,10 +65,10 @@ view Heading(details: Details) {
 fn size_text(roof: Inspection) -> Text {
   size = roof.measured
     else return "This roof hasn't been measured, so its areas and quantities are a sample house's."
-  house = "Measured from above, the house is {feet_text(size.length)} ft long and {feet_text(size.width)} ft wide."
+  house = "Measured from above, the house is {tenths_text(size.length)} ft long and {tenths_text(size.width)} ft wide."
   Wing { width, reach, distance } = size.wing else return house
-  "{house} Its {wing_noun(roof.plan)} is {feet_text(width)} ft wide, "
-    + "reaches {feet_text(reach)} ft past the eave, and is {feet_text(distance)} ft from the left end."
+  "{house} Its {wing_noun(roof.plan)} is {tenths_text(width)} ft wide, "
+    + "reaches {tenths_text(reach)} ft past the eave, and is {tenths_text(distance)} ft from the left end."
 }
 
 view Fact(name: Str, text: Str) {

@@ -3,7 +3,7 @@ import csv
 import json { Json }
 import ./inspection { Inspection }
 import ./saved { SavedRoof }
-import ./survey { Cause, Survey }
+import ./survey { Survey }
 import ./whole_roof { is_replaced_whole }
 
 data Backup { roofs: List<SavedRoof> }
@@ -69,15 +69,11 @@ fn cells(roof: Inspection, survey: Survey) -> List<Text> {
     roof.name_of(survey),
     survey.pitch.map(pitch => "{pitch}") else "",
     survey.true_area().map(area => "{area}") else "",
-    tally(survey, :hail),
-    tally(survey, :wear),
-    tally(survey, :foot),
+    survey.tally(:hail).map(count => "{count}") else "",
+    survey.tally(:wear).map(count => "{count}") else "",
+    survey.tally(:foot).map(count => "{count}") else "",
     roof.finding(survey).label,
     if roof.measured is none { "no" } else { "yes" },
     if is_replaced_whole(roof) { "yes" } else { "no" },
   ]
-}
-
-fn tally(survey: Survey, cause: Cause) -> Text {
-  if survey.center is none { "" } else { "{survey.count_inside(cause)}" }
 }

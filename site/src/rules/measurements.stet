@@ -51,8 +51,3 @@ pub fn Measurements.fault(self, plan: Plan) -> Fault? {
 
 // In the drawing's thousandths of a foot.
 pub fn drawn(feet: Feet) -> Int { feet.units * 100 }
-
-// Gives "40" or "40.5".
-pub fn feet_text(feet: Feet) -> Text {
-  if feet.units % 10 == 0 { "{feet.units / 10}" } else { "{feet}" }
-}

@@ -1,5 +1,6 @@
 // How steep a slope is, and how much that shortens it when it's seen from above.
 import ./geometry { Length, square_foot }
+import ./tenths { tenths_text }
 
 part proofs/pitch
 
@@ -92,12 +93,7 @@ pub fn slope_factor(pitch: Pitch) -> F64 { F64(squared_rafter(pitch)).sqrt() / F
 
 pub fn radians(pitch: Pitch) -> F64 { (F64(pitch.units) / F64(run)).atan() }
 
-// Gives "6" or "7.5".
-pub fn rise_text(pitch: Pitch) -> Text {
-  if pitch.units % 10 == 0 { "{pitch.units / 10}" } else { "{pitch}" }
-}
-
-pub fn pitch_text(pitch: Pitch) -> Text { "{rise_text(pitch)}/12" }
+pub fn pitch_text(pitch: Pitch) -> Text { "{tenths_text(pitch)}/12" }
 
 // Reads a pitch in the ways that roofers write one: "6", "6/12" or "6:12".
 pub fn parse_pitch(text: Str) -> Pitch? {

@@ -1,7 +1,8 @@
 // A house's measurements, while they're being typed.
 import ./forms { FormDraft, Refused }
-import ./measurements { Fault, Feet, Measurements, Wing, feet_text }
+import ./measurements { Fault, Feet, Measurements, Wing }
 import ./plans { Plan }
+import ./tenths { tenths_text }
 
 pub data SizeDraft {
   length: Text = "",
@@ -14,11 +15,11 @@ pub data SizeDraft {
 pub fn SizeDraft.of(measured: Measurements?) -> SizeDraft {
   size = measured else return SizeDraft {}
   SizeDraft {
-    length: feet_text(size.length),
-    width: feet_text(size.width),
-    wing_width: size.wing.map(wing => feet_text(wing.width)) else "",
-    reach: size.wing.map(wing => feet_text(wing.reach)) else "",
-    distance: size.wing.map(wing => feet_text(wing.distance)) else "",
+    length: tenths_text(size.length),
+    width: tenths_text(size.width),
+    wing_width: size.wing.map(wing => tenths_text(wing.width)) else "",
+    reach: size.wing.map(wing => tenths_text(wing.reach)) else "",
+    distance: size.wing.map(wing => tenths_text(wing.distance)) else "",
   }
 }
 

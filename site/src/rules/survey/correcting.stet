@@ -96,7 +96,7 @@ fn Survey.carried_pins(self, from: Placement, to: Placement) -> List<Pin> {
 
   claim if lies_wholly_on(@slope, to.center, to.pitch) {
     every cause: Cause {
-      tally(result, cause, to, @slope) == tally(@pins, cause, from, @slope)
+      count_in_square(result, cause, to, @slope) == count_in_square(@pins, cause, from, @slope)
     }
   }
 
@@ -104,7 +104,7 @@ fn Survey.carried_pins(self, from: Placement, to: Placement) -> List<Pin> {
   carried.filter(pin => @slope.has(pin.at))
 }
 
-spec fn tally(pins: [Pin], cause: Cause, square: Placement, slope: Slope) -> Int {
+spec fn count_in_square(pins: [Pin], cause: Cause, square: Placement, slope: Slope) -> Int {
   pins.count(
     pin => pin.cause == cause and is_in_square(pin.at, square.center, slope.facing, square.pitch)
   )

@@ -25,7 +25,14 @@ pub fn Survey.count_outside(self) -> Int {
   @pins.count(pin => not @is_inside(pin))
 }
 
-// The count that's held against the thresholds. An unsampled slope has none, which isn't zero.
+// An unsampled slope has none, which isn't zero.
+pub fn Survey.tally(self, cause: Cause) -> Int? {
+  claim if @center is none { result is none } else { result == @count_inside(cause) }
+
+  if @center is none { none } else { @count_inside(cause) }
+}
+
+// The count that's held against the thresholds.
 pub fn Survey.hits(self) -> Int? {
   claim (result is none) == (@center is none)
   claim if @center is some(center) and @pitch is some(pitch) {
@@ -34,6 +41,5 @@ pub fn Survey.hits(self) -> Int? {
     )
   }
 
-  if @center is none { return none }
-  @count_inside(:hail)
+  @tally(:hail)
 }
