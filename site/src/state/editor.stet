@@ -61,15 +61,15 @@ pub fn enter_pitch(text: Str) -> Bool {
 }
 
 pub fn set_pitch(pitch: Pitch?) {
-  change_survey(survey => {
-    (center, pins) = (survey.center, survey.pins.size)
+  slope = @selected
+  correct_roof("for landing off this slope's shingles, outside the square.", roof => {
+    edit survey = roof.surveys[slope]
+    center = survey.center
     survey.set_pitch(pitch)
     if survey.center != center { notices.show("The square has moved to stay on this slope.") }
-    if survey.pins.size < pins {
-      removed = (pins - survey.pins.size).with_noun("pin was", "pins were")
-      notices.show("{removed} removed for landing off this slope's shingles, outside the square.")
-    }
-  })
+  }) catch refusal {
+    notices.show(explain(refusal))
+  }
 }
 
 pub fn fill_missing_pitches(pitch: Pitch) {
@@ -82,16 +82,22 @@ pub fn fill_missing_pitches(pitch: Pitch) {
 
 // Fails, and changes nothing, if a square would have no room.
 pub fn measure(size: Measurements) {
+  correct_roof("for landing off a slope. No count has changed.", roof => roof.measure(size))
+}
+
+// Makes a change that may remove pins. If it does, the page says how many, and `why`.
+fn correct_roof<E>(why: Str, correct: fn(edit Inspection) fails E) fails E {
   roofs.change(roof => {
-    pins = roof.surveys.sum(survey => survey.pins.size)
-    roof.measure(size)
-    lost = pins - roof.surveys.sum(survey => survey.pins.size)
-    if lost > 0 {
-      removed = lost.with_noun("pin was", "pins were")
-      notices.show("{removed} removed for landing off a slope. No count has changed.")
+    before = count_pins(roof)
+    correct(edit roof)
+    removed = before - count_pins(roof)
+    if removed > 0 {
+      notices.show("{removed.with_noun("pin was", "pins were")} removed {why}")
     }
   })
 }
+
+fn count_pins(roof: Inspection) -> Int { roof.surveys.sum(survey => survey.pins.size) }
 
 pub fn place_square(wanted: Point) {
   change_survey(survey => {
