@@ -24,7 +24,7 @@ pub view PitchStep(survey: Survey) {
             aria-label="Pitch"
             inputmode="decimal"
             autocomplete="off"
-            value={survey.pitch.map(tenths_text) else ""}
+            value={survey.pitch.map(pitch => tenths_text(pitch.units)) else ""}
             on.change={_ = editor.enter_pitch(value)}
             on.keydown={if event.key == "Enter" { finish(value) }}
           />

@@ -65,10 +65,12 @@ view Heading(details: Details) {
 fn size_text(roof: Inspection) -> Text {
   size = roof.measured
     else return "This roof hasn't been measured, so its areas and quantities are a sample house's."
-  house = "Measured from above, the house is {tenths_text(size.length)} ft long and {tenths_text(size.width)} ft wide."
+  house = "Measured from above, the house is {tenths_text(size.length.units)} ft long "
+    + "and {tenths_text(size.width.units)} ft wide."
   Wing { width, reach, distance } = size.wing else return house
-  "{house} Its {wing_noun(roof.plan)} is {tenths_text(width)} ft wide, "
-    + "reaches {tenths_text(reach)} ft past the eave, and is {tenths_text(distance)} ft from the left end."
+  "{house} Its {wing_noun(roof.plan)} is {tenths_text(width.units)} ft wide, "
+    + "reaches {tenths_text(reach.units)} ft past the eave, "
+    + "and is {tenths_text(distance.units)} ft from the left end."
 }
 
 view Fact(name: Str, text: Str) {

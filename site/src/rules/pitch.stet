@@ -93,7 +93,7 @@ pub fn slope_factor(pitch: Pitch) -> F64 { F64(squared_rafter(pitch)).sqrt() / F
 
 pub fn radians(pitch: Pitch) -> F64 { (F64(pitch.units) / F64(run)).atan() }
 
-pub fn pitch_text(pitch: Pitch) -> Text { "{tenths_text(pitch)}/12" }
+pub fn pitch_text(pitch: Pitch) -> Text { "{tenths_text(pitch.units)}/12" }
 
 // Reads a pitch in the ways that roofers write one: "6", "6/12" or "6:12".
 pub fn parse_pitch(text: Str) -> Pitch? {

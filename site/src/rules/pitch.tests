@@ -17,7 +17,7 @@ expect pitch_text(6.0) == "6/12"
 expect pitch_text(7.5) == "7.5/12"
 
 test "a pitch reads back from how it's shown" (pitch: Pitch) {
-  expect parse_pitch(pitch_text(pitch)) == pitch and parse_pitch(tenths_text(pitch)) == pitch
+  expect parse_pitch(pitch_text(pitch)) == pitch and parse_pitch(tenths_text(pitch.units)) == pitch
 }
 
 expect parse_pitch(" 7,5 : 12 ") == 7.5

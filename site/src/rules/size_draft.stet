@@ -15,11 +15,11 @@ pub data SizeDraft {
 pub fn SizeDraft.of(measured: Measurements?) -> SizeDraft {
   size = measured else return SizeDraft {}
   SizeDraft {
-    length: tenths_text(size.length),
-    width: tenths_text(size.width),
-    wing_width: size.wing.map(wing => tenths_text(wing.width)) else "",
-    reach: size.wing.map(wing => tenths_text(wing.reach)) else "",
-    distance: size.wing.map(wing => tenths_text(wing.distance)) else "",
+    length: tenths_text(size.length.units),
+    width: tenths_text(size.width.units),
+    wing_width: size.wing.map(wing => tenths_text(wing.width.units)) else "",
+    reach: size.wing.map(wing => tenths_text(wing.reach.units)) else "",
+    distance: size.wing.map(wing => tenths_text(wing.distance.units)) else "",
   }
 }
 

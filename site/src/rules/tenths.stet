@@ -1,8 +1,8 @@
-// Pitches and measurements are both kept to a tenth.
+// Pitches and measurements are both kept in tenths, though each has its own type.
 
-// Gives "40" or "40.5".
-pub fn tenths_text<Tenths: Decimal>(number: Tenths) -> Text {
-  require Tenths.places == 1
+// Gives "40" for 400 tenths, and "40.5" for 405.
+pub fn tenths_text(tenths: Int) -> Text {
+  require tenths >= 0
 
-  if number.units % 10 == 0 { "{number.units / 10}" } else { number.text() }
+  if tenths % 10 == 0 { "{tenths / 10}" } else { "{tenths / 10}.{tenths % 10}" }
 }
