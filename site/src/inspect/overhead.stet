@@ -1,8 +1,9 @@
 // What a press on the overhead drawing does. press.stet says how it's followed.
 import browser
-import ../rules/geometry { Point, in_feet }
+import ../rules/geometry { Patch, Point, in_feet }
 import ../rules/inspection { Inspection }
 import ../rules/layout { Layout, layout_of, lot_width }
+import ../rules/survey { Survey }
 import ../state/editor
 import ../state/taps { is_finger_or_pen }
 import ./double_clicks { DrawingClicks }
@@ -16,6 +17,7 @@ pub view Overhead(roof: Inspection) {
 
   live layout = layout_of(roof.plan, roof.measured)
   live survey = roof.surveys[editor.selected]
+  live preview = if @hovered is some(point) { square_if_clicked(@survey, point) } else { none }
 
   fn land(event: PointerEvent) {
     editor.cancel_drag()
@@ -100,10 +102,16 @@ pub view Overhead(roof: Inspection) {
       on.pointerleave={@hovered = none}
       on.click={click(event)}
     >
-      <Targets roof={roof} layout={@layout} hovered={@hovered}/>
+      <Targets roof={roof} layout={@layout} preview={@preview}/>
     </div>
     <NextStep roof={roof}/>
   </figure>
+}
+
+fn square_if_clicked(take survey: Survey, point: Point) -> Patch? {
+  if survey.center is not none or not survey.slope.outline.has(point) { return none }
+  survey.place_square(point) catch _ { return none }
+  survey.square()
 }
 
 fn point_of(event: PointerEvent, layout: Layout) -> Point {

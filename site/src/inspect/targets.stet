@@ -8,9 +8,9 @@ import ../rules/survey { Survey }
 import ../state/editor
 import ./arrows { arrow_step }
 
-pub view Targets(roof: Inspection, layout: Layout, hovered: Point?) {
+// `preview` is the square that a click would place.
+pub view Targets(roof: Inspection, layout: Layout, preview: Patch?) {
   live survey = roof.surveys[editor.selected]
-  live preview = if hovered is some(point) { square_if_clicked(@survey, point) } else { none }
 
   <RoofDrawing roof={roof} class="editing" role="group" aria-label="Overhead drawing">
     for index, other in roof.surveys key index {
@@ -18,15 +18,9 @@ pub view Targets(roof: Inspection, layout: Layout, hovered: Point?) {
       <PatchShape patch={layout.labels[index]} class="target"/>
     }
     <OutlineShape outline={@survey.slope.outline} class="selected"/>
-    if @preview is some(preview) { <PatchShape patch={preview} class="preview"/> }
+    if preview is some(square) { <PatchShape patch={square} class="preview"/> }
     if @survey.square() is some(square) { <Handle square={square}/> }
   </RoofDrawing>
-}
-
-fn square_if_clicked(take survey: Survey, point: Point) -> Patch? {
-  if survey.center is not none or not survey.slope.outline.has(point) { return none }
-  survey.place_square(point) catch _ { return none }
-  survey.square()
 }
 
 view Handle(square: Patch) {
