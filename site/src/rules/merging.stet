@@ -27,12 +27,7 @@ pub fn additions(here: [Inspection], backup: [Inspection]) -> Additions {
   // None that's here is added again, so opening the same backup twice is harmless.
   claim result.roofs.size == backup.count(saved => not is_already_here(here, saved))
 
-  known = here.map(without_marks)
-  prove every saved in backup {
-    known.has(without_marks(saved)) == is_already_here(here, saved)
-  }
-
-  missing = backup.filter(saved => not known.has(without_marks(saved)))
+  missing = backup.filter(saved => not is_already_here(here, saved))
   Additions {
     roofs: missing.map(saved => told_apart(saved, here)),
     marked: missing.count(saved => has_namesake(here, saved)),
@@ -61,6 +56,19 @@ fn has_namesake(roofs: [Inspection], roof: Inspection) -> Bool {
   )
 }
 
+// Marks are ignored on both sides, since a roof can gain them in another browser and then come
+// back.
+fn is_already_here(here: [Inspection], saved: Inspection) -> Bool {
+  claim result == any roof in here { without_marks(roof) == without_marks(saved) }
+
+  // Looking at the address first saves copying every roof.
+  wanted = without_marks(saved)
+  here.any(
+    roof => unmarked(roof.details.address) == wanted.details.address
+      and without_marks(roof) == wanted
+  )
+}
+
 fn without_marks(roof: Inspection) -> Inspection {
   claim only_gains_marks(result, roof) and not result.details.address.ends_with(mark)
 
@@ -83,12 +91,6 @@ fn unmarked(address: Str) -> Str {
   }
 
   rest
-}
-
-// Marks are ignored on both sides, since a roof can gain them in another browser and then come
-// back.
-spec fn is_already_here(here: [Inspection], saved: Inspection) -> Bool {
-  any roof in here { without_marks(roof) == without_marks(saved) }
 }
 
 // Whether nothing has changed from `before` to `after`, but for any more marks on the address.
